@@ -1,0 +1,97 @@
+fn read(body: Str) -> Glyph { parse(`<glyph name="a" format="2">` + body + "</glyph>") }
+
+fn outline(body: Str) -> Glyph { read("<outline>{body}</outline>") }
+
+fn corner(x: Int, y: Int) -> Text { "<point x='{x}' y='{y}' type='line'/>" }
+
+test "reads the width, characters, outline, parts and anchors" {
+  drawn = read(`
+    <advance width="500.5"/><unicode hex="00E1"/><anchor name="top" x="1" y="-2"/>
+    <outline>
+      <component base="acute" xScale="0.5" yOffset="20"/>
+      <contour><point x="0" y="0" type="qcurve"/><point x="3" y="4"/></contour>
+    </outline>
+    `)
+  expect drawn == Glyph {
+    width: 500_500,
+    characters: ['á'],
+    contours: [[Point { x: 0, y: 0, kind: :qcurve }, Point { x: 3000, y: 4000, kind: :offcurve }]],
+    parts: [Part { base: "acute", x_scale: 500_000, y: 20_000 }],
+    anchors: [Anchor { name: "top", x: 1000, y: -2000 }],
+  }
+}
+
+test "another editor's way of writing a shape gives the same glyph" {
+  plain = read(`
+    <advance width="500"/><unicode hex="0041"/><unicode hex="0391"/>
+    <anchor name="top" x="0" y="700"/><anchor name="bottom" x="0" y="0"/>
+    <outline>
+      <component base="a"/><component base="b"/>
+      <contour><point x="0" y="0" type="line"/><point x="9" y="0" type="line"/></contour>
+      <contour><point x="5" y="5" type="line"/></contour>
+    </outline>
+    `)
+  ornate = "\u{feff}" + `
+    <?xml version='1.0' encoding='UTF-8'?>
+    <!-- saved at noon -->
+    <glyph format='1' name='a'>
+      <unicode hex='391'/><unicode hex='41'/><advance height='0' width='5e2'/>
+      <note>Ask Ann</note><guideline x='3'/>
+      <outline>
+        <contour/>
+        <contour><point name='top' type='move' x='-0.0' y='700.0'/></contour>
+        <contour><point name='bottom' type='move' x='0' y='0'/></contour>
+        <contour identifier='k'><point y='5' x='5.00000001' type='line' smooth='yes'/></contour>
+        <contour><point x='9' y='0' type='line' name='n'/><point x='0' y='0' type='line'/></contour>
+        <component base='&#98;' xScale='1.0' xOffset='0'/><component base='a'></component>
+      </outline>
+      <lib><dict><key>changed</key><string>today</string></dict></lib>
+    </glyph>
+    `
+  expect parse(ornate) == plain
+}
+
+type Coordinate = Int where 0 <= it <= 1  // With so few, a contour often repeats its points.
+
+test "a closed contour is the same from any start" (ring: List<(Coordinate, Coordinate)>) {
+  points = ring.map(((x, y)) => corner(x, y))
+  drawn = outline("<contour>{points.join("")}</contour>")
+  var rotations = List<Contour>()
+  for start in 0..ring.size {
+    turned = points[start..] + points[..start]
+    expect outline("<contour>{turned.join("")}</contour>") == drawn
+    rotations.push((ring[start..] + ring[..start]).map(((x, y)) => {
+      Point { x: x * 1000, y: y * 1000, kind: :line }
+    }))
+  }
+
+  expect drawn.contours.all(contour => rotations.has(contour))
+}
+
+test "a contour's direction and a small move both count" {
+  (a, b, c) = (corner(0, 0), corner(9, 0), corner(9, 9))
+  drawn = outline("<contour>{a}{b}{c}</contour>")
+  expect outline("<contour>{a}{c}{b}</contour>") != drawn
+  expect outline("<contour>{a}{b}<point x='9.001' y='9' type='line'/></contour>") != drawn
+}
+
+test "a malformed glyph is refused" {
+  expect parse(
+    each("", "<glyph", "<glyph><outline>", "<plist/>", "<glyph/><glyph/>")
+  ) fails Malformed { .. }
+  expect parse([0xff]) fails Malformed { why: "it isn't UTF-8" }
+}
+
+test "a malformed value is refused" {
+  body = each(
+    "<advance width='wide'/>",
+    "<advance width='nan'/>",
+    "<advance width='1e300'/>",
+    "<unicode hex='D800'/>",
+    "<unicode hex='110000'/>",
+    "<outline><component/></outline>",
+    "<outline><contour><point x='1'/></contour></outline>",
+    "<outline><contour><point x='1' y='1' type='arc'/></contour></outline>",
+  )
+  expect read(body) fails Malformed { .. }
+}
