@@ -1,0 +1,113 @@
+// Small fonts for the tests, and a font editor's way of saving them.
+import ./font { Font, Pair }
+import ./glyph { Anchor, Glyph, Part, Point }
+
+// A triangle, whose `size` tells its versions apart. Its characters are those of `typed`.
+pub fn drawn(typed: Str, size: Int = 400) -> Glyph {
+  corners = [(0, 0), (size, 0), (size, size)]
+  contour = corners.map(((x, y)) => Point { x: x * 1000, y: y * 1000, kind: :line })
+  Glyph { width: 500_000, characters: typed.char_list(), contours: [contour] }
+}
+
+// A glyph made only of other glyphs, whose names are separated by spaces.
+pub fn built(typed: Str, bases: Str) -> Glyph {
+  var result = Glyph { width: 500_000, characters: typed.char_list() }
+  for base in bases.words() { result.parts.push(Part { base }) }
+  result.normalize()
+  result
+}
+
+pub fn anchor(name: Str, x: Int, y: Int) -> Anchor { Anchor { name, x: x * 1000, y: y * 1000 } }
+
+// Latin, Cyrillic and Greek letters. Cyrillic о and Greek ο borrow the Latin o, the accented
+// letters share one acute, and T is kerned against the round letters c, e and o.
+pub fn sample_font() -> Font {
+  var result = Font {}
+  for letter in "Tacdefnoqtxдмнτ,".chars { result.glyphs["{letter}"] = drawn("{letter}") }
+  for name in ["e", "o", "q"] { result.glyphs[name].anchors = [anchor("top", 250, 500)] }
+  result.glyphs["acute"] = Glyph {
+    ..drawn("\u{301}", 100),
+    width: 0,
+    anchors: [anchor("_top", 50, 0), anchor("top", 50, 150)],
+  }
+
+  result.glyphs["eacute"] = built("é", "e acute")
+  result.glyphs["oacute"] = built("ó", "o acute")
+  result.glyphs["o-cy"] = built("о", "o")
+  result.glyphs["omicron"] = built("ο", "o")
+  result.glyphs["omicrontonos"] = built("ό", "omicron acute")
+  result.groups["public.kern2.round"] = ["c", "e", "o"]
+  result.kerning[Pair { first: "T", second: "public.kern2.round" }] = -80_000
+  result
+}
+
+// Returns each file's path in the font's folder, and its text. Editors differ in how they write
+// numbers, name files and order entries, and `is_ornate` chooses between two of them.
+pub fn ufo_files(saved: Font, is_ornate: Bool = false) -> List<(Text, Text)> {
+  var files = List<(Text, Text)>(), listed = List<Text>()
+  for name, each_glyph in saved.glyphs {
+    file = if is_ornate { "{name}_.glif" } else { "{name}.glif" }
+    files.push(("glyphs/{file}", glif_text(name, each_glyph, is_ornate)))
+    listed.push("<key>{name}</key><string>{file}</string>")
+  }
+
+  groups = saved.groups.map((name, members) => {
+    "<key>{name}</key><array>{members.map(member => "<string>{member}</string>").join("")}</array>"
+  })
+
+  kerning = saved.kerning.keys().group_by(pair => copy pair.first).map((first, pairs) => {
+    amounts = pairs.map(pair => {
+      "<key>{pair.second}</key><real>{number(saved.kerning[pair], is_ornate)}</real>"
+    })
+
+    "<key>{first}</key><dict>{amounts.join("")}</dict>"
+  })
+
+  for (file, entries) in [
+    ("glyphs/contents.plist", listed),
+    ("groups.plist", groups),
+    ("kerning.plist", kerning),
+  ] {
+    files.push((file, "<plist><dict>{joined(entries, is_ornate)}</dict></plist>"))
+  }
+
+  files
+}
+
+fn glif_text(name: Str, saved: Glyph, is_ornate: Bool) -> Text {
+  var items = List<Text>(), outline = List<Text>()
+  for contour in saved.contours {
+    points = contour.map(point => {
+      "<point {place(point.x, point.y, is_ornate)} type='{point.kind.name}'/>"
+    })
+
+    start = if is_ornate { 1 } else { 0 }
+    outline.push("<contour>{(points[start..] + points[..start]).join("")}</contour>")
+  }
+
+  for part in saved.parts {
+    outline.push("<component base='{part.base}' xOffset='{number(part.x, is_ornate)}'/>")
+  }
+
+  items.push("<advance width='{number(saved.width, is_ornate)}'/>")
+  for character in saved.characters { items.push("<unicode hex='{Int(character).hex(4)}'/>") }
+  for point in saved.anchors {
+    items.push("<anchor name='{point.name}' {place(point.x, point.y, is_ornate)}/>")
+  }
+
+  items.push("<outline>{joined(outline, is_ornate)}</outline>")
+  "<glyph name='{name}' format='2'>{joined(items, is_ornate)}</glyph>"
+}
+
+fn number(length: Int, is_ornate: Bool) -> Text {
+  units = F64(length) / 1000.0
+  if is_ornate { units.to_fixed(6) } else { "{units}" }
+}
+
+fn place(x: Int, y: Int, is_ornate: Bool) -> Text {
+  "x='{number(x, is_ornate)}' y='{number(y, is_ornate)}'"
+}
+
+fn joined(items: [Text], is_ornate: Bool) -> Text {
+  if is_ornate { items.reversed().join("\n  ") } else { items.join("") }
+}
