@@ -3,10 +3,12 @@
 // A distance in thousandths of a font unit. Whole numbers make 10, 10.0 and 10.0000001 the same.
 pub type Length = Int
 pub const per_unit = 1000
+pub fn units(length: Length) -> F64 { F64(length) / F64(per_unit) }
 
 // A scale factor in millionths.
 pub type Factor = Int
 pub const unscaled = 1_000_000
+pub fn ratio(factor: Factor) -> F64 { F64(factor) / F64(unscaled) }
 
 pub type PointKind = move | line | offcurve | curve | qcurve
 pub data Point { x: Length, y: Length, kind: PointKind }
@@ -41,6 +43,8 @@ Part is Ordered
 Anchor is Ordered
 
 fn Point.sort_key(self) -> (Length, Length, Int) { (@x, @y, Int(@kind)) }
+
+pub fn Glyph.borrows(self, base: Str) -> Bool { @parts.any(part => part.base == base) }
 
 // Puts everything whose order doesn't show into one fixed order, so that `==` compares shapes.
 pub fn Glyph.normalize(edit self) {

@@ -1,9 +1,15 @@
 // Something wrong that the designer should hear of, and that doesn't stop a proof.
 
-pub type Problem = unreadable(file: Text, why: Text)
+pub type Problem =
+  | unreadable(file: Text, why: Text)
+  | missing_part(glyph: Text, base: Text)
+  | circular(glyphs: List<Text>)
 
 pub fn Problem.describe(self) -> Text {
   match self {
     :unreadable(file, why) => "can't read {file}: {why}"
+    :missing_part(name, base) => "missing part: {name} borrows {base}, which isn't in the font"
+    :circular([name]) => "circular borrowing: {name} borrows itself"
+    :circular(names) => "circular borrowing: {names.join(", ")} borrow from each other"
   }
 }

@@ -1,0 +1,89 @@
+// Puts each glyph together from what it borrows. A part that's missing, or that leads back to the
+// glyph itself, is reported and left out, so every glyph can still be drawn and used in words.
+import graph
+import ./font { Font }
+import ./glyph { Glyph, Part, ratio, units }
+import ./problem { Problem }
+
+// A position, in font units.
+pub data Spot { x: F64, y: F64 }
+
+pub data Assembled {
+  parts: List<Part> = [],            // those that can be drawn
+  anchors: Map<Text, Spot> = Map(),  // its own attachment points, and those it borrows
+  is_incomplete: Bool = false,       // a part was left out, here or further down
+}
+
+pub data Assembly { glyphs: Map<Text, Assembled>, problems: List<Problem> }
+
+pub fn assemble(typeface: Font) -> Assembly {
+  var edges = List<(Text, Text)>(), problems = List<Problem>()
+  for name, drawn in typeface.glyphs {
+    for base in Set.of(drawn.parts.map(part => copy part.base)) {
+      if typeface.glyphs.has(base) {
+        edges.push((name, base))
+      } else {
+        problems.push(:missing_part(name, base))
+      }
+    }
+  }
+
+  // Each circle comes after all that it borrows. A glyph on no circle is alone in its list.
+  var glyphs = Map<Text, Assembled>()
+  for circle in graph.strongly_connected_components(typeface.glyphs.keys(), edges) {
+    if circle.size > 1 or typeface.glyphs[circle[0]].borrows(circle[0]) {
+      problems.push(:circular(circle.sorted()))
+    }
+
+    // None is added until all are assembled, so that none finds another of its circle.
+    members = circle.map(name => assemble_one(typeface.glyphs[name], glyphs))
+    for at, member in take members { glyphs[circle[at]] = member }
+  }
+
+  Assembly { glyphs, problems }
+}
+
+fn assemble_one(drawn: Glyph, ready: Map<Text, Assembled>) -> Assembled {
+  var whole = Assembled {}, is_all_marks = drawn.contours.is_empty()
+  for part in drawn.parts {
+    base = ready.get(part.base) else {
+      whole.is_incomplete = true
+      continue
+    }
+
+    whole.parts.push(part)
+    if base.is_incomplete { whole.is_incomplete = true }
+    if not base.can_attach() { is_all_marks = false }
+    for name, spot in base.anchors { whole.borrow_anchor(name, transformed(spot, part)) }
+  }
+
+  // An accent's "_top" doesn't make the accented letter an accent.
+  if not is_all_marks { whole.anchors.retain((name, _) => not is_mark_anchor(name)) }
+  for own in drawn.anchors {
+    whole.anchors[own.name] = Spot { x: units(own.x), y: units(own.y) }
+  }
+
+  whole
+}
+
+// If several parts offer the same point, marks have to stack: the next one goes on the point that's
+// farthest from the baseline, and a stack of them attaches by the nearest.
+fn Assembled.borrow_anchor(edit self, name: Str, offered: Spot) {
+  if @anchors.get(name) is some(held) {
+    is_farther = offered.y.abs() > held.y.abs()
+    if is_farther == is_mark_anchor(name) { return }
+  }
+
+  @anchors[name] = offered
+}
+
+pub fn Assembled.can_attach(self) -> Bool { @anchors.any((name, _) => is_mark_anchor(name)) }
+
+fn is_mark_anchor(name: Str) -> Bool { name.starts_with("_") }
+
+fn transformed(spot: Spot, part: Part) -> Spot {
+  Spot {
+    x: ratio(part.x_scale) * spot.x + ratio(part.yx_scale) * spot.y + units(part.x),
+    y: ratio(part.xy_scale) * spot.x + ratio(part.y_scale) * spot.y + units(part.y),
+  }
+}
