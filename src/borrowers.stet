@@ -6,21 +6,45 @@ import ./glyph { Part }
 // that the search began with is its own origin, at no steps.
 pub data Trail { through: Text, origin: Text, steps: Size }
 
-pub spec fn is_built_from(typeface: Font, name: Str, base: Str) -> Bool {
+spec fn is_built_from(typeface: Font, name: Str, base: Str) -> Bool {
   typeface.glyphs.get(name) is some(drawn) and any part in drawn.parts { part.base == base }
+}
+
+// Each glyph of the chain borrows the one before it.
+pub spec fn is_chain(typeface: Font, chain: [Text]) -> Bool {
+  chain.size > 0 and every at in 1..chain.size { is_built_from(typeface, chain[at], chain[at - 1]) }
+}
+
+spec fn is_closed(typeface: Font, reached: Map<Text, Trail>) -> Bool {
+  every name: Text, base: Text {
+    if reached.has(base) and is_built_from(typeface, name, base) { reached.has(name) }
+  }
+}
+
+proof fn follow_chain(typeface: Font, reached: Map<Text, Trail>, chain: [Text], at: Int) {
+  claim if is_closed(typeface, reached)
+      and is_chain(typeface, chain)
+      and reached.has(chain[0])
+      and 0 <= at < chain.size {
+    reached.has(chain[at])
+  }
+
+  if at > 0 { follow_chain(typeface, reached, chain, at - 1) }
 }
 
 // Returns `starts` and every glyph that's built from one of them, nearest first. A start needn't be
 // in the font, and circles do no harm.
 pub fn spread(typeface: Font, starts: [Text]) -> Map<Text, Trail> {
   // Nothing is missed.
-  claim every start in starts { result.has(start) }
-  claim every name: Text, base: Text {
-    if result.has(base) and is_built_from(typeface, name, base) { result.has(name) }
+  claim every chain: List<Text> {
+    if is_chain(typeface, chain) and starts.has(chain[0]) { result.has(chain[chain.size - 1]) }
+  } by {
+    follow_chain(typeface, result, chain, chain.size - 1)
   }
 
   // Nothing else is included, since each trail leads back to a start.
   claim every name, trail in result { leads_back(typeface, starts, result, name, trail) }
+  claim if starts.is_empty() { result.is_empty() }
 
   users = users_by_base(typeface)
   var reached = Map<Text, Trail>(), queue = List<Text>()
@@ -35,6 +59,7 @@ pub fn spread(typeface: Font, starts: [Text]) -> Map<Text, Trail> {
 
   var done = 0
   while done < queue.size {
+    invariant if starts.is_empty() { reached.is_empty() }
     invariant every start in starts { reached.has(start) }
     invariant every name: Text { reached.has(name) == queue.has(name) }
     invariant every name, trail in reached { leads_back(typeface, starts, reached, name, trail) }
@@ -50,6 +75,7 @@ pub fn spread(typeface: Font, starts: [Text]) -> Map<Text, Trail> {
     done += 1
   }
 
+  prove is_closed(typeface, reached)
   reached
 }
 

@@ -15,8 +15,26 @@ pub table Edit | label: Str                  | is_borrowed: Bool | is_shape: Boo
   characters   | "characters changed"        | false             | false
 }
 
-pub fn edits_of(name: Str, before: Font, after: Font) -> List<Edit> {
+// The glyph has appeared or gone, or has another outline, other parts or another width.
+pub spec fn is_reshaped(before: Font, after: Font, name: Str) -> Bool {
+  was = before.glyphs.get(name) else return after.glyphs.has(name)
+  now = after.glyphs.get(name) else return true
+  was.contours != now.contours or was.parts != now.parts or was.width != now.width
+}
+
+pub spec fn has_other_anchors(before: Font, after: Font, name: Str) -> Bool {
+  before.glyphs.get(name) is some(was)
+    and after.glyphs.get(name) is some(now)
+    and was.anchors != now.anchors
+}
+
+fn edits_of(name: Str, before: Font, after: Font) -> List<Edit> {
   claim result.is_empty() == (before.glyphs.get(name) == after.glyphs.get(name))
+  claim if is_reshaped(before, after, name) {
+    result.any(kind => kind.is_shape and kind.is_borrowed)
+  }
+
+  claim if has_other_anchors(before, after, name) { result.any(kind => kind.is_borrowed) }
 
   was = before.glyphs.get(name) else return if after.glyphs.has(name) { [:added] } else { [] }
   now = after.glyphs.get(name) else return [:removed]
@@ -25,6 +43,10 @@ pub fn edits_of(name: Str, before: Font, after: Font) -> List<Edit> {
 
 fn differences(was: Glyph, now: Glyph) -> List<Edit> {
   claim result.is_empty() == (was == now)
+  claim result.has(:outline) == (was.contours != now.contours)
+  claim result.has(:parts) == (was.parts != now.parts)
+  claim result.has(:width) == (was.width != now.width)
+  claim result.has(:anchors) == (was.anchors != now.anchors)
 
   var edits = List<Edit>()
   if was.contours != now.contours { edits.push(:outline) }
@@ -41,7 +63,13 @@ pub fn edited_glyphs(before: Font, after: Font) -> Map<Text, List<Edit>> {
     result.has(name) == (before.glyphs.get(name) != after.glyphs.get(name))
   }
 
-  claim every name, edits in result { edits == edits_of(name, before, after) }
+  claim every name, edits in result {
+    if is_reshaped(before, after, name) { edits.any(kind => kind.is_shape and kind.is_borrowed) }
+  }
+
+  claim every name, edits in result {
+    if has_other_anchors(before, after, name) { edits.any(kind => kind.is_borrowed) }
+  }
 
   var edited = Map<Text, List<Edit>>()
   for name in after.glyphs.keys() + before.glyphs.keys() {
@@ -54,6 +82,7 @@ pub fn edited_glyphs(before: Font, after: Font) -> Map<Text, List<Edit>> {
 
 // Returns the kerning pairs that were added, removed or given another amount.
 pub fn edited_pairs(before: Font, after: Font) -> List<Pair> {
+  claim if before.kerning == after.kerning { result.is_empty() }
   claim every pair: Pair {
     result.has(pair) == (before.kerning.get(pair) != after.kerning.get(pair))
   }
