@@ -1,0 +1,152 @@
+// Sets a word in one version of a font: finds its glyphs, kerns them and attaches its marks.
+import unicode { Script }
+import ./assembly { Assembled, Spot }
+import ./font { Pair }
+import ./glyph { Glyph, units }
+import ./impact { Subject, Version }
+
+pub type Typesetter {
+  pub readonly version: read Version,
+  by_character: Map<Char, Text>,
+  first_groups: Map<Text, Text>,
+  second_groups: Map<Text, Text>,
+  marks: Set<Text>,
+}
+
+pub data Placed { glyph: Text, at: Spot }
+
+// `uses` has the kerning pairs and attachment points that decided the places.
+pub data Line { placed: List<Placed> = [], width: F64 = 0.0, uses: List<Subject> = [] }
+
+pub fn Typesetter.new(version: Version) -> Typesetter {
+  var by_character = Map<Char, Text>(), marks = Set<Text>()
+  for name, drawn in version.font.glyphs {
+    for character in drawn.characters { _ = by_character.get_or_insert(character, name) }
+    if is_mark(drawn, version.assembly.glyphs[name]) { marks.add(name) }
+  }
+
+  Typesetter {
+    version,
+    by_character,
+    first_groups: version.font.group_of_each(:first),
+    second_groups: version.font.group_of_each(:second),
+    marks,
+  }
+}
+
+// A spacing accent may have a "_top" too, so the character decides if there is one.
+fn is_mark(drawn: Glyph, whole: Assembled) -> Bool {
+  if drawn.characters.is_empty() { return whole.can_attach() }
+  drawn.characters.any(c => unicode.category(c) is :nonspacing_mark | :enclosing_mark)
+}
+
+pub fn Typesetter.is_mark(self, name: Str) -> Bool { @marks.has(name) }
+
+// A word such as /T/a.sc/b.sc names its glyphs, as in a font editor.
+pub fn glyph_names(word: Str) -> List<Str>? {
+  names = try word.strip_prefix("/")
+  if names.is_empty() { none } else { names.split('/').list() }
+}
+
+// Returns the word's glyphs, or none if the font lacks any of them.
+pub fn Typesetter.spell(self, word: Str) -> List<Text>? {
+  if glyph_names(word) is some(names) {
+    if not names.all(name => @version.font.glyphs.has(name)) { return none }
+    return names.map(name => copy name)
+  }
+
+  @spell_characters(word) else @spell_characters(unicode.nfc(word))
+}
+
+// Like a text engine, this uses an accented glyph where the font has one, and otherwise a letter
+// and a mark, however the word was typed.
+fn Typesetter.spell_characters(self, word: Str) -> List<Text>? {
+  var characters = List<Char>()
+  for typed in word.chars {
+    if @by_character.has(typed) {
+      @push_composed(edit characters, typed)
+    } else if not unicode.is_default_ignorable(typed) {
+      for piece in unicode.nfd("{typed}").chars { @push_composed(edit characters, piece) }
+    }
+  }
+
+  var names = List<Text>()
+  for character in characters { names.push(try @by_character.get(character)) }
+  names
+}
+
+fn Typesetter.push_composed(self, edit characters: List<Char>, next: Char) {
+  if characters.last() is some(last)
+      and unicode.compose_chars(last, next) is some(both)
+      and @by_character.has(both) {
+    characters[characters.size - 1] = both
+  } else {
+    characters.push(next)
+  }
+}
+
+// `names` are what `spell` returned.
+pub fn Typesetter.set(self, names: [Text], script: Script) -> Line {
+  runs_leftward = is_right_to_left(script)
+  var line = Line {}, letter: Size? = none  // where the last glyph that isn't a mark is
+  for at, name in names {
+    if not @is_mark(name) {
+      if letter is some(previous) and @pair_for(names[previous], name) is some(pair) {
+        line.width += units(@version.font.kerning[pair])
+        line.uses.push(:pair(pair))
+      }
+
+      letter = at
+    } else if letter is some(base) and @attach(edit line, base, name) {
+      continue
+    }
+
+    advance = units(@version.font.glyphs[name].width)
+    x = if runs_leftward { -line.width - advance } else { line.width }
+    line.placed.push(Placed { glyph: name, at: Spot { x, y: 0.0 } })
+    line.width += advance
+  }
+
+  if runs_leftward {
+    for edit placed in line.placed { placed.at.x += line.width }
+  }
+
+  line
+}
+
+// Returns the kerning pair that applies. An exception for a glyph wins over its group's, in UFO's
+// order.
+fn Typesetter.pair_for(self, left: Str, right: Str) -> Pair? {
+  for first in [left, @first_groups.get(left) else left] {
+    for second in [right, @second_groups.get(right) else right] {
+      pair = Pair { first, second }
+      if @version.font.kerning.has(pair) { return pair }
+    }
+  }
+
+  none
+}
+
+// Puts a mark on the latest glyph that has a point for it, back as far as the letter at `base`.
+// Returns false if none has.
+fn Typesetter.attach(self, edit line: Line, base: Size, mark: Str) -> Bool {
+  for at in reverse base..line.placed.size {
+    holder = copy line.placed[at]
+    for own_name, own in @version.assembly.glyphs[mark].anchors {
+      name = own_name.strip_prefix("_") else continue
+      target = @version.assembly.glyphs[holder.glyph].anchors.get(name) else continue
+      spot = Spot { x: holder.at.x + target.x - own.x, y: holder.at.y + target.y - own.y }
+      line.placed.push(Placed { glyph: mark, at: spot })
+      line.uses.append([:attachment(holder.glyph, name), :attachment(mark, own_name)])
+      return true
+    }
+  }
+
+  false
+}
+
+// The living scripts that run from right to left.
+fn is_right_to_left(script: Script) -> Bool {
+  script is :arabic | :hebrew | :syriac | :thaana | :nko | :adlam | :mandaic | :samaritan
+    | :hanifi_rohingya | :mende_kikakui | :yezidi | :garay
+}

@@ -1,0 +1,72 @@
+import ./fixtures { built, drawn, sample_font }
+import ./font { Font }
+
+fn spelled(typeface: Font, word: Str) -> Text {
+  version = Version.of(typeface)
+  (Typesetter.new(version).spell(word) else ["?"]).join(" ")
+}
+
+fn line_of(typeface: Font, word: Str, script: Script = :latin) -> Line {
+  version = Version.of(typeface)
+  setter = Typesetter.new(version)
+  setter.set(setter.spell(word) else panic("the font can spell it"), script)
+}
+
+fn places(line: Line) -> Text { line.placed.map(one => "{one.at.x},{one.at.y}").join(" ") }
+
+test "an accented letter uses its own glyph if there is one, however it's typed" {
+  expect spelled(sample_font(), each("café", "cafe\u{301}")) == "c a f eacute"
+  expect spelled(sample_font(), each("á", "a\u{301}")) == "a acute"
+}
+
+test "a letter with two accents is found without the letter that has one" {
+  var typeface = Font {}
+  typeface.glyphs["both"] = drawn("ệ")
+  expect spelled(typeface, "e\u{302}\u{323}") == "both"
+}
+
+test "a character that Unicode would replace keeps its own glyph" {
+  var typeface = Font {}
+  typeface.glyphs["Omega"] = drawn("\u{3a9}")
+  typeface.glyphs["Ohm"] = drawn("\u{2126}")
+  expect spelled(typeface, "\u{2126}\u{3a9}") == "Ohm Omega"
+}
+
+test "a word needs all of its glyphs, but not its invisible characters" {
+  expect spelled(sample_font(), each("zoo", "/T/nothing", "/", "/T/")) == "?"
+  expect spelled(sample_font(), "of\u{200c}f") == "o f f"
+  expect spelled(sample_font(), "/T/o-cy") == "T o-cy"
+}
+
+test "kerning goes by groups, and an exception wins" {
+  var typeface = sample_font()
+  typeface.kerning[Pair { first: "T", second: "e" }] = -10_000
+  line = line_of(typeface, "ToTeTa")
+  expect places(line) == "0,0 420,0 920,0 1410,0 1910,0 2410,0" and line.width == 2910.0
+  expect line.uses == [
+    :pair(Pair { first: "T", second: "public.kern2.round" }),
+    :pair(Pair { first: "T", second: "e" }),
+  ]
+}
+
+test "marks attach to the letter, and then to each other" {
+  line = line_of(sample_font(), "aq\u{301}\u{301}a")
+  expect places(line) == "0,0 500,0 700,500 700,650 1000,0"
+  expect line.uses.first_items(2) == [:attachment("q", "top"), :attachment("acute", "_top")]
+}
+
+test "a mark attaches to a borrowed point, and not to an earlier letter's" {
+  expect places(line_of(sample_font(), "о\u{301}")) == "0,0 200,500"
+  expect line_of(sample_font(), "qx\u{301}").uses == []
+  expect line_of(sample_font(), "\u{301}").uses == []
+}
+
+test "a spacing accent that borrows a mark isn't a mark" {
+  var typeface = sample_font()
+  typeface.glyphs["spacing"] = built("´", "acute")
+  expect places(line_of(typeface, "q´")) == "0,0 500,0"
+}
+
+test "a right-to-left word begins at the right" {
+  expect places(line_of(sample_font(), "Toq\u{301}", :hebrew)) == "920,0 500,0 0,0 200,500"
+}
