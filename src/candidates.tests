@@ -1,0 +1,45 @@
+import ./fixtures { built, drawn, sample_font }
+import ./font { Font, Pair }
+
+// Lists each script's words, with the numbers of the subjects that they show.
+fn offers(words: Str, subjects: [Subject], after: Font = sample_font()) -> Text {
+  found = find(
+    words.words().map(word => copy word),
+    subjects,
+    Version.of(sample_font()),
+    Version.of(after),
+  )
+  found
+    .map((script, all) => "{script.name}: {all.map(one => "{one.word}{one.shows}").join(" ")}")
+    .join("; ")
+}
+
+test "words are sorted into scripts, without those that show nothing or can't be set" {
+  expect offers("ode fat дом, zoo toe,", [:glyph("o"), :glyph("o-cy"), :glyph(",")])
+    == "latin: ode[0] toe,[0, 2]; cyrillic: дом,[1, 2]"
+}
+
+test "an accent or an untyped part is shown inside a letter, and a letter isn't" {
+  var typeface = sample_font()
+  typeface.glyphs["_stem"] = drawn("")
+  typeface.glyphs["e"] = built("e", "_stem")
+  expect offers("café", [:glyph("e"), :glyph("acute"), :glyph("_stem")], typeface)
+    == "latin: café[1, 2]"
+}
+
+test "an attachment point needs a mark on it" {
+  expect offers("q aq\u{301} a\u{301}q", [:attachment("q", "top")]) == "latin: aq\u{301}[0]"
+}
+
+test "a kerning pair needs a word that it applies to, or that it applied to before its removal" {
+  var typeface = sample_font()
+  if each(false, true) { typeface.kerning.clear() }
+  pair = Pair { first: "T", second: "public.kern2.round" }
+  expect offers("oT Tao Toe", [:pair(pair)], typeface) == "latin: Toe[0]"
+}
+
+test "a word with a broken glyph is the last resort" {
+  var typeface = sample_font()
+  typeface.glyphs["a"] = built("a", "a")
+  expect offers("ax ox", [:glyph("x")], typeface) == "latin: ox[0] ax[0]"
+}

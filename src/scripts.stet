@@ -1,0 +1,54 @@
+// Decides which script's proof a word or a glyph belongs in. Digits, punctuation and most accents
+// have no script of their own, and are `common`.
+import unicode { Script }
+import ./font { Font }
+import ./impact { Subject }
+import ./typesetter
+
+// A word goes by the first of its characters that has a script.
+pub fn of_word(word: Str, typeface: Font) -> Script {
+  found = if typesetter.glyph_names(word) is some(names) {
+    names.filter_map(name => of_glyph(name, typeface)).first()
+  } else {
+    first_script(word.char_list())
+  }
+
+  found else :common
+}
+
+// `before` is for glyphs and groups that are gone.
+pub fn of_subject(subject: Subject, before: Font, after: Font) -> Script {
+  of_subject_in(subject, after) else of_subject_in(subject, before) else :common
+}
+
+fn of_subject_in(subject: Subject, typeface: Font) -> Script? {
+  match subject {
+    :glyph(name) | :attachment(name, _) => of_glyph(name, typeface)
+    :pair(pair) => of_side(pair.first, typeface) else of_side(pair.second, typeface)
+  }
+}
+
+fn of_side(side: Str, typeface: Font) -> Script? {
+  members = typeface.groups.get(side) else return of_glyph(side, typeface)
+  members.filter_map(name => of_glyph(name, typeface)).first()
+}
+
+// An alternate such as a.sc, or a ligature such as f_i, goes by the glyph that its name begins
+// with.
+fn of_glyph(name: Str, typeface: Font) -> Script? {
+  for source in [name, name.cut('.').0, name.cut('.').0.cut('_').0] {
+    drawn = typeface.glyphs.get(source) else continue
+    if first_script(drawn.characters) is some(script) { return script }
+  }
+
+  none
+}
+
+fn first_script(characters: [Char]) -> Script? {
+  for character in characters {
+    script = unicode.script(character)
+    if script is not :common | :inherited | :unknown { return script }
+  }
+
+  none
+}
