@@ -28,7 +28,7 @@ pub spec fn has_other_anchors(before: Font, after: Font, name: Str) -> Bool {
     and was.anchors != now.anchors
 }
 
-fn edits_of(name: Str, before: Font, after: Font) -> List<Edit> {
+pub fn edits_of(name: Str, before: Font, after: Font) -> List<Edit> {
   claim result.is_empty() == (before.glyphs.get(name) == after.glyphs.get(name))
   claim if is_reshaped(before, after, name) {
     result.any(kind => kind.is_shape and kind.is_borrowed)
