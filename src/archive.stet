@@ -1,0 +1,94 @@
+// The folder of proofs. Each proof is a numbered folder in it, and the baseline is the version of
+// the font that the latest proof showed, which the next save is compared with.
+//
+// A proof is written as a hidden draft, then the baseline is saved with the proof's number, and
+// then the draft is renamed. Saving the baseline is the step that decides: after a crash, a draft
+// with the baseline's number is finished and any other is thrown away. So each change gets one
+// proof.
+import bytes { Bytes }
+import error
+import io
+import ./font { Font }
+
+const draft_prefix = ".draft-"
+
+data Baseline { font: Font, proof_number: Size }
+Baseline is Bytes { is_saved = true }
+
+pub type Archive { folder: Path, baseline: Baseline?, _lock: io.Lock }
+
+pub fn open(folder: Path) -> Archive {
+  io.make_folders(folder)
+  lock = io.lock("{folder}/", 0s) catch io.Error { reason: :busy, .. } {
+    fail error.other("another letterproof is using {folder.display()}")
+  }
+
+  baseline = load(folder)
+  for name in io.list_names(folder) {
+    number = (name.strip_prefix(draft_prefix) else continue).to_int() else continue
+    if number == baseline?.proof_number {
+      reveal_draft(folder, number)
+    } else {
+      io.remove_tree("{folder}/{name}")
+    }
+  }
+
+  Archive { folder, baseline, _lock: lock }
+}
+
+fn load(folder: Path) -> Baseline? {
+  file: Path = "{folder}/.baseline"
+  saved = io.read(file) catch io.Error { reason: :missing, .. } { return none }
+  bytes.try_decode<Baseline>(saved) else fail error.other(
+    "{file.display()} is damaged. Remove it to start again from the font as it is"
+  )
+}
+
+// Returns none until `start_from` has been called for this folder.
+pub fn Archive.last_font(self) -> read Font? { @baseline?.font }
+
+pub fn Archive.start_from(edit self, first: Font) {
+  @save(Baseline { font: first, proof_number: 0 })
+}
+
+// Makes the next proof from the names and texts that `files_for` returns for its number, and makes
+// `shown` the baseline. Returns the proof's folder.
+pub fn Archive.publish(edit self, shown: Font, files_for: fn(Int) -> List<(Text, Text)>) -> Path {
+  io.make_folders(@folder)  // Someone may have cleared out the old proofs.
+  number = @next_number()
+  draft = draft_folder(@folder, number)
+  io.make_folders(draft)
+  for (name, text) in files_for(number) { io.save("{draft}/{name}", text) }
+
+  @save(Baseline { font: shown, proof_number: number })
+  reveal_draft(@folder, number)
+  proof_folder(@folder, number)
+}
+
+// The baseline remembers proofs that were removed, and the folder those of a removed baseline.
+fn Archive.next_number(self) -> Size {
+  var last: Size = @baseline?.proof_number else 0
+  for name in io.list_names(@folder) {
+    if name.parse_digits(10) is some(digits) and u32.of(digits) is some(number) {
+      last = max(last, Size(number))
+    }
+  }
+
+  last + 1
+}
+
+fn Archive.save(edit self, take baseline: Baseline) {
+  io.save("{@folder}/.baseline", bytes.encode(baseline))
+  @baseline = baseline
+}
+
+fn reveal_draft(folder: Path, number: Int) {
+  io.rename(draft_folder(folder, number), proof_folder(folder, number))
+}
+
+fn draft_folder(folder: Path, number: Int) -> Path {
+  name = "{draft_prefix}{number}"
+  "{folder}/{name}"
+}
+
+fn proof_folder(folder: Path, number: Int) -> Path { "{folder}/{number.zero_pad(4)}" }
