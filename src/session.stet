@@ -1,0 +1,76 @@
+// Turns each version of the font into a proof, if it has real changes.
+import io
+import printf
+import ./archive { Archive }
+import ./font { Font }
+import ./impact { Version }
+import ./problem { Problem }
+import ./report { Report }
+import ./sheets
+import ./ufo { Reading }
+import ./word_lists
+
+pub type Session {
+  proofs: Archive,
+  lists: List<Path>,
+  // those of the latest review, which have been reported
+  pub readonly problems: List<Problem> = [],
+}
+
+pub fn Session.new(take proofs: Archive, take lists: List<Path>) -> Session {
+  Session { proofs, lists }
+}
+
+pub fn Session.read_font(self, folder: Path) -> Reading {
+  if @proofs.last_font() is some(last) { ufo.read(folder, last) } else { ufo.read(folder, Font {}) }
+}
+
+pub fn Session.review(edit self, take reading: Reading) {
+  Reading { font: saved, damage } = take reading
+  after = Version.of(saved)
+  @announce(damage + after.assembly.problems)
+
+  if @proofs.last_font() is some(last) {
+    @make_proof(Version.of(last), after)
+  } else {
+    @proofs.start_from(after.font)
+    say(
+      "recorded {after.font.glyphs.size.with_noun("glyph", "glyphs")} to compare later saves with"
+    )
+  }
+}
+
+fn Session.make_proof(edit self, before: Version, after: Version) {
+  claim if before.font == after.font { Archive.publish never called }
+
+  consequences = impact.consequences(before, after)
+  if consequences.is_empty() { return say("no real changes") }
+
+  // The lists are read each time, so the designers can add words without a restart.
+  words = word_lists.read(@lists)
+  @announce(@problems + words.problems)
+  planned = sheets.plan(consequences, words.all, before, after)
+  problems = copy @problems
+  folder = @proofs.publish(after.font, number => {
+    whole = Report { number, before, after, consequences, problems }
+    planned.map(sheet => ("{sheet.script.name}.txt", whole.text(sheet)))
+  })
+
+  for sheet in planned {
+    say("{folder.display()}/{sheet.script.name}.txt: {report.tally(sheet)}")
+  }
+}
+
+// Reports each problem when it appears, and not again at every save.
+pub fn Session.announce(edit self, take problems: List<Problem>) {
+  known = Set.of(@problems)
+  for found in problems {
+    if not known.has(found) {
+      io.print_error(printf.replace_control_chars(found.describe()))
+    }
+  }
+
+  @problems = problems
+}
+
+fn say(line: Str) { io.write_stdout("{printf.replace_control_chars(line)}\n") }

@@ -1,0 +1,24 @@
+import system { FakeDisk }
+
+with Fs, Disk, FileInfo, FileControl = FakeDisk.new()
+
+test "reads files and folders in order, without comments" {
+  Fs.files["extra.list"] = "\u{feff}# Ann's words\r\none  two\r\n\r\n\tC#".bytes
+  Fs.files["lists/b.txt"] = "дом".bytes
+  Fs.files["lists/a.txt"] = "café\n".bytes
+  Fs.files["lists/notes.pdf"] = "skipped".bytes
+  expect read(["extra.list", "lists"]) == Words { all: ["one", "two", "C#", "café", "дом"] }
+}
+
+test "a list that can't be read is reported, and the rest are used" {
+  Fs.files["lists/a.txt"] = [0xff]
+  Fs.files["lists/b.txt"] = "word".bytes
+  Fs.files["pictures/a.png"] = []
+  words = read(["gone", "lists", "pictures"])
+  expect words.all == ["word"]
+  expect words.problems.map(Problem.describe) == [
+    "can't read gone: no such file or folder",
+    "can't read lists/a.txt: it isn't UTF-8 text",
+    "can't read pictures: it has no .txt files",
+  ]
+}
