@@ -40,12 +40,13 @@ test "an edit gets a sheet for each script, once" with scenarios {
   with_baseline(() => {
     save(widened(["o"]))
     expect run_command(once).stdout == """
-      proofs/0001/cyrillic.txt: 1 word for 1 consequence, and 0 with no sample word
-      proofs/0001/greek.txt: 1 word for 1 consequence, and 1 with no sample word
-      proofs/0001/latin.txt: 2 words for 4 consequences, and 0 with no sample word
+      proofs/0001/cyrillic.html: 1 word for 1 consequence, and 0 with no sample word
+      proofs/0001/greek.html: 1 word for 1 consequence, and 1 with no sample word
+      proofs/0001/latin.html: 2 words for 4 consequences, and 0 with no sample word
 
       """
     expect proof_has("0001/cyrillic.txt", "дом\n  o-cy (о): borrows o (width changed)\n")
+    expect proof_has("0001/cyrillic.html", "<h2>дом</h2><svg")
     expect run_command(once) == unchanged
   })
 }

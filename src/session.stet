@@ -4,6 +4,7 @@ import printf
 import ./archive { Archive }
 import ./font { Font }
 import ./impact { Version }
+import ./page
 import ./problem { Problem }
 import ./report { Report }
 import ./sheets
@@ -54,10 +55,11 @@ fn Session.make_proof(edit self, before: Version, after: Version) {
   folder = @proofs.publish(after.font, number => {
     whole = Report { number, before, after, consequences, problems }
     planned.map(sheet => ("{sheet.script.name}.txt", whole.text(sheet)))
+      + planned.map(sheet => ("{sheet.script.name}.html", page.draw(whole, sheet).into_text()))
   })
 
   for sheet in planned {
-    say("{folder.display()}/{sheet.script.name}.txt: {report.tally(sheet)}")
+    say("{folder.display()}/{sheet.script.name}.html: {report.tally(sheet)}")
   }
 }
 

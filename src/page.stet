@@ -1,0 +1,107 @@
+// Draws a sheet as a web page that needs no other file. The words are drawn from the font's own
+// outlines, as they are now and as they were.
+import markup
+import unicode { Script }
+import ./glyph { Part, ratio, units }
+import ./impact { Subject, Version }
+import ./outline
+import ./problem { Problem }
+import ./report { Report }
+import ./sheets { Sheet }
+import ./typesetter { Typesetter }
+
+const style: Html = embed "style.html"
+
+pub fn draw(whole: Report, sheet: Sheet) -> Html {
+  affected = Set.of(whole.consequences.map(consequence => consequence.subject))
+  var now = Pen.new(:after, whole.after), was = Pen.new(:before, whole.before)
+  var sections = List<Html>()
+  for sample in sheet.samples {
+    pictures = Html.join([
+      now.draw(sample.word, sheet.script, affected),
+      was.draw(sample.word, sheet.script, affected),
+    ])
+    sections.push(section(sample.word, pictures, sample.reasons.map(thing => whole.reason(thing))))
+  }
+
+  sections.push(section("No sample word", "", sheet.unsampled.map(thing => whole.reason(thing))))
+  sections.push(section("Problems", "", whole.problems.map(Problem.describe)))
+  title = whole.title(sheet.script)
+  """
+    <!doctype html>
+    <meta charset="utf-8">
+    <title>{title}</title>
+    {style}
+    <svg class="parts" width="0" height="0"><defs>{now.definitions()}{was.definitions()}</defs></svg>
+    <h1>{title}</h1>
+    <p>{report.tally(sheet)}. Affected glyphs are red, and the previous version is gray.</p>
+    {sections}
+    """
+}
+
+fn section(heading: Str, pictures: Html, items: [Text]) -> Html {
+  if items.is_empty() { return "" }
+
+  var list = List<Html>()
+  for item in items { list.push("<li>{item}</li>") }
+  "<section><h2>{heading}</h2>{pictures}<ul>{list}</ul></section>\n"
+}
+
+type Age = before | after
+
+// Draws words in one version of the font. Each glyph is defined once, and refers to its parts as
+// the font does, so a page doesn't grow with how often or how deeply a part is borrowed.
+type Pen {
+  age: Age,
+  setter: Typesetter,
+  numbers: Map<Text, Size> = Map(),
+  used: List<Text> = [],  // the glyphs that need a definition, in the order of their numbers
+}
+
+fn Pen.new(age: Age, version: Version) -> Pen { Pen { age, setter: Typesetter.new(version) } }
+
+// Draws nothing if this version lacks one of the word's glyphs.
+fn Pen.draw(edit self, word: Str, script: Script, affected: Set<Subject>) -> Html {
+  line = @setter.set(@setter.spell(word) else return "", script)
+  var glyphs = List<Html>()
+  for placed in line.placed {
+    class = if affected.has(:glyph(placed.glyph)) { "affected" } else { "plain" }
+    number = @number_of(placed.glyph)
+    glyphs.push(
+      "<use class='{class}' href='#{@age}-{number}' x='{placed.at.x}' y='{placed.at.y}'/>"
+    )
+  }
+
+  // This has room for accents and descenders, and anything larger spills over.
+  em = units(@setter.version.font.em)
+  view = "0 {(-1.05 * em).round()} {line.width.max_ignoring_nan(em / 2.0)} {(1.4 * em).round()}"
+  "<svg class='word {@age}' viewBox='{view}'><g transform='scale(1 -1)'>{glyphs}</g></svg>"
+}
+
+fn Pen.number_of(edit self, name: Str) -> Size {
+  number = @numbers.get_or_insert(name, @used.size)
+  if number == @used.size { @used.push(name) }
+  number
+}
+
+fn Pen.definitions(edit self) -> List<Html> {
+  var defined = List<Html>()
+  while defined.size < @used.size {
+    name = copy @used[defined.size]
+    var parts = List<Html>()
+    for part in copy @setter.version.assembly.glyphs[name].parts {
+      number = @number_of(part.base)
+      parts.push("<use href='#{@age}-{number}' transform='{matrix(part)}'/>")
+    }
+
+    path = outline.path_data(@setter.version.font.glyphs[name].contours)
+    defined.push("<g id='{@age}-{defined.size}'><path d='{path}'/>{parts}</g>\n")
+  }
+
+  defined
+}
+
+fn matrix(part: Part) -> Text {
+  scales = [part.x_scale, part.xy_scale, part.yx_scale, part.y_scale].map(scale => "{ratio(scale)}")
+  "matrix({scales.join(" ")} {units(part.x)} {units(part.y)})"
+}
