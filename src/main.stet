@@ -1,4 +1,4 @@
-// letterproof FONT --words PATH --out FOLDER
+// letterproof FONT --words PATH --out FOLDER [--once] [--settle DURATION]
 import cli
 import error
 import io
@@ -6,15 +6,19 @@ import system
 import ./archive
 import ./session { Session }
 import ./ufo
+import ./watcher { Watcher }
 
-// Makes a proof of the real changes in a UFO font since the last run.
+// Watches a UFO font, and makes a proof of the real changes in each save.
 data Options {
-  font: cli.File,    // the font's .ufo folder
-  words: WordLists,  // a word list, or a folder of .txt lists (may be repeated)
-  out: cli.File,     // where to keep the proofs
+  font: cli.File,          // the font's .ufo folder
+  words: WordLists,        // a word list, or a folder of .txt lists (may be repeated)
+  out: cli.File,           // where to keep the proofs
+  once: Bool,              // proof the changes since the last run, and exit
+  settle: Settle = 300ms,  // how long the folder has to be quiet after a save
 }
 
 type WordLists = List<cli.File> where it.size > 0, "is required"
+type Settle = Duration where it > 0s, "must be above zero"
 
 Options is cli.Cli {
   font as "FONT", words as "--words PATH", out as "--out FOLDER"
@@ -34,11 +38,16 @@ fn run(options: Options) -> u8 {
   check_paths(options)
   var current =
     Session.new(archive.open(options.out.path()), options.words.map(list => list.path()))
-  reading = current.read_font(options.font.path()) catch ufo.NoFont(e) {
+  var watching = Watcher.new(options.font.path(), options.settle)
+  if not options.once {
+    watching.run(edit current)
+    return 0
+  }
+
+  watching.review_when_settled(edit current) catch ufo.NoFont(e) {
     fail error.other(system.unquoted_line(e.problem.describe()))
   }
 
-  current.review(reading)
   if current.problems.is_empty() { 0 } else { 1 }
 }
 

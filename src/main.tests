@@ -1,9 +1,12 @@
 // These tests run the real main on a simulated machine. The scripts in test/ use a real one.
-import server/scenarios { CommandResult, read_file, run_command, write_file }
+import server/scenarios {
+  CommandResult, HostProcess, read_file, remove_file, run_command, start_command, wait, write_file,
+}
 import ./fixtures { built, drawn, sample_font, ufo_files }
 import ./font { Font }
 
-const once = "f.ufo --words words.txt --out proofs"
+const watch = "f.ufo --words words.txt --out proofs"
+const once = "{watch} --once"
 
 fn with_font(scene: fn()) {
   scenarios.run(main, autostart: false, () => {
@@ -105,7 +108,91 @@ table Mistake | arguments: Str                                | message: Str {
 test "a mistake in the command line exits with 2" with scenarios {
   mistake = each(Mistake.all)
   with_font(() => {
-    result = run_command(mistake.arguments)
+    result = run_command("{mistake.arguments} --once")
     expect result.exit_code == 2 and result.stderr.contains(mistake.message)
+  })
+}
+
+fn with_watcher(scene: fn(HostProcess)) {
+  with_baseline(() => {
+    watching = start_command(watch)
+    wait(1s)
+    scene(watching)
+    watching.signal(:term)
+  })
+}
+
+fn proofs_made(watching: HostProcess) -> Int { watching.stdout().count("latin.html") }
+
+test "each save with a real change gets a proof within a second" with scenarios {
+  with_watcher(watching => {
+    for (edited, expected) in [(widened(["x"]), 1), (widened(["x"]), 1), (widened(["x", "a"]), 2)] {
+      save(edited)
+      wait(1s)
+      expect proofs_made(watching) == expected
+    }
+
+    expect proof_has("0002/latin.txt", "a: width") and not proof_has("0002/latin.txt", "x: width")
+  })
+}
+
+test "a save that stalls at any file makes no proof and no complaint" with scenarios {
+  files = ufo_files(sample_font(), is_ornate: true).reversed()
+  stalled = each(0, 1, 2, 3, 10, files.size - 1)
+  with_watcher(watching => {
+    for (file, _) in ufo_files(sample_font()) { remove_file("f.ufo/{file}") }
+    for at, (file, text) in files.last_items(files.size - 2) + files.first_items(2) {
+      if at == stalled or at == files.size - 2 { wait(2s) }
+      write_file("f.ufo/{file}", text)
+    }
+
+    wait(10s)
+    expect proofs_made(watching) == 0 and watching.stderr() == ""
+  })
+}
+
+test "a lasting problem is reported once, and doesn't delay later proofs" with scenarios {
+  with_watcher(watching => {
+    write_file("f.ufo/glyphs/a.glif", "")
+    wait(5s)
+    save(widened(["x"]))
+    write_file("f.ufo/glyphs/a.glif", "")
+    wait(1s)
+    expect proofs_made(watching) == 1 and watching.stderr().lines().size == 1
+  })
+}
+
+test "the watcher outlasts a font that's unreadable for a long time" with scenarios {
+  with_watcher(watching => {
+    remove_file("f.ufo/glyphs/contents.plist")
+    wait(1m)
+    expect watching.stderr() == "can't read glyphs/contents.plist: it's missing\n"
+    save(widened(["x"]))
+    wait(1s)
+    expect proofs_made(watching) == 1
+  })
+}
+
+test "removing all the kerning is a real change, once it has lasted" with scenarios {
+  with_watcher(watching => {
+    remove_file("f.ufo/kerning.plist")
+    wait(5s)
+    expect proofs_made(watching) == 1 and proof_has("0001/latin.txt", "from -80 to none")
+  })
+}
+
+test "words that are added while it runs are used" with scenarios {
+  with_watcher(_ => {
+    write_file("words.txt", "qed")
+    save(widened(["q"]))
+    wait(1s)
+    expect proof_has("0001/latin.txt", "qed\n  q: width changed")
+  })
+}
+
+test "a second run can't use the same folder of proofs" with scenarios {
+  with_watcher(_ => {
+    result = run_command(once)
+    expect result.exit_code == 2 and result.stderr.contains("another letterproof")
   })
 }

@@ -26,6 +26,16 @@ pub fn Session.read_font(self, folder: Path) -> Reading {
   if @proofs.last_font() is some(last) { ufo.read(folder, last) } else { ufo.read(folder, Font {}) }
 }
 
+// An editor that pauses in a save leaves files cut short or missing. Damage that has already been
+// reported doesn't count, or it would delay every proof.
+pub fn Session.looks_unfinished(self, reading: Reading) -> Bool {
+  if not Set.of(@problems).has_all(Set.of(reading.damage)) { return true }
+
+  last = @proofs.last_font() else return false
+  (reading.font.groups.is_empty() and not last.groups.is_empty())
+    or (reading.font.kerning.is_empty() and not last.kerning.is_empty())
+}
+
 pub fn Session.review(edit self, take reading: Reading) {
   Reading { font: saved, damage } = take reading
   after = Version.of(saved)

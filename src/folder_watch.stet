@@ -1,0 +1,58 @@
+// Tells when a font's folder is being written to.
+//
+// inotify gives prompt news, but it loses the folder when an editor replaces it, and doesn't see
+// what other machines write to a shared disk. So whenever it has nothing to say, the files' sizes,
+// times and inodes are compared too.
+import file_watch { TreeWatch }
+import io
+import tasks
+
+pub type FolderWatch {
+  folder: Path,
+  tree: TreeWatch? = none,
+  listing: List<io.Entry>? = none,  // from the end of the last wait, unless inotify ended that
+}
+
+pub fn FolderWatch.new(folder: Path) -> FolderWatch { FolderWatch { folder } }
+
+// Waits up to `time`, and returns true if anything has been written since the previous call.
+pub fn FolderWatch.stirs_within(edit self, time: Duration) -> Bool {
+  if @has_event_within(time) {
+    @listing = none
+    return true
+  }
+
+  now = list(@folder) + list("{@folder}/glyphs")
+  has_changed = @listing is some(before) and before != now
+  if has_changed { @tree = none }  // It missed this, so it may be watching the wrong folder.
+  @listing = now
+  has_changed
+}
+
+fn FolderWatch.has_event_within(edit self, time: Duration) -> Bool {
+  // The folder may be gone for now, or the system out of watches. The listings cover both.
+  if @tree is none {
+    @tree = file_watch.watch_tree(@folder, []) catch _ { none }
+  }
+
+  edit tree = @tree else return sleep(time)
+
+  events = tasks.limit_waits(time, () => tree.next()) catch _ {
+    @tree = none
+    return sleep(time)
+  }
+
+  changes = events else return false
+  if changes.any(change => change.kind is :watch_ended) { @tree = none }
+  true
+}
+
+fn sleep(time: Duration) -> Bool {
+  _ = tasks.sleep(time)
+  false
+}
+
+// A folder that can't be listed counts as empty. Reading the font reports why.
+fn list(folder: Path) -> List<io.Entry> {
+  io.list(folder) catch _ { [] }
+}
