@@ -23,7 +23,7 @@ pub fn Report.title(self, script: Script) -> Text {
 pub fn tally(sheet: Sheet) -> Text {
   words = sheet.samples.size.with_noun("word", "words")
   shown = sheet.samples.sum(sample => sample.reasons.size).with_noun("consequence", "consequences")
-  "{words} for {shown}, and {sheet.unsampled.size} with no sample word"
+  "{words} for {shown}, and {sheet.unsampled.size.with_commas()} with no sample word"
 }
 
 pub fn Report.text(self, sheet: Sheet) -> Text {

@@ -1,0 +1,47 @@
+"""Helpers for the scripts: they save UFO fonts, and run the built program."""
+import os
+import plistlib
+import subprocess
+import time
+
+
+def glif(character=None, size=400, parts=(), corners=3):
+    """A polygon, unless it's made of parts. Its `size` tells its versions apart."""
+    code = f'<unicode hex="{ord(character):04X}"/>' if character else ""
+    points = "".join(f'<point x="{size + n}" y="{n * n}" type="line"/>\n' for n in range(corners))
+    outline = "".join(f'<component base="{part}"/>' for part in parts)
+    outline = outline or f"<contour>{points}</contour>"
+    return f'<glyph format="2"><advance width="500"/>{code}<outline>{outline}</outline></glyph>'
+
+
+def save(folder, glyphs, groups={}, kerning={}):
+    os.makedirs(f"{folder}/glyphs", exist_ok=True)
+    for name, text in glyphs.items():
+        with open(f"{folder}/glyphs/{name}.glif", "w") as file:
+            file.write(text)
+    contents = {name: f"{name}.glif" for name in glyphs}
+    for name, value in [("glyphs/contents", contents), ("groups", groups), ("kerning", kerning)]:
+        with open(f"{folder}/{name}.plist", "wb") as file:
+            plistlib.dump(value, file)
+
+
+def start(*options):
+    command = [os.environ["PROGRAM"], "f.ufo", "--words", "words.txt", "--out", "proofs", *options]
+    with open("log", "a") as log:
+        return subprocess.Popen(command, stdout=log)
+
+
+def read(path):
+    with open(path, encoding="utf-8") as file:
+        return file.read()
+
+
+def wait_for(condition):
+    deadline = time.monotonic() + 30
+    while not condition():
+        assert time.monotonic() < deadline, f"timed out, after this output:\n{read('log')}"
+        time.sleep(0.02)
+
+
+def proofs():
+    return sorted(name for name in os.listdir("proofs") if not name.startswith("."))

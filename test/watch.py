@@ -1,0 +1,72 @@
+#!/usr/bin/env python3
+"""Runs the watcher against each way that editors have of rewriting a folder."""
+import os
+import shutil
+import time
+from fonts import glif, proofs, read, save, start, wait_for
+
+
+def font(size):
+    return {"o": glif("o", size), "oacute": glif("ó", parts=["o"]), "n": glif("n")}
+
+
+def in_place(glyphs):
+    save("f.ufo", glyphs)
+
+
+def remove_and_write(glyphs):
+    shutil.rmtree("f.ufo")
+    time.sleep(0.5)
+    save("f.ufo", glyphs)
+
+
+def rename_over(glyphs):
+    save("new.ufo", glyphs)
+    os.rename("f.ufo", "old.ufo")
+    os.rename("new.ufo", "f.ufo")
+    shutil.rmtree("old.ufo")
+
+
+def replace_layer(glyphs):
+    shutil.rmtree("f.ufo/glyphs")
+    save("f.ufo", glyphs)
+
+
+def reviews():
+    return len(read("log").splitlines())
+
+
+with open("words.txt", "w", encoding="utf-8") as file:
+    file.write("no\nnó\n")
+size = 400
+save("f.ufo", font(size))
+watcher = start()
+try:
+    wait_for(lambda: "recorded 3 glyphs" in read("log"))
+    for way in [in_place, remove_and_write, rename_over, replace_layer, in_place]:
+        made, seen = proofs(), reviews()
+        way(font(size))
+        wait_for(lambda: reviews() > seen)
+        assert proofs() == made, way
+
+        size += 1
+        way(font(size))
+        wait_for(lambda: f"{len(made) + 1:04}/latin.html" in read("log"))
+        text = read(f"proofs/{proofs()[-1]}/latin.txt")
+        assert "o: outline changed" in text and "oacute (ó): borrows o" in text, text
+
+    # An edit that's made while the watcher is dead is found when it starts again.
+    watcher.kill()
+    watcher.wait()
+    in_place(font(1))
+    watcher = start()
+    wait_for(lambda: "0006/latin.html" in read("log"))
+
+    # Clearing out the proofs loses neither the baseline nor the count.
+    shutil.rmtree("proofs")
+    in_place(font(2))
+    wait_for(lambda: "0007/latin.html" in read("log"))
+    assert proofs() == ["0007"]
+finally:
+    watcher.kill()
+    watcher.wait()
