@@ -23,6 +23,8 @@ pub fn open(folder: Path) -> Archive {
     fail error.other("another letterproof is using {folder.display()}")
   }
 
+  // A run that was cut short may have left a baseline or a proof that isn't on the disk yet.
+  io.sync(folder)
   baseline = load(folder)
   for name in io.list_names(folder) {
     number = (name.strip_prefix(draft_prefix) else continue).to_int() else continue

@@ -95,3 +95,18 @@ test "a malformed value is refused" {
   )
   expect read(body) fails Malformed { .. }
 }
+
+test "a damaged file is read or refused, and a file that's cut short is refused" (
+  position: u16,
+  byte: u8,
+) {
+  whole =
+    `<glyph format="2"><advance width="5"/><unicode hex="61"/><anchor name="top" x="1" y="2"/>`
+      + "<outline><component base='b' xScale='2'/><contour>{corner(1, 2)}</contour></outline></glyph>"
+  at = Int(position) % whole.size
+  expect parse(whole.bytes[..at]) fails Malformed { .. }
+
+  var damaged = copy whole.bytes
+  damaged[at] = byte
+  _ = parse(damaged) catch Malformed(_) { Glyph {} }
+}

@@ -11,7 +11,7 @@ import ./watcher { Watcher }
 // Watches a UFO font, and makes a proof of the real changes in each save.
 data Options {
   font: cli.File,          // the font's .ufo folder
-  words: WordLists,        // a word list, or a folder of .txt lists (may be repeated)
+  words: WordLists,        // a word list, or a folder of .txt lists
   out: cli.File,           // where to keep the proofs
   once: Bool,              // proof the changes since the last run, and exit
   settle: Settle = 300ms,  // how long the folder has to be quiet after a save

@@ -196,3 +196,16 @@ test "a second run can't use the same folder of proofs" with scenarios {
     expect result.exit_code == 2 and result.stderr.contains("another letterproof")
   })
 }
+
+test "whatever fails in a run, the edit ends up in exactly one whole proof" with scenarios {
+  with_baseline(() => {
+    save(widened(["x"]))
+    simulate(() => { _ = run_command(once) })
+
+    expect run_command(once).exit_code == 0
+    expect proof_has("0001/latin.txt", "x: width changed")
+    expect proof_has("0001/latin.html", "x: width changed")
+    expect read_file("proofs/0002/latin.txt") is none
+    expect run_command(once) == unchanged
+  })
+}

@@ -68,3 +68,49 @@ test "attachment points, groups, kerning and problems are explained" {
 
     """
 }
+
+table Letter | glyph: Str | typed: Str {
+  a          | "a"        | "a"
+  c          | "c"        | "c"
+  o          | "o"        | "o"
+  oacute     | "oacute"   | "ó"
+  cyrillic_o | "o-cy"     | "о"
+  omicron    | "omicron"  | "ο"
+  comma      | ","        | ","
+}
+
+// This reads the finished text, and knows a word's glyphs only by its characters.
+test "an affected letter is under a word that has it, or is listed if no word does" (
+  edited: List<Letter>,
+  words: List<List<Letter>>,
+) {
+  list = words.map(word => word.map(letter => letter.typed).join("")).join(" ")
+  lines = sheets_for(list, (edit f) => {
+    for letter in edited { f.glyphs[letter.glyph].width += 1 }
+  })
+    .join("")
+    .lines()
+    .map(line => copy line)
+
+  for letter in Letter.all {
+    var heading = "", headings = List<Text>()
+    for line in lines {
+      if not line.starts_with("  ") { heading = line }
+      if line.starts_with("  {letter.glyph}:") or line.starts_with("  {letter.glyph} (") {
+        headings.push(heading)
+      }
+    }
+
+    is_affected = edited.has(letter)
+      or (edited.has(:o) and letter is not :a | :comma)
+      or (edited.has(:c) and letter is :o)
+    if not is_affected {
+      expect headings == []
+    } else if list.contains(letter.typed) {
+      expect not headings.is_empty()
+      expect headings.all(word => word.contains(letter.typed) and list.words().has(word))
+    } else {
+      expect headings == ["NO SAMPLE WORD"]
+    }
+  }
+}
