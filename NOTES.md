@@ -23,3 +23,38 @@
 6. No change goes without its proof, even if the watcher was off or was killed, and a proof is never
    half written or overwritten.
 7. My font and my word lists are never written to.
+
+## Other rules
+
+- The same shape may differ in the order of its contours, parts and attachment points, in where a
+  closed contour starts, and by rounding to a thousandth of a unit. A reversed contour, or a part
+  that's turned into an outline, is a change.
+- Other layers, guidelines, notes, features, font info and groups that aren't for kerning are
+  ignored. So is a kerning pair of zero, unless it's an exception to a group.
+- A change of only a glyph's characters affects only that glyph. A renamed glyph is one removed and
+  one added, and a removed glyph is listed as having no sample word.
+- An edited kerning pair affects the glyphs on both of its sides, and needs a word that it applies
+  to. An edited group affects the glyphs that joined or left it.
+- A glyph borrows the attachment points of its parts unless it has its own. If several offer the same
+  one, it takes the farthest from the baseline, or for a mark's own `_top` the nearest. A point that
+  changed needs a word with a combining mark attached there.
+- A combining mark, or a glyph with no character, counts as shown inside a glyph that borrows it. A
+  letter has to appear itself.
+- Words are used as written, with no change of case, and one with a character that the font lacks is
+  skipped. Ties go to the earlier word in the lists.
+- A word's script is that of its first letter. Each script shows all that its words can, so a comma
+  may be on several sheets. What has no script and no word is listed on the sheet `common`.
+- A glyph on a circle, or with a missing part, is drawn without that part. Words that have it are
+  still used, but lose ties.
+- A part is drawn over the rest of its glyph, so a part that's meant to cut a hole doesn't.
+- A file that can't be read is reported, and its last good version stands in for it. Without
+  glyphs/contents.plist nothing is compared, and the watcher waits for it.
+- A save with newly unreadable files, or that has lost all its groups or kerning, may be unfinished,
+  so it's given ten times `--settle` before it's believed.
+- The watcher prints a problem when it appears, and not at each save.
+- Writes that inotify doesn't report, as on a shared disk, are looked for every two seconds.
+- The word lists are read again for each proof. One that can't be read is reported, and the proof is
+  made from the rest.
+- A link inside the font, or inside a folder of lists, can't lead out of that folder.
+- One run at a time may use a folder of proofs, which can't be inside the font. If a proof can't be
+  written, the program exits with 2, and the next run makes it.

@@ -1,0 +1,12 @@
+<?xml version="1.0" encoding="UTF-8"?>
+<!DOCTYPE plist PUBLIC "-//Apple//DTD PLIST 1.0//EN" "http://www.apple.com/DTDs/PropertyList-1.0.dtd">
+<plist version="1.0">
+<dict>
+	<key>public.kern2.round</key>
+	<array>
+		<string>c</string>
+		<string>o</string>
+		<string>oacute</string>
+	</array>
+</dict>
+</plist>

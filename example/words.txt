@@ -1,0 +1,4 @@
+# Latin
+no on Ton noon cocoon cón
+# Cyrillic
+он нос сон
