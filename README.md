@@ -52,13 +52,14 @@ Arabic joining forms only appear in words that name them.
   parts or width also affects the whole of any spacing group that it reaches.
 - In the plan of a proof, each affected glyph is either a reason for a chosen word or is listed as
   having no sample word. It's only listed if no word was found to show it.
-- No word could be dropped from a sheet without losing something that only it shows there. There may
-  still be a smaller set of words.
-- If the font reads the same as the baseline, no proof is made.
+- When words are picked from those found for a script, each shows something that no other picked
+  word does. There may still be a smaller set of words.
+- Comparing two versions of the font that read the same makes no proof.
 
 ## What's only tested
 
-- That the same shapes read the same, however an editor writes them.
+- That the same shapes read the same, however an editor writes them, and that each save is compared
+  with the right baseline.
 - Finding which words show a glyph, a kerning pair or an attachment point, and writing the plan out
   as text and pictures. The pages haven't been tried in a browser.
 - Following edits of kerning and of groups, and that no glyph is affected needlessly.
