@@ -63,7 +63,9 @@ pub fn ufo_files(saved: Font, is_ornate: Bool = false) -> List<(Text, Text)> {
     "<key>{first}</key><dict>{amounts.join("")}</dict>"
   })
 
+  info: List<Text> = ["<key>unitsPerEm</key><real>{number(saved.em, is_ornate)}</real>"]
   for (file, entries) in [
+    ("fontinfo.plist", info),
     ("glyphs/contents.plist", listed),
     ("groups.plist", groups),
     ("kerning.plist", kerning),
@@ -81,15 +83,25 @@ fn glif_text(name: Str, saved: Glyph, is_ornate: Bool) -> Text {
       "<point {place(point.x, point.y, is_ornate)} type='{point.kind.name}'/>"
     })
 
-    start = if is_ornate { 1 } else { 0 }
+    start = if is_ornate and contour[0].kind is not :move { 1 } else { 0 }
     outline.push("<contour>{(points[start..] + points[..start]).join("")}</contour>")
   }
 
   for part in saved.parts {
-    outline.push("<component base='{part.base}' xOffset='{number(part.x, is_ornate)}'/>")
+    placement = [
+      attribute("xScale", F64(part.x_scale) / 1e6, 1.0, is_ornate),
+      attribute("xyScale", F64(part.xy_scale) / 1e6, 0.0, is_ornate),
+      attribute("yxScale", F64(part.yx_scale) / 1e6, 0.0, is_ornate),
+      attribute("yScale", F64(part.y_scale) / 1e6, 1.0, is_ornate),
+      attribute("xOffset", F64(part.x) / 1e3, 0.0, is_ornate),
+      attribute("yOffset", F64(part.y) / 1e3, 0.0, is_ornate),
+    ]
+    outline.push("<component base='{part.base}'{placement.join("")}/>")
   }
 
-  items.push("<advance width='{number(saved.width, is_ornate)}'/>")
+  width = attribute("width", F64(saved.width) / 1e3, 0.0, is_ornate)
+  height = attribute("height", F64(saved.height) / 1e3, 0.0, is_ornate)
+  items.push("<advance{width}{height}/>")
   for character in saved.characters { items.push("<unicode hex='{Int(character).hex(4)}'/>") }
   for point in saved.anchors {
     items.push("<anchor name='{point.name}' {place(point.x, point.y, is_ornate)}/>")
@@ -97,6 +109,12 @@ fn glif_text(name: Str, saved: Glyph, is_ornate: Bool) -> Text {
 
   items.push("<outline>{joined(outline, is_ornate)}</outline>")
   "<glyph name='{name}' format='2'>{joined(items, is_ornate)}</glyph>"
+}
+
+// The plain editor leaves out an attribute that has its usual value.
+fn attribute(name: Str, value: F64, usual: F64, is_ornate: Bool) -> Text {
+  if is_ornate { return " {name}='{value.to_fixed(6)}'" }
+  if value == usual { "" } else { " {name}='{value}'" }
 }
 
 fn number(length: Int, is_ornate: Bool) -> Text {

@@ -21,6 +21,26 @@ test "reads the width, characters, outline, parts and anchors" {
   }
 }
 
+test "each number of a part's placement, and the height, goes in its own field" {
+  drawn = read(`
+    <advance height="7"/>
+    <outline>
+      <component base="a" xScale="1.5" xyScale="2" yxScale="3" yScale="4" xOffset="5" yOffset="6"/>
+    </outline>
+    `)
+  part = Part {
+    base: "a",
+    x_scale: 1_500_000,
+    xy_scale: 2_000_000,
+    yx_scale: 3_000_000,
+    y_scale: 4_000_000,
+    x: 5000,
+    y: 6000,
+  }
+
+  expect drawn == Glyph { height: 7000, parts: [part] }
+}
+
 test "another editor's way of writing a shape gives the same glyph" {
   plain = read(`
     <advance width="500"/><unicode hex="0041"/><unicode hex="0391"/>
@@ -73,6 +93,12 @@ test "a contour's direction and a small move both count" {
   drawn = outline("<contour>{a}{b}{c}</contour>")
   expect outline("<contour>{a}{c}{b}</contour>") != drawn
   expect outline("<contour>{a}{b}<point x='9.001' y='9' type='line'/></contour>") != drawn
+}
+
+test "an open contour keeps its start" {
+  drawn = outline("<contour><point x='9' y='9' type='move'/>{corner(0, 0)}</contour>")
+  expect drawn.contours
+    == [[Point { x: 9000, y: 9000, kind: :move }, Point { x: 0, y: 0, kind: :line }]]
 }
 
 test "a malformed glyph is refused" {

@@ -3,7 +3,7 @@ import server/scenarios {
   CommandResult, HostProcess, read_file, remove_file, run_command, start_command, wait, write_file,
 }
 import ./fixtures { built, drawn, sample_font, ufo_files }
-import ./font { Font }
+import ./font { Font, Pair }
 
 const watch = "f.ufo --words words.txt --out proofs"
 const once = "{watch} --once"
@@ -58,6 +58,34 @@ test "the same shapes from another editor make no proof" with scenarios {
   with_baseline(() => {
     save(sample_font(), is_ornate: true)
     expect run_command(once) == unchanged
+  })
+}
+
+test "an editor that writes out pairs of zero makes no proof" with scenarios {
+  with_baseline(() => {
+    var padded = sample_font()
+    padded.kerning[Pair { first: "T", second: "a" }] = 0
+    save(padded)
+    expect run_command(once) == unchanged
+  })
+}
+
+test "the least change in how a part is placed makes a proof" with scenarios {
+  var edited = sample_font()
+  edit part = edited.glyphs["oacute"].parts[0]
+  match each(0..6) {
+    0 => part.x_scale += 1
+    1 => part.xy_scale += 1
+    2 => part.yx_scale += 1
+    3 => part.y_scale += 1
+    4 => part.x += 1
+    else => part.y += 1
+  }
+
+  with_baseline(() => {
+    save(edited)
+    expect run_command(once).exit_code == 0
+    expect proof_has("0001/latin.txt", "cód\n  oacute (ó): parts changed\n")
   })
 }
 

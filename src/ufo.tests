@@ -1,5 +1,7 @@
 import system { FakeDisk }
 import ./fixtures { drawn, sample_font, ufo_files }
+import ./font { Pair }
+import ./glyph { Anchor, Part, Point, PointKind }
 
 with Fs, Disk, FileInfo, FileControl = FakeDisk.new()
 
@@ -12,6 +14,59 @@ fn save(saved: Font, is_ornate: Bool = false) {
 test "a font reads back the same, whichever editor saved it" {
   save(sample_font(), each(false, true))
   expect read("f.ufo", Font {}) == Reading { font: sample_font(), damage: [] }
+}
+
+type Name = a | b | c
+
+// A glyph with any value in every field, in whatever order it was drawn.
+type Drawing {
+  advance: (i32, i32),
+  characters: List<Char>,
+  contours: List<(Bool, List<(i32, i32, PointKind)>)>,  // Each says first whether it's open.
+  parts: List<(Name, [i32; 6])>,
+  anchors: List<(Name, i32, i32)>,
+}
+
+fn Drawing.glyph(self) -> Glyph {
+  contours = @contours.filter(((_, points)) => not points.is_empty()).map(((is_open, points)) => {
+    var contour = points.map(((x, y, kind)) => {
+      Point { x, y, kind: if kind is :move { :line } else { kind } }
+    })
+
+    if is_open { contour[0].kind = :move }
+    contour
+  })
+
+  parts = @parts.map(((base, [x_scale, xy_scale, yx_scale, y_scale, x, y])) => {
+    Part { base: base.name, x_scale, xy_scale, yx_scale, y_scale, x, y }
+  })
+
+  anchors = @anchors.map(((name, x, y)) => Anchor { name: name.name, x, y })
+  Glyph { width: @advance.0, height: @advance.1, characters: @characters, contours, parts, anchors }
+}
+
+test "nothing in a glyph is lost in reading it, and two editors' saves read the same" (
+  drawing: Drawing,
+) {
+  var saved = Font { em: 2_048_000 }
+  saved.glyphs["a"] = drawing.glyph()
+  save(saved, is_ornate: false)
+  plain = read("f.ufo", Font {})
+  save(saved, is_ornate: true)
+  expect read("f.ufo", Font {}) == plain
+
+  saved.glyphs["a"].normalize()
+  expect plain == Reading { font: saved, damage: [] }
+}
+
+test "a pair of zero isn't read, unless it's an exception to a group" {
+  var kept = sample_font()
+  kept.kerning[Pair { first: "T", second: "o" }] = 0
+  var padded = copy kept
+  padded.kerning[Pair { first: "T", second: "a" }] = 0
+  padded.kerning[Pair { first: "f", second: "public.kern2.round" }] = 0
+  save(padded)
+  expect read("f.ufo", Font {}).font == kept
 }
 
 test "a damaged file keeps its last version, and the other files are still read" {
