@@ -1,6 +1,7 @@
 // Puts each glyph together from what it borrows. A part that's missing, or that leads back to the
 // glyph itself, is reported and left out, so every glyph can still be drawn and used in words.
 import graph
+import ./borrowers { is_built_from }
 import ./font { Font }
 import ./glyph { Glyph, Part, ratio, units }
 import ./problem { Problem }
@@ -17,9 +18,27 @@ pub data Assembled {
 pub data Assembly { glyphs: Map<Text, Assembled>, problems: List<Problem> }
 
 pub fn assemble(typeface: Font) -> Assembly {
+  // Every missing part is reported, and no other part is called missing.
+  claim every name: Text, base: Text {
+    result.problems.has(:missing_part(name, base)) == lacks(typeface, name, base)
+  }
+
   var edges = List<(Text, Text)>(), problems = List<Problem>()
   for name, drawn in typeface.glyphs {
-    for base in Set.of(drawn.parts.map(part => copy part.base)) {
+    invariant every user: Text, base: Text {
+      problems.has(:missing_part(user, base))
+        == (lacks(typeface, user, base) and not _rest.has(user))
+    }
+
+    spec earlier = problems
+    bases = Set.of(drawn.parts.map(part => copy part.base))
+    for base in bases {
+      invariant every user: Text, other: Text {
+        problems.has(:missing_part(user, other))
+          == (earlier.has(:missing_part(user, other))
+            or (user == name and lacks(typeface, name, other) and not _rest.has(other)))
+      }
+
       if typeface.glyphs.has(base) {
         edges.push((name, base))
       } else {
@@ -41,6 +60,10 @@ pub fn assemble(typeface: Font) -> Assembly {
   }
 
   Assembly { glyphs, problems }
+}
+
+spec fn lacks(typeface: Font, name: Str, base: Str) -> Bool {
+  is_built_from(typeface, name, base) and not typeface.glyphs.has(base)
 }
 
 fn assemble_one(drawn: Glyph, ready: Map<Text, Assembled>) -> Assembled {

@@ -25,6 +25,69 @@ test "circles and missing parts are reported, and the rest of each glyph is kept
     == "egg hen narcissus o o-cy oacute omelet omicron omicrontonos"
 }
 
+type Name = a | b | c | d | e
+
+// The glyphs that `name` borrows, directly or not, including any that are missing.
+fn all_borrowed(typeface: Font, name: Str) -> Set<Text> {
+  var found = Set<Text>()
+  for _ in Name.all {
+    for user, drawn in typeface.glyphs {
+      if user == name or found.has(user) { found.extend(drawn.parts.map(part => copy part.base)) }
+    }
+  }
+
+  found
+}
+
+test "the problems, and the parts that are left out, are just those that a slow model finds" (
+  sketches: List<(Name, List<Name>)>,
+) {
+  var typeface = Font {}
+  for (name, bases) in sketches {
+    typeface.glyphs[name.name] = built("", bases.first_items(3).map(base => base.name).join(" "))
+  }
+
+  whole = assemble(typeface)
+  var expected = Set<Problem>()
+  for name, drawn in typeface.glyphs {
+    below = all_borrowed(typeface, name)
+    circle = below.keys().filter(other => all_borrowed(typeface, other).has(name)).sorted()
+    if not circle.is_empty() { expected.add(:circular(circle)) }
+    for part in drawn.parts {
+      if not typeface.glyphs.has(part.base) { expected.add(:missing_part(name, part.base)) }
+    }
+
+    expect whole.glyphs[name].parts
+      == drawn.parts.filter(part => typeface.glyphs.has(part.base) and not circle.has(part.base))
+    expect whole.glyphs[name].is_incomplete
+      == below.any(base => not typeface.glyphs.has(base) or all_borrowed(typeface, base).has(base))
+  }
+
+  expect Set.of(whole.problems) == expected and whole.problems.size == expected.size
+}
+
+test "each of a glyph's missing parts is reported" {
+  var typeface = sample_font()
+  typeface.glyphs["o"] = built("o", "bowl c stem")
+  expect assemble(typeface).problems == [:missing_part("o", "bowl"), :missing_part("o", "stem")]
+}
+
+test "a borrowed point is scaled, slanted and moved as its part is" {
+  var typeface = sample_font()
+  typeface.glyphs["omicron"].parts = [
+    Part {
+      base: "o",
+      x_scale: 2_000_000,
+      xy_scale: 3_000_000,
+      yx_scale: 5_000_000,
+      y_scale: 7_000_000,
+      x: 11_000,
+      y: 13_000,
+    },
+  ]
+  expect assemble(typeface).glyphs["omicron"].anchors["top"] == Spot { x: 3011.0, y: 4263.0 }
+}
+
 test "attachment points are borrowed through parts, and move with them" {
   var typeface = sample_font()
   typeface.glyphs["omicron"].parts = [Part { base: "o", x_scale: -1_000_000, x: 600_000 }]

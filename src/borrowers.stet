@@ -6,7 +6,7 @@ import ./glyph { Part }
 // that the search began with is its own origin, at no steps.
 pub data Trail { through: Text, origin: Text, steps: Size }
 
-spec fn is_built_from(typeface: Font, name: Str, base: Str) -> Bool {
+pub spec fn is_built_from(typeface: Font, name: Str, base: Str) -> Bool {
   typeface.glyphs.get(name) is some(drawn) and any part in drawn.parts { part.base == base }
 }
 
