@@ -1,4 +1,5 @@
 import ./fixtures { anchor, built, drawn, sample_font }
+import ./glyph { Glyph, Part }
 
 const round = "public.kern2.round"
 
@@ -37,6 +38,13 @@ test "a moved attachment point reaches the glyphs that borrow it, and leaves spa
     == [:glyph("e"), :glyph("eacute"), :attachment("e", "top"), :attachment("eacute", "top")]
 }
 
+test "an attachment point that's removed or added has to be shown, wherever it's borrowed" {
+  bare = after_edit((edit f) => f.glyphs["e"].anchors = [])
+  (before, after) = each((sample_font(), bare), (bare, sample_font()))
+  expect consequences(Version.of(before), Version.of(after)).map(each_one => each_one.subject)
+    == [:glyph("e"), :glyph("eacute"), :attachment("e", "top"), :attachment("eacute", "top")]
+}
+
 test "a new character for a glyph affects only that glyph" {
   expect affected_by((edit f) => f.glyphs["o"].characters.push('º')).keys() == ["o"]
 }
@@ -55,61 +63,144 @@ test "an edit of a group affects the glyphs that joined or left it" {
     == Map.of_pairs([("q", Cause.joined(round)), ("c", Cause.left(round))])
 }
 
-// A small world, where glyphs often borrow each other, go missing and share groups.
+// A small world, where glyphs often borrow each other, go missing, share groups and are kerned.
 type Name = a | b | c | d | e
-type Sketch { is_large: Bool, has_anchor: Bool, is_typed: Bool, bases: List<Name> }
+type Group = round | flat
+type Kerned = glyph(Name) | group(Group)
+type Small = Int where 0 <= it <= 2
 
-fn font_of(sketches: [(Name, Sketch)], groups: [List<Name>]) -> Font {
-  var result = Font {}
-  for (name, sketch) in sketches {
-    var made =
-      drawn(if sketch.is_typed { name.name } else { "" }, if sketch.is_large { 9 } else { 1 })
-    made.parts = built("", sketch.bases.first_items(2).map(base => base.name).join(" ")).parts
-    if sketch.has_anchor { made.anchors = [anchor("top", 0, 0)] }
-    result.glyphs[name.name] = made
+type Step =
+  | draw(Name, size: Small)
+  | remove(Name)
+  | borrow(Name, bases: List<Name>)
+  | set_width(Name, Small)
+  | set_height(Name, Small)
+  | set_anchor(Name, y: Small?)
+  | set_typed(Name, Bool)
+  | set_group(Group, members: List<Name>?)
+  | kern(first: Kerned, second: Kerned, amount: Small?)
+
+fn Group.key(self) -> Text { "public.kern1.{@name}" }
+
+fn Kerned.key(self) -> Text {
+  match self {
+    :glyph(name) => name.name
+    :group(group) => group.key()
   }
-
-  for at, members in groups {
-    result.groups["public.kern1.{at}"] = members.map(name => copy name.name)
-  }
-
-  result
 }
+
+fn Font.sketch(edit self, name: Name) -> edit Glyph { @glyphs.get_or_insert(name.name, drawn("")) }
+
+fn font_of(steps: [Step]) -> Font {
+  var made = Font {}
+  for step in steps {
+    match step {
+      :draw(name, size) => made.sketch(name).contours = drawn("", size).contours
+      :remove(name) => _ = made.glyphs.swap_remove(name.name)
+      :borrow(name, bases) => {
+        made.sketch(name).parts = bases.first_items(2).map(base => Part { base: base.name })
+      }
+      :set_width(name, width) => made.sketch(name).width = width
+      :set_height(name, height) => made.sketch(name).height = height
+      :set_anchor(name, some(y)) => made.sketch(name).anchors = [anchor("top", 0, y)]
+      :set_anchor(name, none) => made.sketch(name).anchors = []
+      :set_typed(name, true) => made.sketch(name).characters = name.name.char_list()
+      :set_typed(name, false) => made.sketch(name).characters = []
+      :set_group(group, some(members)) => {
+        made.groups[group.key()] = members.map(name => copy name.name)
+      }
+      :set_group(group, none) => _ = made.groups.swap_remove(group.key())
+      :kern(first, second, amount) => {
+        pair = Pair { first: first.key(), second: second.key() }
+        if amount is some(length) {
+          made.kerning[pair] = length
+        } else {
+          made.kerning.swap_remove(pair)
+        }
+      }
+    }
+  }
+
+  made
+}
+
+// Works out the rules of NOTES.md one glyph at a time, with no search and no index.
+type Model { before: Font, after: Font }
 
 // Whether the glyph differs, or any of its parts, down to this depth.
-fn differs_within(before: Font, after: Font, name: Str, counts_anchors: Bool, depth: Int) -> Bool {
-  if before.glyphs.has(name) != after.glyphs.has(name) { return true }
-  now = after.glyphs.get(name) else return false
-  was = before.glyphs[name]
-  was.contours != now.contours
-    or was.parts != now.parts
-    or (counts_anchors and was.anchors != now.anchors)
-    or (depth > 0
-      and now.parts.any(
-        part => differs_within(before, after, part.base, counts_anchors, depth - 1)
-      ))
+fn Model.differs_within(self, name: Str, is_shape_only: Bool, depth: Int = 5) -> Bool {
+  if @before.glyphs.has(name) != @after.glyphs.has(name) { return true }
+  now = @after.glyphs.get(name) else return false
+  was = @before.glyphs[name]
+  (was.contours, was.parts, was.width) != (now.contours, now.parts, now.width)
+    or (not is_shape_only and (was.anchors, was.height) != (now.anchors, now.height))
+    or (depth > 0 and now.parts.any(part => @differs_within(part.base, is_shape_only, depth - 1)))
 }
 
-test "the affected glyphs are just those that a slow model finds" (
-  sketches: List<(Name, Sketch)>,
-  redrawn: List<(Name, Sketch)>,
-  removed: Name?,
-  groups: List<List<Name>>,
-) {
-  before = font_of(sketches, groups)
-  var after = font_of(sketches + redrawn.first_items(2), groups)
-  if removed is some(gone) { after.glyphs.swap_remove(gone.name) }
+fn is_in(typeface: Font, group: Str, name: Str) -> Bool {
+  typeface.groups.get(group) is some(members) and members.has(name)
+}
 
-  affected = affected_glyphs(before, after)
-  for name in Name.all {
-    is_beside_reshaped = groups.any(members => {
-      members.has(name)
-        and members.any(other => differs_within(before, after, other.name, false, 5))
+fn Model.changed_pairs(self) -> List<Pair> {
+  (@before.kerning.keys() + @after.kerning.keys()).filter(
+    pair => @before.kerning.get(pair) != @after.kerning.get(pair)
+  )
+}
+
+fn Model.is_kerned_by(self, pair: Pair, name: Str) -> Bool {
+  [pair.first, pair.second].any(side => side == name or is_in(@after, side, name))
+}
+
+fn Model.is_affected(self, name: Str) -> Bool {
+  if @before.glyphs.get(name) != @after.glyphs.get(name) { return true }
+  if not @after.glyphs.has(name) { return false }
+
+  @differs_within(name, is_shape_only: false)
+    or @after.groups.any((_, members) => {
+      members.has(name) and members.any(other => @differs_within(other, is_shape_only: true))
     })
+    or Group.all.any(group => is_in(@before, group.key(), name) != is_in(@after, group.key(), name))
+    or @changed_pairs().any(pair => @is_kerned_by(pair, name))
+}
 
-    expect affected.has(name.name)
-      == (before.glyphs.get(name.name) != after.glyphs.get(name.name)
-        or differs_within(before, after, name.name, true, 5)
-        or (after.glyphs.has(name.name) and is_beside_reshaped))
+// Whether the designer would be told the truth.
+fn Model.bears_out(self, consequence: Consequence) -> Bool {
+  match (consequence.subject, consequence.cause) {
+    (:glyph(name), :edited(_)) => @before.glyphs.get(name) != @after.glyphs.get(name)
+    (:glyph(name), :borrows(through, origin)) => @after.glyphs[name].borrows(through)
+      and @differs_within(through, is_shape_only: false)
+      and @differs_within(origin, is_shape_only: false, depth: 0)
+    (:glyph(name), :joined(group)) => is_in(@after, group, name) and not is_in(@before, group, name)
+    (:glyph(name), :left(group)) => is_in(@before, group, name) and not is_in(@after, group, name)
+    (:glyph(name), :shares_group(group, reshaped)) => is_in(@after, group, name)
+      and is_in(@after, group, reshaped)
+      and @differs_within(reshaped, is_shape_only: true)
+    (:glyph(name), :kerned(pair)) => @changed_pairs().has(pair) and @is_kerned_by(pair, name)
+    (:attachment(_, _), :anchor_changed) => true
+    (:pair(pair), :amount(was, now)) => {
+      was == @before.kerning.get(pair) and now == @after.kerning.get(pair)
+    }
+    else => false
   }
+}
+
+test "the consequences are just those that a slow model finds, each once and with a true cause" (
+  history: List<Step>,
+  edits: List<Step>,
+) {
+  model = Model { before: font_of(history), after: font_of(history + edits.first_items(3)) }
+  (before, after) = (Version.of(model.before), Version.of(model.after))
+  var expected = Set.of(model.changed_pairs().map(pair => Subject.pair(pair)))
+  for name in Name.all {
+    if model.is_affected(name.name) { expected.add(:glyph(name.name)) }
+
+    // This looks at every glyph, so it would notice a point that moved in one that's unaffected.
+    was = before.assembly.glyphs.get(name.name) else continue
+    now = after.assembly.glyphs.get(name.name) else continue
+    if was.anchors != now.anchors { expected.add(:attachment(name.name, "top")) }
+  }
+
+  all = consequences(before, after)
+  expect Set.of(all.map(found => found.subject)) == expected and all.size == expected.size
+  for found in all { expect model.bears_out(found) }
 }
