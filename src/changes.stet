@@ -22,10 +22,11 @@ pub spec fn is_reshaped(before: Font, after: Font, name: Str) -> Bool {
   was.contours != now.contours or was.parts != now.parts or was.width != now.width
 }
 
-pub spec fn has_other_anchors(before: Font, after: Font, name: Str) -> Bool {
+// The glyph has other attachment points or another height, which don't bear on its spacing.
+pub spec fn is_refitted(before: Font, after: Font, name: Str) -> Bool {
   before.glyphs.get(name) is some(was)
     and after.glyphs.get(name) is some(now)
-    and was.anchors != now.anchors
+    and (was.anchors != now.anchors or was.height != now.height)
 }
 
 pub fn edits_of(name: Str, before: Font, after: Font) -> List<Edit> {
@@ -34,7 +35,7 @@ pub fn edits_of(name: Str, before: Font, after: Font) -> List<Edit> {
     result.any(kind => kind.is_shape and kind.is_borrowed)
   }
 
-  claim if has_other_anchors(before, after, name) { result.any(kind => kind.is_borrowed) }
+  claim if is_refitted(before, after, name) { result.any(kind => kind.is_borrowed) }
 
   was = before.glyphs.get(name) else return if after.glyphs.has(name) { [:added] } else { [] }
   now = after.glyphs.get(name) else return [:removed]
@@ -46,6 +47,7 @@ fn differences(was: Glyph, now: Glyph) -> List<Edit> {
   claim result.has(:outline) == (was.contours != now.contours)
   claim result.has(:parts) == (was.parts != now.parts)
   claim result.has(:width) == (was.width != now.width)
+  claim result.has(:height) == (was.height != now.height)
   claim result.has(:anchors) == (was.anchors != now.anchors)
 
   var edits = List<Edit>()
@@ -68,7 +70,7 @@ pub fn edited_glyphs(before: Font, after: Font) -> Map<Text, List<Edit>> {
   }
 
   claim every name, edits in result {
-    if has_other_anchors(before, after, name) { edits.any(kind => kind.is_borrowed) }
+    if is_refitted(before, after, name) { edits.any(kind => kind.is_borrowed) }
   }
 
   var edited = Map<Text, List<Edit>>()
@@ -91,16 +93,33 @@ pub fn edited_pairs(before: Font, after: Font) -> List<Pair> {
     + before.kerning.keys().filter(pair => not after.kerning.has(pair))
 }
 
+pub spec fn is_member(typeface: Font, group: Str, name: Str) -> Bool {
+  typeface.groups.get(group) is some(members) and members.has(name)
+}
+
 // Returns each glyph and group where the glyph is a member in `version` but not in `other`.
 pub fn members_only_in(version: Font, other: Font) -> List<(Text, Text)> {
   claim if version.groups == other.groups { result.is_empty() }
+  claim every group: Text, name: Text {
+    if is_member(version, group, name) and not is_member(other, group, name) {
+      result.has((name, group))
+    }
+  }
 
   var found = List<(Text, Text)>()
   for group, members in version.groups {
-    kept = if other.groups.get(group) is some(others) { Set.of(others) } else { Set<Text>() }
-    for member in members {
-      if not kept.has(member) { found.push((member, group)) }
+    invariant every done: Text, name: Text {
+      if not _rest.has(done)
+          and is_member(version, done, name)
+          and not is_member(other, done, name) {
+        found.has((name, done))
+      }
     }
+
+    kept = if other.groups.get(group) is some(others) { Set.of(others) } else { Set<Text>() }
+    found.append(
+      members.filter(member => not kept.has(member)).map(member => (copy member, copy group))
+    )
   }
 
   found

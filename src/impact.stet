@@ -1,7 +1,7 @@
 // Works out all that a save affects, and why.
 import ./assembly { Assembly }
 import ./borrowers { Trail, is_chain, spread }
-import ./changes { Edit, has_other_anchors, is_reshaped }
+import ./changes { Edit, is_member, is_refitted, is_reshaped }
 import ./font { Font, Pair }
 import ./glyph { Length }
 
@@ -32,24 +32,51 @@ pub fn Version.of(take typeface: Font) -> Version {
 
 pub fn consequences(before: Version, after: Version) -> List<Consequence> {
   claim if before.font == after.font { result.is_empty() }
+  claim every name, _ in affected_glyphs(before.font, after.font) { includes(result, :glyph(name)) }
   claim every name, _ in affected_glyphs(before.font, after.font) {
-    any found in result { found.subject == :glyph(name) }
-  }
-
-  glyphs = affected_glyphs(before.font, after.font)
-  var all = glyphs.map((name, cause) => Consequence { subject: :glyph(name), cause })
-  for name, _ in glyphs {
-    for anchor in changed_anchors(name, before.assembly, after.assembly) {
-      all.push(Consequence { subject: :attachment(name, anchor), cause: :anchor_changed })
+    every anchor: Text {
+      if is_moved(before.assembly, after.assembly, name, anchor) {
+        includes(result, :attachment(name, anchor))
+      }
     }
   }
 
-  for pair in changes.edited_pairs(before.font, after.font) {
-    cause = Cause.amount(before.font.kerning.get(pair), after.font.kerning.get(pair))
-    all.push(Consequence { subject: :pair(pair), cause })
+  claim every pair: Pair {
+    if before.font.kerning.get(pair) != after.font.kerning.get(pair) {
+      includes(result, :pair(pair))
+    }
   }
 
-  all
+  glyphs = affected_glyphs(before.font, after.font)
+  glyphs.map((name, cause) => Consequence { subject: :glyph(name), cause })
+    + attachment_consequences(glyphs.keys(), before.assembly, after.assembly)
+    + kerning_consequences(before.font, after.font)
+}
+
+fn attachment_consequences(names: [Text], before: Assembly, after: Assembly) -> List<Consequence> {
+  claim if names.is_empty() { result.is_empty() }
+  claim every name in names {
+    every anchor: Text {
+      if is_moved(before, after, name, anchor) { includes(result, :attachment(name, anchor)) }
+    }
+  }
+
+  names.flat_map(name => {
+    changed_anchors(name, before, after)
+      .map(anchor => Consequence { subject: :attachment(name, anchor), cause: :anchor_changed })
+  })
+}
+
+fn kerning_consequences(before: Font, after: Font) -> List<Consequence> {
+  claim if before.kerning == after.kerning { result.is_empty() }
+  claim every pair: Pair {
+    if before.kerning.get(pair) != after.kerning.get(pair) { includes(result, :pair(pair)) }
+  }
+
+  changes.edited_pairs(before, after).map(pair => {
+    cause = Cause.amount(before.kerning.get(pair), after.kerning.get(pair))
+    Consequence { subject: :pair(pair), cause }
+  })
 }
 
 // A glyph that's affected in several ways is given the most direct cause.
@@ -62,7 +89,7 @@ pub fn affected_glyphs(before: Font, after: Font) -> Map<Text, Cause> {
   // A change reaches the end of any chain of borrowing.
   claim every chain: List<Text> {
     if is_chain(after, chain)
-        and (is_reshaped(before, after, chain[0]) or has_other_anchors(before, after, chain[0])) {
+        and (is_reshaped(before, after, chain[0]) or is_refitted(before, after, chain[0])) {
       result.has(chain[chain.size - 1])
     }
   }
@@ -78,6 +105,17 @@ pub fn affected_glyphs(before: Font, after: Font) -> Map<Text, Cause> {
     }
   }
 
+  // An edit of a group reaches those that joined or left it, and one of a pair reaches both sides.
+  claim every group: Text, name: Text {
+    if is_regrouped(before, after, group, name) { result.has(name) }
+  }
+
+  claim every pair: Pair, name: Text {
+    if before.kerning.get(pair) != after.kerning.get(pair) and is_kerned_by(after, pair, name) {
+      result.has(name)
+    }
+  }
+
   edited = changes.edited_glyphs(before, after)
   borrowed = edited.keys().filter(name => edited[name].any(kind => kind.is_borrowed))
   reshaped = edited.keys().filter(name => edited[name].any(kind => kind.is_shape))
@@ -87,7 +125,7 @@ pub fn affected_glyphs(before: Font, after: Font) -> Map<Text, Cause> {
   }
 
   prove every name: Text {
-    if has_other_anchors(before, after, name) { borrowed.has(name) }
+    if is_refitted(before, after, name) { borrowed.has(name) }
   }
 
   var affected = Map<Text, Cause>()
@@ -99,8 +137,29 @@ pub fn affected_glyphs(before: Font, after: Font) -> Map<Text, Cause> {
   affected
 }
 
-spec fn is_member(typeface: Font, group: Str, name: Str) -> Bool {
-  typeface.groups.get(group) is some(members) and members.has(name)
+// One side of a kerning pair stands for the members of a group, or else for the glyph of that name.
+spec fn stands_for(typeface: Font, side: Str, name: Str) -> Bool {
+  if typeface.groups.has(side) { is_member(typeface, side, name) } else { side == name }
+}
+
+spec fn is_kerned_by(typeface: Font, pair: Pair, name: Str) -> Bool {
+  typeface.glyphs.has(name)
+    and (stands_for(typeface, pair.first, name) or stands_for(typeface, pair.second, name))
+}
+
+spec fn is_regrouped(before: Font, after: Font, group: Str, name: Str) -> Bool {
+  after.glyphs.has(name) and is_member(before, group, name) != is_member(after, group, name)
+}
+
+// The glyph is in both versions, and this point of it has moved, appeared or gone.
+spec fn is_moved(before: Assembly, after: Assembly, name: Str, anchor: Str) -> Bool {
+  before.glyphs.get(name) is some(was)
+    and after.glyphs.get(name) is some(now)
+    and was.anchors.get(anchor) != now.anchors.get(anchor)
+}
+
+spec fn includes(all: [Consequence], subject: Subject) -> Bool {
+  any found in all { found.subject == subject }
 }
 
 spec fn keeps(was: Map<Text, Cause>, now: Map<Text, Cause>) -> Bool {
@@ -130,6 +189,9 @@ fn add_borrowers(edit affected: Map<Text, Cause>, reached: Map<Text, Trail>) {
 fn add_regrouped(edit affected: Map<Text, Cause>, before: Font, after: Font) {
   claim keeps(old affected, affected)
   claim if before.groups == after.groups { identical(affected, old affected) }
+  claim every group: Text, name: Text {
+    if is_regrouped(before, after, group, name) { affected.has(name) }
+  }
 
   for (name, group) in changes.members_only_in(after, before) {
     add_all(edit affected, after, [name], :joined(group))
@@ -163,6 +225,11 @@ fn add_group_mates(edit affected: Map<Text, Cause>, typeface: Font, reshaped: Ma
 fn add_kerned(edit affected: Map<Text, Cause>, typeface: Font, pairs: [Pair]) {
   claim keeps(old affected, affected)
   claim if pairs.is_empty() { identical(affected, old affected) }
+  claim every pair in pairs {
+    every name: Text {
+      if is_kerned_by(typeface, pair, name) { affected.has(name) }
+    }
+  }
 
   for pair in pairs {
     for side in [pair.first, pair.second] {
@@ -189,6 +256,8 @@ fn add(edit affected: Map<Text, Cause>, name: Str, cause: Cause) {
 
 // Returns the glyph's attachment points, its own or borrowed, that moved, appeared or went.
 fn changed_anchors(name: Str, before: Assembly, after: Assembly) -> List<Text> {
+  claim every anchor: Text { result.has(anchor) == is_moved(before, after, name, anchor) }
+
   was = before.glyphs.get(name)?.anchors else return []
   now = after.glyphs.get(name)?.anchors else return []
   Set.of(now.keys() + was.keys()).filter(anchor => was.get(anchor) != now.get(anchor)).keys()
