@@ -6,6 +6,24 @@ pub data Candidate { word: Text, shows: List<Size> }
 // `reasons` are the things that this word is the first of the chosen ones to show.
 pub data Sample { word: Text, shows: List<Size>, reasons: List<Size> }
 
+// Each chosen word is a candidate, and does show what it's said to.
+pub spec fn is_drawn_from(samples: [Sample], candidates: [Candidate]) -> Bool {
+  every sample in samples {
+    (any candidate in candidates {
+      candidate.word == sample.word and candidate.shows == sample.shows
+    }) and every thing in sample.reasons { sample.shows.has(thing) }
+  }
+}
+
+// No word could be left out, since each has a reason that no other word shows.
+pub spec fn has_no_spare(samples: [Sample]) -> Bool {
+  every at in 0..samples.size {
+    any thing in samples[at].reasons {
+      every other in 0..samples.size { other == at or not samples[other].shows.has(thing) }
+    }
+  }
+}
+
 // Words that show more come first, and a tie goes to the earlier candidate. Finding the very fewest
 // is NP-hard, so this doesn't try.
 pub fn choose(candidates: [Candidate]) -> List<Sample> {
@@ -16,23 +34,8 @@ pub fn choose(candidates: [Candidate]) -> List<Sample> {
     }
   }
 
-  // Each chosen word is a candidate, and does show what it's said to.
-  claim every sample in result {
-    any candidate in candidates {
-      candidate.word == sample.word and candidate.shows == sample.shows
-    }
-  }
-
-  claim every sample in result {
-    every thing in sample.reasons { sample.shows.has(thing) }
-  }
-
-  // No word could be left out.
-  claim every at in 0..result.size {
-    any thing in result[at].reasons {
-      every other in 0..result.size { other == at or not result[other].shows.has(thing) }
-    }
-  }
+  claim is_drawn_from(result, candidates)
+  claim has_no_spare(result)
 
   // All the candidates follow the favorites, so nothing is lost however those were chosen.
   ranked = favorites(candidates).map(at => copy candidates[at]) + candidates

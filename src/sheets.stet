@@ -1,8 +1,8 @@
 // Plans a proof, which has a sheet for each script.
 import unicode { Script }
 import ./candidates
-import ./cover { Candidate, Sample }
-import ./impact { Consequence, Version }
+import ./cover { Candidate, Sample, has_no_spare, is_drawn_from }
+import ./impact { Consequence, Subject, Version }
 import ./scripts
 
 // The numbers in a sheet are positions in the list of consequences. `unsampled` has those of this
@@ -19,9 +19,29 @@ pub fn plan(
     has_sample(result, thing) != is_listed(result, thing)
   }
 
-  subjects = consequences.map(consequence => consequence.subject)
+  // Only what no word was found for is listed.
+  claim every thing: Size {
+    if is_offered(candidates.find(words, subjects_of(consequences), before, after), thing) {
+      has_sample(result, thing) and not is_listed(result, thing)
+    }
+  }
+
+  claim every sheet in result {
+    is_picked_from(sheet, candidates.find(words, subjects_of(consequences), before, after))
+  }
+
+  claim every sheet in result { has_no_spare(sheet.samples) }
+
+  // A sheet's files are named for its script, so a second one would overwrite the first.
+  claim has_distinct_scripts(result)
+
+  subjects = subjects_of(consequences)
   homes = subjects.map(subject => scripts.of_subject(subject, before.font, after.font))
   divide(homes, candidates.find(words, subjects, before, after))
+}
+
+fn subjects_of(consequences: [Consequence]) -> List<Subject> {
+  consequences.map(consequence => consequence.subject)
 }
 
 spec fn has_sample(sheets: [Sheet], thing: Size) -> Bool {
@@ -40,17 +60,38 @@ spec fn is_offered(offers: Map<Script, List<Candidate>>, thing: Size) -> Bool {
   }
 }
 
+// The sheet's words were found for its own script, and show what they're said to.
+spec fn is_picked_from(sheet: Sheet, offers: Map<Script, List<Candidate>>) -> Bool {
+  sheet.samples.is_empty()
+    or (offers.get(sheet.script) is some(words) and is_drawn_from(sheet.samples, words))
+}
+
+spec fn has_distinct_scripts(sheets: [Sheet]) -> Bool {
+  every script: Script { sheets.count(sheet => sheet.script == script) <= 1 }
+}
+
 // Each script shows all that its words can, so a comma or an accent is seen in every one. `homes`
 // says where to list each thing if no word shows it.
 fn divide(homes: [Script], offers: Map<Script, List<Candidate>>) -> List<Sheet> {
   claim every thing in 0..homes.size { has_sample(result, thing) != is_listed(result, thing) }
   claim every thing: Size {
-    if is_offered(offers, thing) { has_sample(result, thing) }
+    if is_offered(offers, thing) { has_sample(result, thing) and not is_listed(result, thing) }
   }
+
+  claim every sheet in result {
+    is_picked_from(sheet, offers) and has_no_spare(sheet.samples)
+  }
+
+  claim has_distinct_scripts(result)
 
   var sheets = sampled_sheets(offers)
   shown = things_in(sheets)
   for at, home in homes {
+    invariant every sheet in sheets {
+      is_picked_from(sheet, offers) and has_no_spare(sheet.samples)
+    }
+
+    invariant has_distinct_scripts(sheets)
     invariant every thing: Size { has_sample(sheets, thing) == shown.has(thing) }
     invariant every thing: Size {
       is_listed(sheets, thing) == (thing < at and not shown.has(thing))
@@ -68,8 +109,17 @@ fn sampled_sheets(offers: Map<Script, List<Candidate>>) -> List<Sheet> {
     if is_offered(offers, thing) { has_sample(result, thing) }
   }
 
+  claim every sheet in result {
+    is_picked_from(sheet, offers) and has_no_spare(sheet.samples)
+  }
+
+  claim has_distinct_scripts(result)
+
   var sheets = List<Sheet>()
   for script, words in offers {
+    invariant has_distinct_scripts(sheets)
+    invariant every sheet in sheets { not _rest.has(sheet.script) }
+
     sheets.push(Sheet { script, samples: cover.choose(words), unsampled: [] })
   }
 
@@ -86,6 +136,12 @@ fn list_unsampled(edit sheets: List<Sheet>, script: Script, added: Size) {
   claim every thing: Size { has_sample(sheets, thing) == has_sample(old sheets, thing) }
   claim every thing: Size {
     is_listed(sheets, thing) == (thing == added or is_listed(old sheets, thing))
+  }
+
+  claim if has_distinct_scripts(old sheets) { has_distinct_scripts(sheets) }
+  claim every sheet in sheets {
+    sheet.samples.is_empty()
+      or any was in old sheets { was.script == sheet.script and was.samples == sheet.samples }
   }
 
   if sheets.find_where(sheet => sheet.script == script) is some(at) {
