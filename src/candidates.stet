@@ -1,10 +1,18 @@
 // Finds out what each of the designers' words would show.
 import graph
 import unicode { Script }
-import ./cover { Candidate }
-import ./impact { Subject, Version }
+import ./cover { Candidate, is_shown }
+import ./impact { Subject, Version, has_each_glyph_once }
 import ./scripts
 import ./typesetter { Typesetter }
+
+pub spec fn is_offered(offers: Map<Script, List<Candidate>>, thing: Size) -> Bool {
+  any _, words in offers { is_shown(words, thing) }
+}
+
+pub spec fn is_spelled_with(setter: Typesetter, word: Str, subject: Subject) -> Bool {
+  subject is :glyph(name) and setter.spell(word) is some(names) and names.has(name)
+}
 
 // Returns, for each script, the words that show any of the subjects, which are numbered by their
 // positions. Words keep their order, except that those with an incomplete glyph come last. Those
@@ -15,23 +23,75 @@ pub fn find(
   before: Version,
   after: Version,
 ) -> Map<Script, List<Candidate>> {
+  proved require has_each_glyph_once(subjects)
+
+  // No word that's spelled with one of the glyphs is overlooked.
+  claim every word in words {
+    every thing in 0..subjects.size {
+      if is_spelled_with(Typesetter.new(after), word, subjects[thing]) { is_offered(result, thing) }
+    }
+  }
+
   var finder = Finder.new(subjects, before, after)
-  var found = Map<Script, List<Candidate>>(), flawed = List<(Script, Candidate)>()
-  for word in words {
+  var found = Map<Script, List<Candidate>>(), flawed = Map<Script, List<Candidate>>()
+  spec numbers = finder.numbers
+  for at, word in words {
+    invariant identical(finder.now, Typesetter.new(after)) and identical(finder.numbers, numbers)
+    invariant every done in 0..at {
+      every thing in 0..subjects.size {
+        if is_spelled_with(finder.now, words[done], subjects[thing]) {
+          is_offered(found, thing) or is_offered(flawed, thing)
+        }
+      }
+    }
+
     names = finder.now.spell(word) else continue
     script = scripts.of_word(word, after.font)
     shows = finder.shown_by(word, names, script)
     if shows.is_empty() { continue }
 
     if names.any(name => after.assembly.glyphs[name].is_incomplete) {
-      flawed.push((script, Candidate { word, shows }))
+      offer(edit flawed, script, [Candidate { word, shows }])
     } else {
-      found.get_or_insert(script, []).push(Candidate { word, shows })
+      offer(edit found, script, [Candidate { word, shows }])
     }
   }
 
-  for (script, candidate) in take flawed { found.get_or_insert(script, []).push(candidate) }
-  found
+  followed_by(found, flawed)
+}
+
+fn offer(edit offers: Map<Script, List<Candidate>>, script: Script, take words: List<Candidate>) {
+  claim every thing: Size {
+    is_offered(offers, thing) == (is_offered(old offers, thing) or is_shown(old words, thing))
+  }
+
+  offers.get_or_insert(script, []).append(words)
+}
+
+fn followed_by(
+  take first: Map<Script, List<Candidate>>,
+  last: Map<Script, List<Candidate>>,
+) -> Map<Script, List<Candidate>> {
+  claim every thing: Size {
+    if is_offered(old first, thing) or is_offered(last, thing) { is_offered(result, thing) }
+  }
+
+  spec given = first
+  for script, words in last {
+    invariant every thing: Size {
+      if is_offered(given, thing) { is_offered(first, thing) }
+    }
+
+    invariant every done, late in last {
+      _rest.has(done) or every thing: Size {
+        if is_shown(late, thing) { is_offered(first, thing) }
+      }
+    }
+
+    offer(edit first, script, words)
+  }
+
+  first
 }
 
 type Finder {
@@ -41,8 +101,17 @@ type Finder {
   needs_places: Bool,                       // a kerning pair or an attachment point is a subject
   by_glyph: Map<Text, List<Size>> = Map(),  // the answers of `shown_by_glyph` so far
 }
+  claim every name, shows in @by_glyph { has_own_number(@numbers, name, shows) }
+
+spec fn has_own_number(numbers: Map<Subject, Size>, name: Str, shows: [Size]) -> Bool {
+  if numbers.get(Subject.glyph(name)) is some(thing) { shows.has(thing) }
+}
 
 fn Finder.new(subjects: [Subject], before: Version, after: Version) -> Finder {
+  claim identical(result.now, Typesetter.new(after))
+  claim every subject in subjects { result.numbers.has(subject) }
+  claim every subject, thing in result.numbers { subjects.get(thing) == subject }
+
   var numbers = Map<Subject, Size>()
   for at, subject in subjects { numbers[subject] = at }
   Finder {
@@ -54,6 +123,8 @@ fn Finder.new(subjects: [Subject], before: Version, after: Version) -> Finder {
 }
 
 fn Finder.shown_by(edit self, word: Str, names: [Text], script: Script) -> List<Size> {
+  claim every name in names { has_own_number(@numbers, name, result) }
+
   var shows = List<Size>()
   for name in names {
     if not @by_glyph.has(name) { @by_glyph[name] = @shown_by_glyph(name) }
@@ -75,6 +146,8 @@ fn Finder.shown_by(edit self, word: Str, names: [Text], script: Script) -> List<
 // A glyph shows itself, and the accents and untyped parts inside it. It doesn't stand for a letter
 // that it borrows, whose own width and spacing it wouldn't show.
 fn Finder.shown_by_glyph(self, name: Str) -> List<Size> {
+  claim has_own_number(@numbers, name, result)
+
   version = @now.version
   inside = graph.reachable<Text>([name], user => {
     version.assembly.glyphs[user].parts.map(part => copy part.base)

@@ -103,7 +103,7 @@ fn without_spares(ranked: [Candidate]) -> List<Candidate> {
   kept.reversed()
 }
 
-spec fn is_shown(words: [Candidate], thing: Size) -> Bool {
+pub spec fn is_shown(words: [Candidate], thing: Size) -> Bool {
   any candidate in words { candidate.shows.has(thing) }
 }
 

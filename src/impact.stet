@@ -23,6 +23,18 @@ pub type Cause =
 
 pub data Consequence { subject: Subject, cause: Cause }
 
+pub fn subjects_of(consequences: [Consequence]) -> List<Subject> {
+  consequences.map(consequence => consequence.subject)
+}
+
+pub spec fn has_each_glyph_once(subjects: [Subject]) -> Bool {
+  every at in 0..subjects.size {
+    every other in 0..at {
+      subjects[at] is not :glyph(_) or subjects[other] != subjects[at]
+    }
+  }
+}
+
 // A font with its glyphs put together.
 pub data Version { font: Font, assembly: Assembly }
 
@@ -32,6 +44,7 @@ pub fn Version.of(take typeface: Font) -> Version {
 
 pub fn consequences(before: Version, after: Version) -> List<Consequence> {
   claim if before.font == after.font { result.is_empty() }
+  claim has_each_glyph_once(subjects_of(result))
   claim every name, _ in affected_glyphs(before.font, after.font) { includes(result, :glyph(name)) }
   claim every name, _ in affected_glyphs(before.font, after.font) {
     every anchor: Text {

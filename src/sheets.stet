@@ -1,9 +1,10 @@
 // Plans a proof, which has a sheet for each script.
 import unicode { Script }
-import ./candidates
+import ./candidates { is_offered, is_spelled_with }
 import ./cover { Candidate, Sample, has_no_spare, is_drawn_from }
-import ./impact { Consequence, Subject, Version }
+import ./impact { Consequence, Version, has_each_glyph_once, subjects_of }
 import ./scripts
+import ./typesetter { Typesetter }
 
 // The numbers in a sheet are positions in the list of consequences. `unsampled` has those of this
 // script that no word of any script shows.
@@ -15,6 +16,7 @@ pub fn plan(
   before: Version,
   after: Version,
 ) -> List<Sheet> {
+  proved require has_each_glyph_once(subjects_of(consequences))
   claim every thing in 0..consequences.size {
     has_sample(result, thing) != is_listed(result, thing)
   }
@@ -23,6 +25,15 @@ pub fn plan(
   claim every thing: Size {
     if is_offered(candidates.find(words, subjects_of(consequences), before, after), thing) {
       has_sample(result, thing) and not is_listed(result, thing)
+    }
+  }
+
+  // So a glyph isn't listed if any of the words is spelled with it.
+  claim every word in words {
+    every thing in 0..consequences.size {
+      if is_spelled_with(Typesetter.new(after), word, consequences[thing].subject) {
+        has_sample(result, thing) and not is_listed(result, thing)
+      }
     }
   }
 
@@ -40,10 +51,6 @@ pub fn plan(
   divide(homes, candidates.find(words, subjects, before, after))
 }
 
-fn subjects_of(consequences: [Consequence]) -> List<Subject> {
-  consequences.map(consequence => consequence.subject)
-}
-
 spec fn has_sample(sheets: [Sheet], thing: Size) -> Bool {
   any sheet in sheets {
     any sample in sheet.samples { sample.reasons.has(thing) }
@@ -52,12 +59,6 @@ spec fn has_sample(sheets: [Sheet], thing: Size) -> Bool {
 
 spec fn is_listed(sheets: [Sheet], thing: Size) -> Bool {
   any sheet in sheets { sheet.unsampled.has(thing) }
-}
-
-spec fn is_offered(offers: Map<Script, List<Candidate>>, thing: Size) -> Bool {
-  any _, words in offers {
-    any candidate in words { candidate.shows.has(thing) }
-  }
 }
 
 // The sheet's words were found for its own script, and show what they're said to.
