@@ -14,6 +14,31 @@ pub spec fn is_spelled_with(setter: Typesetter, word: Str, subject: Subject) -> 
   subject is :glyph(name) and setter.spell(word) is some(names) and names.has(name)
 }
 
+// Only a mark, or a glyph with no character, can be shown inside another glyph.
+spec fn is_letter(setter: Typesetter, name: Str) -> Bool {
+  not setter.is_mark(name)
+    and setter.version.font.glyphs.get(name) is some(drawn)
+    and not drawn.characters.is_empty()
+}
+
+// The word is spelled with each of the letters among these things.
+pub spec fn has_letters(
+  setter: Typesetter,
+  subjects: [Subject],
+  word: Str,
+  things: [Size],
+) -> Bool {
+  every thing in things {
+    if subjects.get(thing) is some(:glyph(name)) and is_letter(setter, name) {
+      is_spelled_with(setter, word, subjects[thing])
+    }
+  }
+}
+
+spec fn holds(offers: Map<Script, List<Candidate>>, candidate: Candidate) -> Bool {
+  any _, words in offers { words.has(candidate) }
+}
+
 // Returns, for each script, the words that show any of the subjects, which are numbered by their
 // positions. Words keep their order, except that those with an incomplete glyph come last. Those
 // still count, or one broken letter could deprive its neighbors of their only sample.
@@ -32,11 +57,26 @@ pub fn find(
     }
   }
 
+  // Each candidate is one of the words, and has the letters that it's said to show.
+  claim every _, offered in result {
+    every candidate in offered {
+      words.has(candidate.word)
+        and has_letters(Typesetter.new(after), subjects, candidate.word, candidate.shows)
+    }
+  }
+
   var finder = Finder.new(subjects, before, after)
   var found = Map<Script, List<Candidate>>(), flawed = Map<Script, List<Candidate>>()
   spec numbers = finder.numbers
   for at, word in words {
     invariant identical(finder.now, Typesetter.new(after)) and identical(finder.numbers, numbers)
+    invariant every candidate: Candidate {
+      if holds(found, candidate) or holds(flawed, candidate) {
+        words.has(candidate.word)
+          and has_letters(finder.now, subjects, candidate.word, candidate.shows)
+      }
+    }
+
     invariant every done in 0..at {
       every thing in 0..subjects.size {
         if is_spelled_with(finder.now, words[done], subjects[thing]) {
@@ -65,6 +105,10 @@ fn offer(edit offers: Map<Script, List<Candidate>>, script: Script, take words: 
     is_offered(offers, thing) == (is_offered(old offers, thing) or is_shown(old words, thing))
   }
 
+  claim every candidate: Candidate {
+    if holds(offers, candidate) { holds(old offers, candidate) or (old words).has(candidate) }
+  }
+
   offers.get_or_insert(script, []).append(words)
 }
 
@@ -76,8 +120,16 @@ fn followed_by(
     if is_offered(old first, thing) or is_offered(last, thing) { is_offered(result, thing) }
   }
 
+  claim every candidate: Candidate {
+    if holds(result, candidate) { holds(old first, candidate) or holds(last, candidate) }
+  }
+
   spec given = first
   for script, words in last {
+    invariant every candidate: Candidate {
+      if holds(first, candidate) { holds(given, candidate) or holds(last, candidate) }
+    }
+
     invariant every thing: Size {
       if is_offered(given, thing) { is_offered(first, thing) }
     }
@@ -102,6 +154,16 @@ type Finder {
   by_glyph: Map<Text, List<Size>> = Map(),  // the answers of `shown_by_glyph` so far
 }
   claim every name, shows in @by_glyph { has_own_number(@numbers, name, shows) }
+  claim every name, shows in @by_glyph {
+    every thing in shows { may_show(@now, @numbers, name, thing) }
+  }
+
+// A glyph shows no letter but itself.
+spec fn may_show(setter: Typesetter, numbers: Map<Subject, Size>, name: Str, thing: Size) -> Bool {
+  any subject, number in numbers {
+    number == thing and subject is :glyph(part) and (part == name or not is_letter(setter, part))
+  }
+}
 
 spec fn has_own_number(numbers: Map<Subject, Size>, name: Str, shows: [Size]) -> Bool {
   if numbers.get(Subject.glyph(name)) is some(thing) { shows.has(thing) }
@@ -124,6 +186,10 @@ fn Finder.new(subjects: [Subject], before: Version, after: Version) -> Finder {
 
 fn Finder.shown_by(edit self, word: Str, names: [Text], script: Script) -> List<Size> {
   claim every name in names { has_own_number(@numbers, name, result) }
+  claim every thing in result {
+    (any name in names { may_show(@now, @numbers, name, thing) })
+      or any subject, number in @numbers { number == thing and subject is not :glyph(_) }
+  }
 
   var shows = List<Size>()
   for name in names {
@@ -147,6 +213,7 @@ fn Finder.shown_by(edit self, word: Str, names: [Text], script: Script) -> List<
 // that it borrows, whose own width and spacing it wouldn't show.
 fn Finder.shown_by_glyph(self, name: Str) -> List<Size> {
   claim has_own_number(@numbers, name, result)
+  claim every thing in result { may_show(@now, @numbers, name, thing) }
 
   version = @now.version
   inside = graph.reachable<Text>([name], user => {

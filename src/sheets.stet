@@ -1,6 +1,6 @@
 // Plans a proof, which has a sheet for each script.
 import unicode { Script }
-import ./candidates { is_offered, is_spelled_with }
+import ./candidates { has_letters, is_offered, is_spelled_with }
 import ./cover { Candidate, Sample, has_no_spare, is_drawn_from }
 import ./impact { Consequence, Version, has_each_glyph_once, subjects_of }
 import ./scripts
@@ -39,6 +39,19 @@ pub fn plan(
 
   claim every sheet in result {
     is_picked_from(sheet, candidates.find(words, subjects_of(consequences), before, after))
+  }
+
+  // Each chosen word is one of the designers', and has the letters that it was chosen for.
+  claim every sheet in result {
+    every sample in sheet.samples {
+      words.has(sample.word)
+        and has_letters(
+          Typesetter.new(after),
+          subjects_of(consequences),
+          sample.word,
+          sample.reasons,
+        )
+    }
   }
 
   claim every sheet in result { has_no_spare(sheet.samples) }

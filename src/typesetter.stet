@@ -87,6 +87,8 @@ fn Typesetter.push_composed(self, edit characters: List<Char>, next: Char) {
 
 // `names` are what `spell` returned.
 pub fn Typesetter.set(self, names: [Text], script: Script) -> Line {
+  claim every subject in result.uses { subject is not :glyph(_) }
+
   runs_leftward = is_right_to_left(script)
   var line = Line {}, letter: Size? = none  // where the last glyph that isn't a mark is
   for at, name in names {
