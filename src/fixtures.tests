@@ -129,3 +129,30 @@ fn place(x: Int, y: Int, is_ornate: Bool) -> Text {
 fn joined(items: [Text], is_ornate: Bool) -> Text {
   if is_ornate { items.reversed().join("\n  ") } else { items.join("") }
 }
+
+// A heading on a sheet, with the items under it.
+pub type Section = (Text, List<Text>)
+
+// Reads a finished page back. The headings of its two lists are given as the text sheet has them.
+pub fn sections_of_page(page: Str) -> List<Section> {
+  between(page, "<section>", "</section>").map(section => {
+    heading = between(section, "<h2>", "</h2>")[0]
+    is_list = heading == "No sample word" or heading == "Problems"
+    items = between(section, "<li>", "</li>").map(item => item.replace("&#39;", "'"))
+    (if is_list { heading.upper_ascii() } else { copy heading }, items)
+  })
+}
+
+// Reads a finished text sheet back.
+pub fn sections_of_text(text: Str) -> List<Section> {
+  between(text + "\n", "\n\n", "\n\n").map(section => {
+    lines = section.lines()
+    (copy lines[0], lines[1..].map(line => copy line.trim_start()))
+  })
+}
+
+// Returns what follows each `start`, as far as the next `end` if there is one.
+pub fn between(text: Str, start: Str, end: Str) -> List<Text> {
+  pieces = text.split_text(start).map(piece => copy piece.cut_text(end).0)
+  pieces[1..].filter(piece => not piece.is_empty())
+}

@@ -2,7 +2,9 @@
 import server/scenarios {
   CommandResult, HostProcess, read_file, remove_file, run_command, start_command, wait, write_file,
 }
-import ./fixtures { built, drawn, sample_font, ufo_files }
+import ./fixtures {
+  Section, built, drawn, sample_font, sections_of_page, sections_of_text, ufo_files,
+}
 import ./font { Font, Pair }
 
 const watch = "f.ufo --words words.txt --out proofs"
@@ -112,6 +114,34 @@ test "problems are reported, and unrelated glyphs get their proof" with scenario
       "fox\n  f: outline changed, parts changed\n  x: width changed\n",
     )
     expect proof_has("0001/common.txt", "NO SAMPLE WORD\n  acute: removed\n")
+  })
+}
+
+test "both sheets have all of a word's reasons, all the listed glyphs and all the problems"
+    with scenarios {
+  with_baseline(() => {
+    var edited = widened(["a", "d", "f", "q", "t"])
+    edited.glyphs["n"] = built("n", "arch stem")
+    save(edited)
+    write_file("f.ufo/glyphs/x.glif", "<plist/>")
+    write_file("words.txt", "fat d")
+    expect run_command(once).exit_code == 1
+
+    expected: List<Section> = [
+      ("fat", ["a: width changed", "f: width changed", "t: width changed"]),
+      ("d", ["d: width changed"]),
+      ("NO SAMPLE WORD", ["n: outline changed, parts changed", "q: width changed"]),
+      (
+        "PROBLEMS",
+        [
+          "can't read glyphs/x.glif: it isn't a glyph",
+          "missing part: n borrows arch, which isn't in the font",
+          "missing part: n borrows stem, which isn't in the font",
+        ],
+      ),
+    ]
+    expect sections_of_page(read_file("proofs/0001/latin.html") else "") == expected
+    expect sections_of_text(read_file("proofs/0001/latin.txt") else "") == expected
   })
 }
 

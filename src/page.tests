@@ -1,4 +1,6 @@
-import ./fixtures { built, drawn, sample_font }
+import ./fixtures {
+  Section, between, built, drawn, sample_font, sections_of_page, sections_of_text,
+}
 import ./font { Font }
 
 // Returns the last sheet's page.
@@ -35,4 +37,81 @@ test "a glyph on a circle is drawn without the part that leads back to it" {
     "<g id='after-0'><path d=''/><use href='#after-1' transform='matrix(1 0 0 1 0 0)'/></g>"
   )
   expect text.contains("<li>circular borrowing: x borrows itself</li>")
+}
+
+test "a part is drawn with each number of its placement" {
+  text = page_for("о", (edit f) => {
+    f.glyphs["o-cy"].parts = [
+      Part {
+        base: "o",
+        x_scale: 1_500_000,
+        xy_scale: 2_000_000,
+        yx_scale: 3_000_000,
+        y_scale: 4_000_000,
+        x: 5000,
+        y: 6000,
+      },
+    ]
+  })
+
+  expect text.contains("<use href='#after-1' transform='matrix(1.5 2 3 4 5 6)'/>")
+}
+
+test "a word is drawn with each version's kerning and attachment points" {
+  text = page_for("Toq\u{301}", (edit f) => {
+    f.kerning.clear()
+    f.glyphs["q"].anchors[0].y = 600_000
+  })
+
+  places = between(text, "<svg class='word", "</svg>")
+    .map(picture => between(picture, " x=", "/>").join(", "))
+  expect places == [
+    "'0' y='0', '500' y='0', '1000' y='0', '1200' y='600'",
+    "'0' y='0', '420' y='0', '920' y='0', '1120' y='500'",
+  ]
+}
+
+table Letter | glyph: Str | typed: Str {
+  a          | "a"        | "a"
+  c          | "c"        | "c"
+  f          | "f"        | "f"
+  o          | "o"        | "o"
+  oacute     | "oacute"   | "ó"
+  cyrillic_o | "o-cy"     | "о"
+  comma      | ","        | ","
+}
+
+test "the page and the text have every word, reason, listed glyph and problem of the plan" (
+  widened: List<Letter>,
+  broken: List<(Letter, Letter?)>,
+  spellings: List<List<Letter>>,
+) {
+  var edited = sample_font()
+  for letter in widened { edited.glyphs[letter.glyph].width += 1 }
+  for (letter, base) in broken.first_items(4) {
+    edited.glyphs[letter.glyph].parts.push(Part { base: base?.glyph else "gone" })
+  }
+
+  (before, after) = (Version.of(sample_font()), Version.of(edited))
+  consequences = impact.consequences(before, after)
+  whole = Report { number: 1, before, after, consequences, problems: after.assembly.problems }
+  words = spellings.map(word => word.map(letter => letter.typed).join(""))
+  for sheet in sheets.plan(consequences, words, before, after) {
+    var expected = List<Section>()
+    for sample in sheet.samples {
+      expected.push((sample.word, sample.reasons.map(thing => whole.reason(thing))))
+    }
+
+    expected.push(("NO SAMPLE WORD", sheet.unsampled.map(thing => whole.reason(thing))))
+    expected.push(("PROBLEMS", whole.problems.map(Problem.describe)))
+    expected.retain(((_, items)) => not items.is_empty())
+
+    text = draw(whole, sheet).into_text()
+    expect sections_of_page(text) == expected and sections_of_text(whole.text(sheet)) == expected
+
+    // Each word has a picture of every letter, and all that the pictures refer to is defined.
+    expect between(text, "<svg class='word after'", "</svg>").map(picture => picture.count("<use"))
+      == sheet.samples.map(sample => sample.word.char_count())
+    expect Set.of(between(text, "href='#", "'")) == Set.of(between(text, "<g id='", "'"))
+  }
 }

@@ -32,12 +32,15 @@ def check_edit(edited, size):
             file.write(glif(size=size, corners=100))
     run(f"{len(edited)} parts edited")
 
-    sampled, _, listed = read(f"proofs/{proofs()[-1]}/han.txt").partition("NO SAMPLE WORD")
+    text, page = (read(f"proofs/{proofs()[-1]}/han.{kind}") for kind in ["txt", "html"])
+    sampled, _, listed = text.partition("NO SAMPLE WORD")
     affected = {name for name, parts in borrowed.items() if edited.intersection(parts)}
     chosen = re.findall(r"\n\n(\S+)\n", sampled)
     assert set(chosen) <= set(words)
     assert {f"u{ord(character):X}" for word in chosen for character in word} >= affected & in_words
     assert set(re.findall(r"^  (u\w+)", listed, re.M)) == affected - in_words
+    assert re.findall(r"<li>(.*?)</li>", page) == re.findall(r"^  (.*)", text, re.M)
+    assert re.findall(r"<h2>([^<]*)</h2><svg", page) == chosen
 
 
 run("first run")
