@@ -209,6 +209,62 @@ test "a save that stalls at any file makes no proof and no complaint" with scena
   })
 }
 
+// Rewrites one file in place, which leaves its folder's own time as it was.
+fn save_file(saved: Font, wanted: Str) {
+  for (file, text) in ufo_files(saved) {
+    if file == wanted { write_file("f.ufo/{file}", text) }
+  }
+}
+
+// Makes every attempt to use inotify fail, so that only the listings can show a write.
+fn exhaust_watches() {
+  scenarios.main_host().edit_disk((edit disk) => disk.max_watches = 0)
+}
+
+test "a write that inotify doesn't report is found within two seconds, and settles" with scenarios {
+  var edited = widened(["x"])
+  edited.kerning[Pair { first: "T", second: "a" }] = -5000
+  (file, reason) = each(("glyphs/x.glif", "x: width changed"), ("kerning.plist", "pair T a"))
+  with_baseline(() => {
+    exhaust_watches()
+    watching = start_command(watch)
+    wait(1s)
+    save_file(edited, file)
+    wait(2.5s)
+    expect proofs_made(watching) == 1 and proof_has("0001/latin.txt", reason)
+    watching.signal(:term)
+  })
+}
+
+test "a save that's made while the font is being read isn't mixed with the one before"
+    with scenarios {
+  has_inotify = each(true, false)
+  with_baseline(() => {
+    if not has_inotify { exhaust_watches() }
+
+    // The listings don't look in this folder, so stalling x there holds up only the reading.
+    write_file("f.ufo/glyphs/slow/x.glif", read_file("f.ufo/glyphs/x.glif") else "")
+    contents = read_file("f.ufo/glyphs/contents.plist") else ""
+    write_file("f.ufo/glyphs/contents.plist", contents.replace(">x.glif", ">slow/x.glif"))
+    watching = start_command(watch)
+    wait(1s)
+
+    // It reads a and f as the first save left them, and then waits for x until the second is over.
+    scenarios.set_disk_fault(:stalled("f.ufo/glyphs/slow/x.glif"))
+    save_file(widened(["f"]), "glyphs/f.glif")
+    wait(5s)
+    expect proofs_made(watching) == 0
+    second = widened(["f", "a", "д"])
+    for file in ["glyphs/a.glif", "glyphs/д.glif"] { save_file(second, file) }
+    scenarios.set_disk_fault(:ok)
+
+    wait(5s)
+    expect proofs_made(watching) == 1
+    expect proof_has("0001/latin.txt", "a: width") and proof_has("0001/cyrillic.txt", "д: width")
+    watching.signal(:term)
+  })
+}
+
 test "a lasting problem is reported once, and doesn't delay later proofs" with scenarios {
   with_watcher(watching => {
     write_file("f.ufo/glyphs/a.glif", "")

@@ -2,7 +2,7 @@
 import tasks
 import ./folder_watch { FolderWatch }
 import ./session { Session }
-import ./ufo { NoFont }
+import ./ufo { NoFont, Reading }
 
 // How often to look for writes that inotify didn't report.
 const poll_interval = 2s
@@ -24,17 +24,30 @@ pub fn Watcher.run(edit self, edit current: Session) {
   }
 }
 
-// A reading is only used if nothing was written while it was made, so it never mixes two saves.
 pub fn Watcher.review_when_settled(edit self, edit current: Session) {
+  // What's reviewed is the latest reading, and it was undisturbed.
+  claim before Session.review(_, reading) {
+    last Watcher.read_undisturbed returned found
+      and found is some(whole)
+      and identical(whole, reading)
+  }
+
   loop {
     while @watch.stirs_within(@settle) {}
-
-    reading = current.read_font(@folder) catch e {
-      if @watch.stirs_within(@settle * patience) { continue }
-      fail e
-    }
-
-    wait = if current.looks_unfinished(reading) { @settle * patience } else { 1ms }
-    if not @watch.stirs_within(wait) { return current.review(reading) }
+    if @read_undisturbed(current) is some(reading) { return current.review(reading) }
   }
+}
+
+// Returns none if anything was written while the reading was made, since it may mix two saves.
+fn Watcher.read_undisturbed(edit self, current: Session) -> Reading? {
+  claim before Session.read_font(_, _) { not FolderWatch.stirs_within called }
+  claim if succeeds and result is not none { last FolderWatch.stirs_within returned false }
+
+  reading = current.read_font(@folder) catch e {
+    if @watch.stirs_within(@settle * patience) { return none }
+    fail e
+  }
+
+  wait = if current.looks_unfinished(reading) { @settle * patience } else { 1ms }
+  if @watch.stirs_within(wait) { none } else { reading }
 }

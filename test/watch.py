@@ -67,6 +67,16 @@ try:
     in_place(font(2))
     wait_for(lambda: "0007/latin.html" in read("log"))
     assert proofs() == ["0007"]
+
+    # inotify says nothing of a write through a hard link outside the font, as on a shared disk.
+    seen = reviews()
+    os.link("f.ufo/glyphs/n.glif", "n.glif")
+    in_place(font(2))
+    wait_for(lambda: reviews() > seen)
+    with open("n.glif", "w") as file:
+        file.write(glif("n", 1))
+    wait_for(lambda: "0008/latin.html" in read("log"))
+    assert "n: outline changed" in read("proofs/0008/latin.txt")
 finally:
     watcher.kill()
     watcher.wait()
