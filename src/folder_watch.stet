@@ -17,12 +17,15 @@ pub fn FolderWatch.new(folder: Path) -> FolderWatch { FolderWatch { folder } }
 
 // Waits up to `time`, and returns true if anything has been written since the previous call.
 pub fn FolderWatch.stirs_within(edit self, time: Duration) -> Bool {
+  // A new watch may hear nothing of a save that's under way, so it needs a listing to compare with.
+  if @tree is none and @listing is none { @listing = list_font(@folder) }
+
   if @has_event_within(time) {
     @listing = none
     return true
   }
 
-  now = list(@folder) + list("{@folder}/glyphs")
+  now = list_font(@folder)
   has_changed = @listing is some(before) and before != now
   if has_changed { @tree = none }  // It missed this, so it may be watching the wrong folder.
   @listing = now
@@ -51,6 +54,8 @@ fn sleep(time: Duration) -> Bool {
   _ = tasks.sleep(time)
   false
 }
+
+fn list_font(folder: Path) -> List<io.Entry> { list(folder) + list("{folder}/glyphs") }
 
 // A folder that can't be listed counts as empty. Reading the font reports why.
 fn list(folder: Path) -> List<io.Entry> {

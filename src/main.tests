@@ -265,6 +265,23 @@ test "a save that's made while the font is being read isn't mixed with the one b
   })
 }
 
+test "a run that starts during a save waits for its end, with or without inotify" with scenarios {
+  has_inotify = each(true, false)
+  pause = each(50ms, 200ms, 280ms)  // between files, and always less than --settle
+  names: List<Str> = ["a", "d", "f", "n", "q", "t", "x"]
+  with_baseline(() => {
+    if not has_inotify { exhaust_watches() }
+    running = start_command(once)
+    for name in names {
+      wait(pause)
+      save_file(widened(names), "glyphs/{name}.glif")
+    }
+
+    expect running.wait_for_exit(2s) == 0
+    expect names.all(name => proof_has("0001/latin.txt", "  {name}: width changed"))
+  })
+}
+
 test "a lasting problem is reported once, and doesn't delay later proofs" with scenarios {
   with_watcher(watching => {
     write_file("f.ufo/glyphs/a.glif", "")
