@@ -48,7 +48,7 @@ fn run(options: Options) -> u8 {
     fail error.other(system.unquoted_line(e.problem.describe()))
   }
 
-  if current.problems.is_empty() { 0 } else { 1 }
+  if current.problems().is_empty() { 0 } else { 1 }
 }
 
 fn main() -> u8 {

@@ -321,6 +321,39 @@ test "words that are added while it runs are used" with scenarios {
   })
 }
 
+test "a word list that can't be read is printed when it breaks, and is on each sheet"
+    with scenarios {
+  complaint = "can't read words.txt: it isn't UTF-8 text\n"
+  with_watcher(watching => {
+    write_file("words.txt", [0xff])
+    for edited in [widened(["x"]), widened(["x"]), widened(["a"])] {
+      save(edited)
+      wait(1s)
+    }
+
+    expect watching.stderr() == complaint
+    expect proof_has("0001/latin.txt", complaint) and proof_has("0002/latin.txt", complaint)
+
+    write_file("words.txt", "fat")
+    save(widened(["f"]))
+    wait(1s)
+    expect proof_has("0003/latin.txt", "f: width") and not proof_has("0003/latin.txt", "PROBLEMS")
+
+    write_file("words.txt", [0xff])
+    save(widened(["t"]))
+    wait(1s)
+    expect watching.stderr() == complaint.repeat(2)
+  })
+}
+
+test "with --once, a word list that can't be read makes the exit code 1" with scenarios {
+  with_baseline(() => {
+    write_file("words.txt", [0xff])
+    save(widened(["x"]))
+    expect run_command(once).exit_code == 1 and proof_has("0001/latin.txt", "x: width")
+  })
+}
+
 test "a second run can't use the same folder of proofs" with scenarios {
   with_watcher(_ => {
     result = run_command(once)

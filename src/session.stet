@@ -14,13 +14,16 @@ import ./word_lists
 pub type Session {
   proofs: Archive,
   lists: List<Path>,
-  // those of the latest review, which have been reported
-  pub readonly problems: List<Problem> = [],
+  // These have been reported. They're apart because the lists are only read for a proof.
+  font_problems: List<Problem> = [],
+  list_problems: List<Problem> = [],
 }
 
 pub fn Session.new(take proofs: Archive, take lists: List<Path>) -> Session {
   Session { proofs, lists }
 }
+
+pub fn Session.problems(self) -> List<Problem> { @font_problems + @list_problems }
 
 pub fn Session.read_font(self, folder: Path) -> Reading {
   if @proofs.last_font() is some(last) { ufo.read(folder, last) } else { ufo.read(folder, Font {}) }
@@ -29,7 +32,7 @@ pub fn Session.read_font(self, folder: Path) -> Reading {
 // An editor that pauses in a save leaves files cut short or missing. Damage that has already been
 // reported doesn't count, or it would delay every proof.
 pub fn Session.looks_unfinished(self, reading: Reading) -> Bool {
-  if not Set.of(@problems).has_all(Set.of(reading.damage)) { return true }
+  if not Set.of(@font_problems).has_all(Set.of(reading.damage)) { return true }
 
   last = @proofs.last_font() else return false
   (reading.font.groups.is_empty() and not last.groups.is_empty())
@@ -59,9 +62,9 @@ fn Session.make_proof(edit self, before: Version, after: Version) {
 
   // The lists are read each time, so the designers can add words without a restart.
   words = word_lists.read(@lists)
-  @announce(@problems + words.problems)
+  report_new(edit @list_problems, words.problems)
   planned = sheets.plan(consequences, words.all, before, after)
-  problems = copy @problems
+  problems = @problems()
   folder = @proofs.publish(after.font, number => {
     whole = Report { number, before, after, consequences, problems }
     planned.map(sheet => ("{sheet.script.name}.txt", whole.text(sheet)))
@@ -73,16 +76,21 @@ fn Session.make_proof(edit self, before: Version, after: Version) {
   }
 }
 
-// Reports each problem when it appears, and not again at every save.
+// `problems` are all that the font has now.
 pub fn Session.announce(edit self, take problems: List<Problem>) {
-  known = Set.of(@problems)
+  report_new(edit @font_problems, problems)
+}
+
+// Reports each problem when it appears, and not again at every save.
+fn report_new(edit reported: List<Problem>, take problems: List<Problem>) {
+  known = Set.of(reported)
   for found in problems {
     if not known.has(found) {
       io.print_error(printf.replace_control_chars(found.describe()))
     }
   }
 
-  @problems = problems
+  reported = problems
 }
 
 fn say(line: Str) { io.write_stdout("{printf.replace_control_chars(line)}\n") }
