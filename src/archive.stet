@@ -15,13 +15,10 @@ const draft_prefix = ".draft-"
 data Baseline { font: Font, proof_number: Size }
 Baseline is Bytes { is_saved = true }
 
-pub type Archive { folder: Path, baseline: Baseline?, _lock: io.Lock }
+pub type Archive { folder: Path, baseline: Baseline?, lock: io.Lock }
 
 pub fn open(folder: Path) -> Archive {
-  io.make_folders(folder)
-  lock = io.lock("{folder}/", 0s) catch io.Error { reason: :busy, .. } {
-    fail error.other("another letterproof is using {folder.display()}")
-  }
+  lock = lock_folder(folder)
 
   // A run that was cut short may have left a baseline or a proof that isn't on the disk yet.
   io.sync(folder)
@@ -35,7 +32,22 @@ pub fn open(folder: Path) -> Archive {
     }
   }
 
-  Archive { folder, baseline, _lock: lock }
+  Archive { folder, baseline, lock }
+}
+
+fn lock_folder(folder: Path) -> io.Lock {
+  io.make_folders(folder)
+  io.lock("{folder}/", 0s) catch io.Error { reason: :busy, .. } {
+    fail error.other("another letterproof is using {folder.display()}")
+  }
+}
+
+// Someone may have cleared out the old proofs by removing the folder, and its lock with it.
+fn Archive.keep_locked(edit self) {
+  is_held = io.stat(@folder) is some(now)
+    and Disk.stat_file(@lock.file) is :ok(held)
+    and now.is_same_file(held)
+  if not is_held { @lock = lock_folder(@folder) }
 }
 
 fn load(folder: Path) -> Baseline? {
@@ -50,13 +62,14 @@ fn load(folder: Path) -> Baseline? {
 pub fn Archive.last_font(self) -> read Font? { @baseline?.font }
 
 pub fn Archive.start_from(edit self, first: Font) {
+  @keep_locked()
   @save(Baseline { font: first, proof_number: 0 })
 }
 
 // Makes the next proof from the names and texts that `files_for` returns for its number, and makes
 // `shown` the baseline. Returns the proof's folder.
 pub fn Archive.publish(edit self, shown: Font, files_for: fn(Int) -> List<(Text, Text)>) -> Path {
-  io.make_folders(@folder)  // Someone may have cleared out the old proofs.
+  @keep_locked()
   number = @next_number()
   draft = draft_folder(@folder, number)
   io.make_folders(draft)

@@ -49,6 +49,19 @@ test "only one run at a time uses the folder" {
   expect open("out") fails error.Error { .. }
 }
 
+test "a folder that was cleared out still has only one run writing in it" {
+  var first = open("out")
+  io.remove_tree("out")
+  if each(true, false) {
+    _second = open("out")
+    expect first.publish(version(1), _ => []) fails error.Error { .. }
+    expect io.list_names("out") == []
+  } else {
+    _ = first.publish(version(1), _ => [])
+    expect open("out") fails error.Error { .. }
+  }
+}
+
 test "wherever the power fails, a change gets one whole proof" {
   catch_up(10)
   Disk.power_loss_after = each(0..40)
