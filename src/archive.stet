@@ -24,7 +24,7 @@ pub fn open(folder: Path) -> Archive {
   io.sync(folder)
   baseline = load(folder)
   for name in io.list_names(folder) {
-    number = (name.strip_prefix(draft_prefix) else continue).to_int() else continue
+    number = draft_number(name) else continue
     if number == baseline?.proof_number {
       reveal_draft(folder, number)
     } else {
@@ -33,6 +33,13 @@ pub fn open(folder: Path) -> Archive {
   }
 
   Archive { folder, baseline, lock }
+}
+
+// Returns true if `path` lies where `open` would take it for part of a draft.
+pub fn is_in_draft(path: Path, folder: Path) -> Bool {
+  io.exists(folder)
+    and io.list_names(folder)
+      .any(name => draft_number(name) is not none and io.is_within(path, "{folder}/{name}"))
 }
 
 fn lock_folder(folder: Path) -> io.Lock {
@@ -100,6 +107,8 @@ fn Archive.save(edit self, take baseline: Baseline) {
 fn reveal_draft(folder: Path, number: Int) {
   io.rename(draft_folder(folder, number), proof_folder(folder, number))
 }
+
+fn draft_number(name: Str) -> Int? { (try name.strip_prefix(draft_prefix)).to_int() }
 
 fn draft_folder(folder: Path, number: Int) -> Path {
   name = "{draft_prefix}{number}"

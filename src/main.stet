@@ -27,6 +27,11 @@ Options is cli.Cli {
 fn check_paths(options: Options) {
   for input in [options.font] + options.words {
     if not io.exists(input.path()) { fail io.error(input.path(), :missing) }
+    if archive.is_in_draft(input.path(), options.out.path()) {
+      fail error.other(
+        "{input.path().display()} would be removed from --out as an unfinished proof"
+      )
+    }
   }
 
   if io.is_within(options.out.path(), options.font.path()) {
