@@ -69,6 +69,9 @@ fn load(folder: Path) -> Baseline? {
 pub fn Archive.last_font(self) -> read Font? { @baseline?.font }
 
 pub fn Archive.start_from(edit self, first: Font) {
+  // After this, only a proof can replace the baseline.
+  proved require @last_font() is none
+
   @keep_locked()
   @save(Baseline { font: first, proof_number: 0 })
 }
@@ -76,6 +79,11 @@ pub fn Archive.start_from(edit self, first: Font) {
 // Makes the next proof from the names and texts that `files_for` returns for its number, and makes
 // `shown` the baseline. Returns the proof's folder.
 pub fn Archive.publish(edit self, shown: Font, files_for: fn(Int) -> List<(Text, Text)>) -> Path {
+  claim before reveal_draft(_, _) { Archive.save returned _ }
+  claim if succeeds {
+    reveal_draft returned _ and @last_font() is some(last) and identical(last, shown)
+  }
+
   @keep_locked()
   number = @next_number()
   draft = draft_folder(@folder, number)

@@ -404,3 +404,69 @@ test "whatever fails in a run, the edit ends up in exactly one whole proof" with
     expect run_command(once) == unchanged
   })
 }
+
+test "two runs at once make one proof of an edit" with scenarios {
+  with_baseline(() => {
+    save(widened(["x"]))
+    scenarios.check_concurrent(once, once, busy: ["another letterproof"])
+  })
+}
+
+type Letter = a | f | x
+type Event = widen(Letter) | rewrite | kill | start | pause(ms: Pause)
+type Pause = Int where 0 <= it <= 500  // A proof is begun 300 ms after a save.
+
+test "however saves and kills fall, each change is in a proof, and no proof changes" (
+  events: List<Event>,
+) with scenarios {
+  with_baseline(() => {
+    var edited = sample_font(), watching: HostProcess? = start_command(watch)
+    var owed = Map<Letter, Size>()  // how many proofs there were at each letter's latest edit
+    var seen = List<Text>()
+    for event in events.first_items(10) {
+      match event {
+        :widen(letter) => {
+          edited.glyphs[letter.name].width += 1000
+          save_file(edited, "glyphs/{letter.name}.glif")
+          owed[letter] = latin_sheets().size
+        }
+        :rewrite => save(edited)
+        :kill => if watching.take() is some(running) { kill(running) }
+        :start => if watching is none { watching = start_command(watch) }
+        :pause(ms) => wait(Duration.from_ms(ms))
+      }
+
+      expect latin_sheets().starts_with(seen)
+      seen = latin_sheets()
+    }
+
+    if watching is some(running) { kill(running) }
+    expect run_command(once).exit_code == 0
+    sheets = latin_sheets()
+    expect sheets.starts_with(seen)
+    for letter in Letter.all {
+      reason = "  {letter.name}: width changed"
+      expect sheets.count(sheet => sheet.contains(reason))
+        <= events.count(event => event == :widen(letter))
+      if owed.get(letter) is some(earlier) {
+        expect sheets[earlier..].any(sheet => sheet.contains(reason))
+      }
+    }
+  })
+}
+
+fn kill(running: HostProcess) {
+  running.signal(:kill)
+  expect running.wait_for_exit(1s) is not none
+}
+
+// Returns the Latin text of each proof in turn, and expects its page to say the same.
+fn latin_sheets() -> List<Text> {
+  var sheets = List<Text>()
+  loop {
+    file = "proofs/{(sheets.size + 1).zero_pad(4)}/latin"
+    text = read_file("{file}.txt") else return sheets
+    expect sections_of_page(read_file("{file}.html") else "") == sections_of_text(text)
+    sheets.push(text)
+  }
+}

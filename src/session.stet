@@ -2,7 +2,7 @@
 import io
 import printf
 import ./archive { Archive }
-import ./font { Font }
+import ./font { Font, Pair }
 import ./impact { Version }
 import ./page
 import ./problem { Problem }
@@ -40,6 +40,19 @@ pub fn Session.looks_unfinished(self, reading: Reading) -> Bool {
 }
 
 pub fn Session.review(edit self, take reading: Reading) {
+  // The baseline only ever becomes the font that was read.
+  claim before Archive.publish(_, shown, _) { identical(shown, (old reading).font) }
+
+  // A save gets a proof if any glyph or kerning pair differs from the baseline's, and none if all
+  // is the same.
+  claim if succeeds
+      and (old @proofs).last_font() is some(last)
+      and differs(last, (old reading).font) {
+    Archive.publish returned _
+  }
+
+  claim if (old @proofs).last_font() == (old reading).font { Archive.publish never called }
+
   Reading { font: saved, damage } = take reading
   after = Version.of(saved)
   @announce(damage + after.assembly.problems)
@@ -54,8 +67,14 @@ pub fn Session.review(edit self, take reading: Reading) {
   }
 }
 
+spec fn differs(before: Font, after: Font) -> Bool {
+  (any name: Text { before.glyphs.get(name) != after.glyphs.get(name) })
+    or any pair: Pair { before.kerning.get(pair) != after.kerning.get(pair) }
+}
+
 fn Session.make_proof(edit self, before: Version, after: Version) {
   claim if before.font == after.font { Archive.publish never called }
+  claim if succeeds and differs(before.font, after.font) { Archive.publish returned _ }
 
   consequences = impact.consequences(before, after)
   if consequences.is_empty() { return say("no real changes") }
