@@ -37,3 +37,7 @@ test "deep nesting is refused, and doesn't overflow the stack" {
   expect parse("<a>".repeat(400) + "</a>".repeat(400)).name == "a"
   expect parse("<a>".repeat(100_000)) fails Malformed { why: "its elements are nested too deeply" }
 }
+
+test "each of XML's five named references is replaced" {
+  expect parse("<a>&amp;&lt;&gt;&quot;&apos;</a>").text == `&<>"'`
+}

@@ -95,6 +95,16 @@ test "a contour's direction and a small move both count" {
   expect outline("<contour>{a}{b}<point x='9.001' y='9' type='line'/></contour>") != drawn
 }
 
+test "a contour or a part that's doubled counts, and so does a lone point, but not a doubled character" {
+  item = each(
+    "<contour>{corner(0, 0)}{corner(9, 0)}</contour>",
+    "<contour>{corner(0, 0)}</contour>",
+    "<component base='a'/>",
+  )
+  expect outline(item) != outline("") and outline(item.repeat(2)) != outline(item)
+  expect read("<unicode hex='61'/>".repeat(2)) == read("<unicode hex='61'/>")
+}
+
 test "an open contour keeps its start" {
   drawn = outline("<contour><point x='9' y='9' type='move'/>{corner(0, 0)}</contour>")
   expect drawn.contours

@@ -39,3 +39,10 @@ test "a malformed list is refused" {
   expect kerning(document(body)) fails Malformed { .. }
   expect glyph_files("<plist/>") fails Malformed { .. }
 }
+
+test "a group or an amount of the wrong type is refused, and not read as empty" {
+  group = "<key>public.kern1.o</key><string>o</string>"
+  expect spacing_groups("<plist><dict>{group}</dict></plist>") fails Malformed { .. }
+  pair = "<key>T</key><dict><key>o</key><string>5</string></dict>"
+  expect kerning("<plist><dict>{pair}</dict></plist>") fails Malformed { .. }
+}

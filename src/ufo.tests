@@ -81,6 +81,17 @@ test "a damaged file keeps its last version, and the other files are still read"
   expect reading.damage is [:unreadable(named, _)] and named == file
 }
 
+test "a file that may not be read is damage, and isn't taken to be gone" {
+  last = Font { ..sample_font(), em: 2_048_000 }
+  save(last)
+  file = each("glyphs/o.glif", "groups.plist", "kerning.plist", "fontinfo.plist")
+  Fs.denied = ["f.ufo/{file}"]
+
+  reading = read("f.ufo", last)
+  expect reading.font == last
+  expect reading.damage is [:unreadable(named, _)] and named == file
+}
+
 test "a listed glyph with no file is damage, and one that's no longer listed is gone" {
   var edited = sample_font()
   edited.glyphs.swap_remove("x")

@@ -6,6 +6,7 @@ test "reads files and folders in order, without comments" {
   Fs.files["extra.list"] = "\u{feff}# Ann's words\r\none  two\r\n\r\n\tC#".bytes
   Fs.files["lists/b.txt"] = "дом".bytes
   Fs.files["lists/a.txt"] = "café\n".bytes
+  Fs.files["lists/._a.txt"] = [0xff]  // A Mac leaves these on a shared disk.
   Fs.files["lists/notes.pdf"] = "skipped".bytes
   expect read(["extra.list", "lists"]) == Words { all: ["one", "two", "C#", "café", "дом"] }
 }
