@@ -103,6 +103,18 @@ test "attachment points are borrowed through parts, and move with them" {
   expect glyphs["twice"].anchors["_top"].y == 0.0 and glyphs["twice"].anchors["top"].y == 300.0
 }
 
+test "marks stack downward too, and a letter that's drawn under an accent isn't an accent" {
+  var typeface = sample_font()
+  typeface.glyphs["twice"] = built("", "acute acute")
+  typeface.glyphs["twice"].parts[0].y = -400_000
+  typeface.glyphs["twice"].parts[1].y = -600_000
+  typeface.glyphs["a"].parts = [Part { base: "acute" }]
+
+  glyphs = assemble(typeface).glyphs
+  expect glyphs["twice"].anchors["_top"].y == -400.0 and glyphs["twice"].anchors["top"].y == -450.0
+  expect glyphs["a"].anchors.keys() == ["top"]
+}
+
 test "a very long chain of parts needs no deep recursion" {
   var typeface = sample_font()
   for link in 0..30_000 { typeface.glyphs["g{link}"] = built("", "g{link + 1}") }

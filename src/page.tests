@@ -71,6 +71,26 @@ test "a word is drawn with each version's kerning and attachment points" {
   ]
 }
 
+test "every contour and every part of a glyph is drawn" {
+  text = page_for("x", (edit f) => {
+    f.glyphs["x"] = built("x", "a d")
+    f.glyphs["x"].contours = drawn("", 1).contours + drawn("", 2).contours
+  })
+
+  parts = [1, 2].map(number => "<use href='#after-{number}' transform='matrix(1 0 0 1 0 0)'/>")
+  expect text.contains("<path d='M0 0L1 0L1 1L0 0ZM0 0L2 0L2 2L0 0Z'/>{parts.join("")}</g>")
+}
+
+test "a picture is framed by the font's own em, and runs the way that its script does" {
+  text = page_for("אב", (edit f) => {
+    f.em = 2_000_000
+    for letter in ["א", "ב"] { f.glyphs[letter] = drawn(letter) }
+  })
+
+  expect text.contains("viewBox='0 -2100 1000 2800'")
+  expect text.contains("href='#after-0' x='500'") and text.contains("href='#after-1' x='0'")
+}
+
 table Letter | glyph: Str | typed: Str {
   a          | "a"        | "a"
   c          | "c"        | "c"

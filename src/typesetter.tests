@@ -32,6 +32,12 @@ test "a character that Unicode would replace keeps its own glyph" {
   expect spelled(typeface, "\u{2126}\u{3a9}") == "Ohm Omega"
 }
 
+test "a glyph is found by any of its characters" {
+  var typeface = Font {}
+  typeface.glyphs["unicase"] = drawn("Aa")
+  expect spelled(typeface, "aA") == "unicase unicase"
+}
+
 test "a word needs all of its glyphs, but not its invisible characters" {
   expect spelled(sample_font(), each("zoo", "/T/nothing", "/", "/T/")) == "?"
   expect spelled(sample_font(), "of\u{200c}f") == "o f f"
@@ -47,6 +53,38 @@ test "kerning goes by groups, and an exception wins" {
     :pair(Pair { first: "T", second: "public.kern2.round" }),
     :pair(Pair { first: "T", second: "e" }),
   ]
+}
+
+test "the most particular pair applies, and dropping idle pairs never respaces a word" (
+  amounts: [Bool?; 4],  // for each pair: none if it's absent, and otherwise whether it's zero
+) {
+  var typeface = sample_font()
+  typeface.groups["public.kern1.T"] = ["T"]
+  typeface.kerning.clear()
+  var pairs = List<Pair>()  // in UFO's order
+  for first in ["T", "public.kern1.T"] {
+    for second in ["o", "public.kern2.round"] { pairs.push(Pair { first, second }) }
+  }
+
+  for at, amount in amounts {
+    if amount is some(is_zero) {
+      typeface.kerning[pairs[at]] = if is_zero { 0 } else { (at + 1) * 1000 }
+    }
+  }
+
+  line = line_of(typeface, "To")
+  expect line.uses == pairs
+    .filter(pair => typeface.kerning.has(pair))
+    .first_items(1)
+    .map(pair => Subject.pair(pair))
+  typeface.drop_idle_pairs()
+  expect line_of(typeface, "To").placed == line.placed
+}
+
+test "an enclosing mark attaches, and so does a mark with no character" {
+  var typeface = sample_font()
+  typeface.glyphs["acute"].characters = each("\u{20dd}", "").char_list()
+  expect places(line_of(typeface, "/q/acute")) == "0,0 200,500"
 }
 
 test "marks attach to the letter, and then to each other" {
