@@ -62,6 +62,13 @@ test "a folder that was cleared out still has only one run writing in it" {
   }
 }
 
+test "nothing of an abandoned draft gets into the next proof" {
+  catch_up(10)
+  Fs.files["out/.draft-2/stale"] = []
+  catch_up(20)
+  expect io.list_names("out/0002") == ["a", "b"]
+}
+
 test "wherever the power fails, a change gets one whole proof" {
   catch_up(10)
   Disk.power_loss_after = each(0..40)

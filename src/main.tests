@@ -145,6 +145,39 @@ test "both sheets have all of a word's reasons, all the listed glyphs and all th
   })
 }
 
+test "every damaged file is reported, in a way that can't take over the terminal" with scenarios {
+  with_baseline(() => {
+    var edited = sample_font()
+    edited.glyphs["n"] = built("n", "&#27;[2J&#10;")
+    save(edited)
+    for name in ["a", "d"] { write_file("f.ufo/glyphs/{name}.glif", "<plist/>") }
+
+    complaints = run_command(once).stderr
+    expect complaints.lines().size == 3 and not complaints.contains("\u{1b}")
+    expect complaints.contains("glyphs/a.glif") and complaints.contains("glyphs/d.glif")
+  })
+}
+
+test "the only word for a glyph is found at the end of the last list" with scenarios {
+  with_baseline(() => {
+    write_file("more.txt", "fat\n".repeat(2000) + "qed")
+    save(widened(["q"]))
+    expect run_command("{once} --words more.txt").exit_code == 0
+    expect proof_has("0001/latin.txt", "qed\n  q: width changed")
+  })
+}
+
+test "a pair that was removed is shown by a word that it used to kern" with scenarios {
+  with_baseline(() => {
+    write_file("words.txt", "oT To")
+    save(Font { ..sample_font(), kerning: Map() })
+    expect run_command(once).exit_code == 0
+    sections = sections_of_text(read_file("proofs/0001/latin.txt") else "")
+    expect sections[0].0 == "To"
+    expect sections[0].1.has("pair T public.kern2.round: kerning changed from -80 to none")
+  })
+}
+
 test "an edit that a damaged file hid is found once it's mended" with scenarios {
   with_baseline(() => {
     save(widened(["x"]))
@@ -237,6 +270,29 @@ test "a save that stalls at any file makes no proof and no complaint" with scena
 
     wait(10s)
     expect proofs_made(watching) == 0 and watching.stderr() == ""
+  })
+}
+
+test "a save with any one file unwritten gets ten times --settle to go on" with scenarios {
+  (file, is_cut_short) = each(
+    ("glyphs/a.glif", true),
+    ("glyphs/contents.plist", false),
+    ("groups.plist", false),
+    ("kerning.plist", false),
+  )
+  with_baseline(() => {
+    watching = start_command("{watch} --settle 1s")
+    wait(2s)
+    save(widened(["a", "x"]))
+    if is_cut_short { write_file("f.ufo/{file}", "<gly") } else { remove_file("f.ufo/{file}") }
+    wait(10s)
+    expect proofs_made(watching) == 0 and watching.stderr() == ""
+
+    save_file(widened(["a", "x"]), file)
+    wait(2s)
+    expect proofs_made(watching) == 1
+    expect proof_has("0001/latin.txt", "for 2 consequences, and 0 with no sample word")
+    watching.signal(:term)
   })
 }
 
