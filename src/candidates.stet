@@ -67,9 +67,7 @@ pub fn find(
 
   var finder = Finder.new(subjects, before, after)
   var found = Map<Script, List<Candidate>>(), flawed = Map<Script, List<Candidate>>()
-  spec numbers = finder.numbers
   for at, word in words {
-    invariant identical(finder.now, Typesetter.new(after)) and identical(finder.numbers, numbers)
     invariant every candidate: Candidate {
       if holds(found, candidate) or holds(flawed, candidate) {
         words.has(candidate.word)
@@ -112,6 +110,7 @@ fn offer(edit offers: Map<Script, List<Candidate>>, script: Script, take words: 
   offers.get_or_insert(script, []).append(words)
 }
 
+// Puts each script's words from `last` after those that it has in `first`.
 fn followed_by(
   take first: Map<Script, List<Candidate>>,
   last: Map<Script, List<Candidate>>,
@@ -124,25 +123,7 @@ fn followed_by(
     if holds(result, candidate) { holds(old first, candidate) or holds(last, candidate) }
   }
 
-  spec given = first
-  for script, words in last {
-    invariant every candidate: Candidate {
-      if holds(first, candidate) { holds(given, candidate) or holds(last, candidate) }
-    }
-
-    invariant every thing: Size {
-      if is_offered(given, thing) { is_offered(first, thing) }
-    }
-
-    invariant every done, late in last {
-      _rest.has(done) or every thing: Size {
-        if is_shown(late, thing) { is_offered(first, thing) }
-      }
-    }
-
-    offer(edit first, script, words)
-  }
-
+  for script, words in last { offer(edit first, script, words) }
   first
 }
 

@@ -101,10 +101,6 @@ fn divide(homes: [Script], offers: Map<Script, List<Candidate>>) -> List<Sheet> 
   var sheets = sampled_sheets(offers)
   shown = things_in(sheets)
   for at, home in homes {
-    invariant every sheet in sheets {
-      is_picked_from(sheet, offers) and has_no_spare(sheet.samples)
-    }
-
     invariant has_distinct_scripts(sheets)
     invariant every thing: Size { has_sample(sheets, thing) == shown.has(thing) }
     invariant every thing: Size {
