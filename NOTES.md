@@ -57,6 +57,7 @@
   made from the rest.
 - A link inside the font, or inside a folder of lists, can't lead out of that folder.
 - One run at a time may use a folder of proofs, which can't be inside the font. If a proof can't be
-  written, the program exits with 2, and the next run makes it.
+  written, the program exits with 2, and the next run makes it. A watcher whose folder was removed
+  makes it again at its next proof, or exits with 2 if another run is using it by then.
 - Folders there that are named `.draft-N` are unfinished proofs, which a run clears away. A font or
   a word list inside one is refused.

@@ -47,25 +47,49 @@ Arabic joining forms only appear in words that name them.
 
 ## What's proved
 
-- A glyph that differs between two versions is affected. If its outline, parts, width or attachment
-  points differ, so is every glyph that's built from it, however indirectly. A change of outline,
-  parts or width also affects the whole of any spacing group that it reaches.
-- In the plan of a proof, each affected glyph is either a reason for a chosen word or is listed as
-  having no sample word. It's only listed if no word was found to show it.
-- When words are picked from those found for a script, each shows something that no other picked
-  word does. There may still be a smaller set of words.
-- Comparing two versions of the font that read the same makes no proof.
+The proofs start from the font and the words as they were read, and end at the plan of the sheets.
+
+- A glyph that differs between two versions is affected. If its outline, parts, width, height or
+  attachment points differ, so is every glyph that's built from it, however indirectly. A change of
+  outline, parts or width also affects the whole of any spacing group that it reaches.
+- A glyph of the font is affected if it joined or left a group, or is on either side of an edited
+  kerning pair. The pair has to be shown too, and so does any attachment point of an affected glyph
+  that moved, appeared or went. Where a borrowed point lies is only tested.
+- In the plan, each of those is either a reason for a chosen word or is listed as having no sample
+  word. It's only listed if no word was found to show it, and a glyph is never listed if one of your
+  words is spelled with it.
+- Each chosen word is one of yours, and is spelled with every letter that it was chosen for. Which
+  glyphs spell a word, and which of them are marks, is only tested.
+- A script has at most one sheet, and each word there was found to show something that no other
+  word on that sheet was. There may still be a smaller set of words.
+- Every missing part is among the font's problems, and no other part is called missing.
+- If a glyph or a kerning pair differs from the baseline's, reviewing the save makes a proof or
+  fails with an error. If the font reads the same as the baseline, it makes none.
+- When a proof is made, the font that was read becomes the baseline, which is saved before the
+  proof is given its name.
+- A reading of the font is only reviewed if a look for writes, made after it, found none. That the
+  look sees every write is only tested.
 
 ## What's only tested
 
-- That the same shapes read the same, however an editor writes them, and that each save is compared
-  with the right baseline.
-- Finding which words show a glyph, a kerning pair or an attachment point, and writing the plan out
-  as text and pictures. The pages haven't been tried in a browser.
-- Following edits of kerning and of groups, and that no glyph is affected needlessly.
-- Reporting circles, missing parts and damaged files, and going on without them.
-- Waiting out a save, whether the editor writes in place, or removes or replaces the folder.
-- That a kill, a power cut or a failing disk leaves each change with one whole proof.
-- Speed: on a font of 65,535 glyphs with 500,000 words, a proof takes one to three seconds.
+- That the same shapes read the same, however an editor writes them, that no change is lost in
+  reading, and that the baseline comes back from the disk as it was saved.
+- That no glyph is affected needlessly, and that the cause given for each is true. These are
+  compared with a slow model, on generated edits of glyphs, groups and kerning.
+- Finding the words that show a kerning pair, an attachment point, or a mark or a part inside a
+  letter, and which script a word belongs to.
+- That the text and the page each have all of the plan's words, reasons and listed glyphs, and all
+  the problems, and how the words are drawn. The pages haven't been tried in a browser.
+- Finding circles, reporting them with missing parts and damaged files, and going on without them.
+- Waiting out a save, whether the editor writes in place, or removes or replaces the folder, and
+  whether or not inotify reports it. Where it doesn't, a write is noticed by the file's size, time
+  or inode.
+- That a kill, a power cut, a failing disk or a second run leaves each change with one whole proof.
+- That a font or a word list is left alone even if it's inside `--out`.
+- Size: a font of 65,535 glyphs with 500,000 words gets a complete proof. That has taken from one to
+  eight seconds, by the machine and by how much was edited, but no test sets a limit on the time.
 
-The limits in package.stet are checked at run time, and let it write only inside `--out`.
+## What's checked as it runs
+
+The limits in package.stet let it write only inside `--out`. The compiler also checks that only
+src/archive.stet has code that changes files.
