@@ -31,6 +31,13 @@ test "an attachment point needs a mark on it" {
   expect offers("q aq\u{301} a\u{301}q", [:attachment("q", "top")]) == "latin: aq\u{301}[0]"
 }
 
+test "an attachment point isn't shown by a word whose letter and mark have become one glyph" {
+  var before = sample_font()
+  before.glyphs.swap_remove("oacute")
+  found = find(["ó"], [:attachment("o", "top")], Version.of(before), Version.of(sample_font()))
+  expect found.is_empty()
+}
+
 test "a kerning pair needs a word that it applies to, or that it applied to before its removal" {
   var typeface = sample_font()
   if each(false, true) { typeface.kerning.clear() }

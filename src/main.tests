@@ -178,6 +178,22 @@ test "a pair that was removed is shown by a word that it used to kern" with scen
   })
 }
 
+test "a pair's new amount isn't shown by a word that an exception has just taken from it"
+    with scenarios {
+  with_baseline(() => {
+    write_file("words.txt", "Toec Te")
+    var edited = sample_font()
+    edited.kerning[Pair { first: "T", second: "public.kern2.round" }] = -40_000
+    edited.kerning[Pair { first: "T", second: "o" }] = -80_000
+    save(edited)
+    expect run_command(once).exit_code == 0
+    expect proof_has(
+      "0001/latin.txt",
+      "Te\n  pair T public.kern2.round: kerning changed from -80 to -40\n",
+    )
+  })
+}
+
 test "an edit that a damaged file hid is found once it's mended" with scenarios {
   with_baseline(() => {
     save(widened(["x"]))
