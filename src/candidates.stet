@@ -35,6 +35,27 @@ pub spec fn has_letters(
   }
 }
 
+// Whether this is a kerning pair or an attachment point that the version has.
+fn is_place_in(version: Version, subject: Subject) -> Bool {
+  match subject {
+    :glyph(_) => false
+    :attachment(name, anchor) => {
+      version.assembly.glyphs.get(name) is some(whole) and whole.anchors.has(anchor)
+    }
+    :pair(pair) => version.font.kerning.has(pair)
+  }
+}
+
+// Setting the word uses each of the pairs and points among these things that the font still has.
+pub spec fn has_places(setter: Typesetter, subjects: [Subject], word: Str, things: [Size]) -> Bool {
+  every thing in things {
+    if subjects.get(thing) is some(subject) and is_place_in(setter.version, subject) {
+      setter.spell(word) is some(names)
+        and setter.set(names, scripts.of_word(word, setter.version.font)).uses.has(subject)
+    }
+  }
+}
+
 spec fn holds(offers: Map<Script, List<Candidate>>, candidate: Candidate) -> Bool {
   any _, words in offers { words.has(candidate) }
 }
@@ -57,11 +78,13 @@ pub fn find(
     }
   }
 
-  // Each candidate is one of the words, and has the letters that it's said to show.
+  // Each candidate is one of the words, and has the letters, pairs and points that it's said to
+  // show.
   claim every _, offered in result {
     every candidate in offered {
       words.has(candidate.word)
         and has_letters(Typesetter.new(after), subjects, candidate.word, candidate.shows)
+        and has_places(Typesetter.new(after), subjects, candidate.word, candidate.shows)
     }
   }
 
@@ -72,6 +95,7 @@ pub fn find(
       if holds(found, candidate) or holds(flawed, candidate) {
         words.has(candidate.word)
           and has_letters(finder.now, subjects, candidate.word, candidate.shows)
+          and has_places(finder.now, subjects, candidate.word, candidate.shows)
       }
     }
 
@@ -86,6 +110,7 @@ pub fn find(
     names = finder.now.spell(word) else continue
     script = scripts.of_word(word, after.font)
     shows = finder.shown_by(word, names, script)
+    prove has_places(finder.now, subjects, word, shows)
     if shows.is_empty() { continue }
 
     if names.any(name => after.assembly.glyphs[name].is_incomplete) {
@@ -169,7 +194,9 @@ fn Finder.shown_by(edit self, word: Str, names: [Text], script: Script) -> List<
   claim every name in names { has_own_number(@numbers, name, result) }
   claim every thing in result {
     (any name in names { may_show(@now, @numbers, name, thing) })
-      or any subject, number in @numbers { number == thing and subject is not :glyph(_) }
+      or any subject, number in @numbers {
+        number == thing and may_use(@now, names, script, subject)
+      }
   }
 
   var shows = List<Size>()
@@ -179,15 +206,26 @@ fn Finder.shown_by(edit self, word: Str, names: [Text], script: Script) -> List<
   }
 
   if @needs_places {
-    // A pair or a point that was removed is shown by a word that used to use it.
-    var used = @now.set(names, script).uses
-    if @was.spell(word) is some(old_names) { used.append(@was.set(old_names, script).uses) }
-    shows.append(used.filter_map(subject => @numbers.get(subject)))
+    shows.append(@places_shown_by(word, names, script).filter_map(subject => @numbers.get(subject)))
   }
 
   shows.sort()
   shows.dedup()
   shows
+}
+
+spec fn may_use(setter: Typesetter, names: [Text], script: Script, subject: Subject) -> Bool {
+  subject is not :glyph(_)
+    and (setter.set(names, script).uses.has(subject) or not is_place_in(setter.version, subject))
+}
+
+// A pair or a point that was removed is shown by a word that used to use it.
+fn Finder.places_shown_by(self, word: Str, names: [Text], script: Script) -> List<Subject> {
+  claim every subject in result { may_use(@now, names, script, subject) }
+
+  used = @now.set(names, script).uses
+  old_names = @was.spell(word) else return used
+  used + @was.set(old_names, script).uses
 }
 
 // A glyph shows itself, and the accents and untyped parts inside it. It doesn't stand for a letter

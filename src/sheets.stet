@@ -1,6 +1,6 @@
 // Plans a proof, which has a sheet for each script.
 import unicode { Script }
-import ./candidates { has_letters, is_offered, is_spelled_with }
+import ./candidates { has_letters, has_places, is_offered, is_spelled_with }
 import ./cover { Candidate, Sample, has_no_spare, is_drawn_from }
 import ./impact { Consequence, Version, has_each_glyph_once, subjects_of }
 import ./scripts
@@ -51,6 +51,13 @@ pub fn plan(
           sample.word,
           sample.reasons,
         )
+    }
+  }
+
+  // It also uses the pairs and the points that it was chosen for, unless they've been removed.
+  claim every sheet in result {
+    every sample in sheet.samples {
+      has_places(Typesetter.new(after), subjects_of(consequences), sample.word, sample.reasons)
     }
   }
 
