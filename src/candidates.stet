@@ -225,7 +225,7 @@ fn Finder.places_shown_by(self, word: Str, names: [Text], script: Script) -> Lis
 
   used = @now.set(names, script).uses
   old_names = @was.spell(word) else return used
-  used + @was.set(old_names, script).uses
+  used + @was.set(old_names, script).uses.filter(subject => not is_place_in(@now.version, subject))
 }
 
 // A glyph shows itself, and the accents and untyped parts inside it. It doesn't stand for a letter
