@@ -25,6 +25,21 @@ test "a letter with two accents is found without the letter that has one" {
   expect spelled(typeface, "e\u{302}\u{323}") == "both"
 }
 
+test "a letter with two accents uses its own glyph, when it's typed as on a Vietnamese keyboard" {
+  var typeface = Font {}
+  for (name, typed) in [("e", "e"), ("ecircumflex", "ê"), ("dot", "\u{323}"), ("both", "ệ")] {
+    typeface.glyphs[name] = drawn(typed)
+  }
+
+  expect spelled(typeface, "ê\u{323}") == "both"
+}
+
+test "an accent above joins its letter, past an accent below that can't" {
+  var typeface = sample_font()
+  typeface.glyphs["dot"] = drawn("\u{323}")
+  expect spelled(typeface, "ẹ\u{301}") == "eacute dot"
+}
+
 test "a character that Unicode would replace keeps its own glyph" {
   var typeface = Font {}
   typeface.glyphs["Omega"] = drawn("\u{3a9}")
