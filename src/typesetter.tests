@@ -40,6 +40,53 @@ test "an accent above joins its letter, past an accent below that can't" {
   expect spelled(typeface, "ẹ\u{301}") == "eacute dot"
 }
 
+table Accent | mark: Char {
+  acute      | '\u{301}'
+  circumflex | '\u{302}'
+  dot        | '\u{323}'
+  horn       | '\u{31b}'
+}
+
+// Every way to write these accents on an o: in any order that means the same, and with any of them
+// joined to the letter.
+fn ways_to_write(accents: [Accent]) -> List<Text> {
+  meant = unicode.nfd("o" + accents.map(accent => "{accent.mark}").join(""))
+  var ways = "oóôọơốộớợ".chars.map(letter => "{letter}"), found = List<Text>()
+  for _ in 0..=accents.size {
+    found.append(ways.filter(way => unicode.nfd(way) == meant))
+    ways = ways.flat_map(way => accents.map(accent => "{way}{accent.mark}"))
+  }
+
+  found
+}
+
+test "however a letter is typed, it's spelled as that letter, in as few glyphs as the font can" (
+  accents: List<Accent>,
+  is_drawn: [Bool; 13],
+) {
+  var typeface = Font {}
+  for at, character in "oóôọơốộớợ".char_list() + Accent.all.map(accent => accent.mark) {
+    if is_drawn[at] { typeface.glyphs["{character}"] = drawn("{character}") }
+  }
+
+  ways = ways_to_write(accents.first_items(3))
+  possible = ways.filter(way => way.chars.all(character => typeface.glyphs.has("{character}")))
+  for typed in ways {
+    found = spelled(typeface, typed).replace(" ", "")
+    expect if possible.is_empty() { found == "?" } else { possible.has(found) }
+    expect possible.all(way => found.char_count() <= way.char_count())
+  }
+}
+
+test "marks stay in the order that they were typed in" {
+  var typeface = Font {}
+  for (name, typed) in [("beh", "ب"), ("shadda", "\u{651}"), ("fatha", "\u{64e}")] {
+    typeface.glyphs[name] = drawn(typed)
+  }
+
+  expect spelled(typeface, "ب\u{651}\u{64e}") == "beh shadda fatha"
+}
+
 test "a character that Unicode would replace keeps its own glyph" {
   var typeface = Font {}
   typeface.glyphs["Omega"] = drawn("\u{3a9}")
