@@ -55,24 +55,31 @@ pub fn Typesetter.spell(self, word: Str) -> List<Text>? {
     return names.map(name => copy name)
   }
 
-  @spell_characters(word) else @spell_characters(unicode.nfc(word))
+  // Like a text engine, this uses an accented glyph where the font has one, and otherwise a letter
+  // and a mark, however the word was typed. Most words have no mark, and need no search.
+  if @spell_as_typed(word) is some(names) and not names.any(name => @is_mark(name)) { return names }
+
+  var names = List<Text>()
+  for letter in unicode.graphemes(word) {
+    pieces = unicode.nfd(letter).chars.filter(piece => not @is_skipped(piece))
+    names.append(try shorter(@spell_as_typed(letter), @spell_joined(pieces)))
+  }
+
+  names
 }
 
-// Like a text engine, this uses an accented glyph where the font has one, and otherwise a letter
-// and a mark, however the word was typed.
-fn Typesetter.spell_characters(self, word: Str) -> List<Text>? {
+// Keeps the characters in their order, and only joins neighbors.
+fn Typesetter.spell_as_typed(self, word: Str) -> List<Text>? {
   var characters = List<Char>()
   for typed in word.chars {
     if @by_character.has(typed) {
       @push_composed(edit characters, typed)
-    } else if not unicode.is_default_ignorable(typed) {
+    } else if not @is_skipped(typed) {
       for piece in unicode.nfd("{typed}").chars { @push_composed(edit characters, piece) }
     }
   }
 
-  var names = List<Text>()
-  for character in characters { names.push(try @by_character.get(character)) }
-  names
+  @glyphs_for(characters)
 }
 
 fn Typesetter.push_composed(self, edit characters: List<Char>, next: Char) {
@@ -83,6 +90,43 @@ fn Typesetter.push_composed(self, edit characters: List<Char>, next: Char) {
   } else {
     characters.push(next)
   }
+}
+
+// Spells a letter and its marks in the fewest glyphs, by trying each mark that could join it. No
+// character has more than three marks in it, so this doesn't go deep.
+fn Typesetter.spell_joined(self, pieces: [Char]) -> List<Text>? {
+  var best = @glyphs_for(pieces)
+  for at in 1..pieces.size {
+    accented = unicode.compose_chars(pieces[0], pieces[at]) else continue
+    if pieces[1..at].has(pieces[at]) { continue }
+
+    // A mark can't go ahead of another on the same side of the letter.
+    joined = [accented] + pieces[1..at] + pieces[at + 1..]
+    if decomposed(joined) == decomposed(pieces) { best = shorter(best, @spell_joined(joined)) }
+  }
+
+  best
+}
+
+fn decomposed(characters: [Char]) -> Text { unicode.nfd(characters.map(c => "{c}").join("")) }
+
+// A tie goes to the first.
+fn shorter(take first: List<Text>?, take second: List<Text>?) -> List<Text>? {
+  if first is some(a) and second is some(b) and b.size < a.size {
+    second
+  } else {
+    first else second
+  }
+}
+
+fn Typesetter.is_skipped(self, character: Char) -> Bool {
+  unicode.is_default_ignorable(character) and not @by_character.has(character)
+}
+
+fn Typesetter.glyphs_for(self, characters: [Char]) -> List<Text>? {
+  var names = List<Text>()
+  for character in characters { names.push(try @by_character.get(character)) }
+  names
 }
 
 // `names` are what `spell` returned.
