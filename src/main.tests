@@ -72,6 +72,30 @@ test "an editor that writes out pairs of zero makes no proof" with scenarios {
   })
 }
 
+test "a pair of zero that overrides no kerning makes no proof, even for a glyph in a group"
+    with scenarios {
+  with_baseline(() => {
+    var padded = sample_font()
+    padded.kerning[Pair { first: "f", second: "o" }] = 0
+    save(padded)
+    expect run_command(once) == unchanged
+  })
+}
+
+test "a pair of zero isn't said to have changed when its glyph joins a group" with scenarios {
+  var edited = sample_font()
+  edited.kerning[Pair { first: "T", second: "q" }] = 0
+  with_font(() => {
+    save(edited)
+    expect run_command(once).exit_code == 0
+    edited.groups["public.kern2.round"].push("q")
+    save(edited)
+    expect run_command(once).exit_code == 0
+    expect sections_of_text(read_file("proofs/0001/latin.txt") else "")
+      == [("NO SAMPLE WORD", ["q: joined public.kern2.round"])]
+  })
+}
+
 test "the least change in how a part is placed makes a proof" with scenarios {
   var edited = sample_font()
   edit part = edited.glyphs["oacute"].parts[0]
