@@ -2,6 +2,8 @@ import system { FakeDisk }
 import ./fixtures { drawn, sample_font, ufo_files }
 import ./font { Pair }
 import ./glyph { Anchor, Part, Point, PointKind }
+import ./impact { Version }
+import ./typesetter { Typesetter }
 
 with Fs, Disk, FileInfo, FileControl = FakeDisk.new()
 
@@ -67,6 +69,75 @@ test "a pair of zero isn't read, unless it's an exception to a group" {
   padded.kerning[Pair { first: "f", second: "public.kern2.round" }] = 0
   save(padded)
   expect read("f.ufo", Font {}).font == kept
+}
+
+// How T and f are kerned against o and a. Each side has a group, which may hold either glyph.
+type Amount = Int where 0 <= it <= 1
+type Spacing { is_grouped: [Bool; 4], amounts: [Amount?; 9] }
+
+fn Spacing.font(self) -> Font {
+  var made = Font {}
+  for at, name in ["T", "f", "o", "a"] {
+    made.glyphs[name] = drawn(name)
+    edit members = made.groups.get_or_insert("public.kern{at / 2 + 1}.g", [])
+    if @is_grouped[at] { members.push(name) }
+  }
+
+  for at, amount in @amounts {
+    first = ["T", "f", "public.kern1.g"][at / 3]
+    second = ["o", "a", "public.kern2.g"][at % 3]
+    if amount is some(length) { made.kerning[Pair { first, second }] = length * 1000 }
+  }
+
+  made
+}
+
+fn widths(typeface: Font) -> List<F64> {
+  version = Version.of(typeface)
+  setter = Typesetter.new(version)
+  words: List<List<Text>> = [["T", "o"], ["T", "a"], ["f", "o"], ["f", "a"]]
+  words.map(names => setter.set(names, :latin).width)
+}
+
+// Whether the pair has an amount, or takes away another pair's from some word.
+fn has_effect(typeface: Font, pair: Pair) -> Bool {
+  if (typeface.kerning.get(pair) else return false) != 0 { return true }
+
+  typeface.kerning.any((other, amount) => {
+    var alone = Font { ..typeface, kerning: Map.of_pairs([(other, amount)]) }
+    without = widths(alone)
+    alone.kerning[pair] = 0
+    widths(alone) != without
+  })
+}
+
+test "a save's edited pairs are those that were edited and have an effect, with their true amounts" (
+  was: Spacing,
+  now: Spacing,
+) {
+  (before, after) = (was.font(), now.font())
+  save(before)
+  first_read = Version.of(read("f.ufo", Font {}).font)
+  save(after)
+  second_read = Version.of(read("f.ufo", Font {}).font)
+
+  var found = Set<Pair>()
+  for consequence in impact.consequences(first_read, second_read) {
+    :pair(pair) = consequence.subject else continue
+    expect consequence.cause == :amount(before.kerning.get(pair), after.kerning.get(pair))
+    found.add(pair)
+  }
+
+  expect found == Set.of(before.kerning.keys() + after.kerning.keys()).filter(pair => {
+    before.kerning.get(pair) != after.kerning.get(pair)
+      and (has_effect(before, pair) or has_effect(after, pair))
+  })
+}
+
+test "no word is respaced without a proof" (was: Spacing, now: Spacing) {
+  (before, after) = (was.font(), Spacing { ..now, is_grouped: was.is_grouped }.font())
+  if widths(before) == widths(after) { return }
+  expect not impact.consequences(Version.of(before), Version.of(after)).is_empty()
 }
 
 test "a damaged file keeps its last version, and the other files are still read" {
