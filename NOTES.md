@@ -30,7 +30,7 @@
   closed contour starts, and by rounding to a thousandth of a unit. A reversed contour, or a part
   that's turned into an outline, is a change.
 - Other layers, guidelines, notes, features, font info and groups that aren't for kerning are
-  ignored. So is a kerning pair of zero, unless it's an exception to a group.
+  ignored. So is adding or removing a kerning pair of zero, unless it overrides a group's kerning.
 - A change of only a glyph's characters affects only that glyph. A renamed glyph is one removed and
   one added, and a removed glyph is listed as having no sample word.
 - An edited kerning pair affects the glyphs on both of its sides, and needs a word that it applies

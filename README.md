@@ -65,6 +65,8 @@ The proofs start from the font and the words as they were read, and end at the p
 - Every missing part is among the font's problems, and no other part is called missing.
 - If a glyph or a kerning pair differs from the baseline's, reviewing the save makes a proof or
   fails with an error. If the font reads the same as the baseline, it makes none.
+- The only edit of kerning that's ever ignored is adding or removing a pair of zero. That it's
+  ignored just when it overrides nothing is only tested.
 - When a proof is made, the font that was read becomes the baseline, which is saved before the
   proof is given its name.
 - A reading of the font is only reviewed if a look for writes, made after it, found none. That the

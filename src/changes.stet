@@ -82,15 +82,26 @@ pub fn edited_glyphs(before: Font, after: Font) -> Map<Text, List<Edit>> {
   edited
 }
 
-// Returns the kerning pairs that were added, removed or given another amount.
+// The pair was added, removed or given another amount, and it isn't just an idle zero that has come
+// or gone.
+pub spec fn is_rekerned(before: Font, after: Font, pair: Pair) -> Bool {
+  before.kerning.get(pair) != after.kerning.get(pair)
+    and (before.kerning.has(pair) or not after.idle_pairs().has(pair))
+    and (after.kerning.has(pair) or not before.idle_pairs().has(pair))
+}
+
 pub fn edited_pairs(before: Font, after: Font) -> List<Pair> {
   claim if before.kerning == after.kerning { result.is_empty() }
-  claim every pair: Pair {
-    result.has(pair) == (before.kerning.get(pair) != after.kerning.get(pair))
-  }
+  claim every pair: Pair { result.has(pair) == is_rekerned(before, after, pair) }
 
-  after.kerning.keys().filter(pair => before.kerning.get(pair) != after.kerning.get(pair))
-    + before.kerning.keys().filter(pair => not after.kerning.has(pair))
+  (was_idle, is_idle) = (before.idle_pairs(), after.idle_pairs())
+  after.kerning.keys().filter(pair => {
+    if before.kerning.has(pair) {
+      before.kerning.get(pair) != after.kerning.get(pair)
+    } else {
+      not is_idle.has(pair)
+    }
+  }) + before.kerning.keys().filter(pair => not after.kerning.has(pair) and not was_idle.has(pair))
 }
 
 pub spec fn is_member(typeface: Font, group: Str, name: Str) -> Bool {

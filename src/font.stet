@@ -41,11 +41,36 @@ pub fn Font.group_of_each(self, side: Side) -> Map<Text, Text> {
 }
 
 // Some editors write pairs of zero and others drop them. One only matters as an exception to a
-// group's kerning, so this drops the rest.
-pub fn Font.drop_idle_pairs(edit self) {
+// group's kerning, and this returns the rest.
+pub fn Font.idle_pairs(self) -> Set<Pair> {
+  claim every pair in result { @kerning.get(pair) == 0 }
+
   firsts = @group_of_each(:first)
   seconds = @group_of_each(:second)
-  @kerning.retain((pair, amount) => {
-    amount != 0 or firsts.has(pair.first) or seconds.has(pair.second)
-  })
+  var idle = Set<Pair>()
+  for pair, amount in @kerning {
+    if amount != 0 { continue }
+    overridden = @overridden_by(pair, firsts.get(pair.first), seconds.get(pair.second))
+    if overridden.all(other => (@kerning.get(other) else 0) == 0) { idle.add(pair) }
+  }
+
+  idle
+}
+
+// Returns the pairs that this one wins over for some two glyphs, given the groups of its sides.
+fn Font.overridden_by(self, pair: Pair, first_group: Str?, second_group: Str?) -> List<Pair> {
+  if [pair.first, pair.second].any(side => @groups.get(side)?.size == 0) { return [] }
+
+  var found = List<Pair>()
+  if second_group is some(second) { found.push(Pair { first: pair.first, second }) }
+  first = first_group else return found
+  found.push(Pair { first, second: pair.second })
+  if second_group is some(second) { found.push(Pair { first, second }) }
+
+  // A glyph's pair with a group also wins over its own group's pairs with the members.
+  if @groups.get(pair.second) is some(members) {
+    found.append(members.map(second => Pair { first, second }))
+  }
+
+  found
 }

@@ -1,12 +1,12 @@
-test "a pair of zero is kept only as an exception to a group" {
+test "a pair of zero is idle unless it's an exception to a group's kerning" {
   var typeface = Font { groups: Map.of_pairs([("public.kern2.o", ["o"])]) }
-  for second in ["o", "x", "public.kern2.o"] { typeface.kerning[Pair { first: "T", second }] = 0 }
-  typeface.kerning[Pair { first: "o", second: "x" }] = 0
+  for second in ["o", "x"] { typeface.kerning[Pair { first: "T", second }] = 0 }
+  typeface.kerning[Pair { first: "T", second: "public.kern2.o" }] = -80_000
+  for second in ["o", "x", "public.kern2.o"] { typeface.kerning[Pair { first: "o", second }] = 0 }
   typeface.kerning[Pair { first: "x", second: "x" }] = 1
 
-  typeface.drop_idle_pairs()
-  expect typeface.kerning.keys()
-    == [Pair { first: "T", second: "o" }, Pair { first: "x", second: "x" }]
+  expect typeface.idle_pairs().keys().map(pair => "{pair.first} {pair.second}")
+    == ["T x", "o o", "o x", "o public.kern2.o"]
 }
 
 test "a pair of zero is an exception to a group on the first side too, by either prefix" {
@@ -16,6 +16,5 @@ test "a pair of zero is an exception to a group on the first side too, by either
   typeface.kerning[Pair { first: group, second: "o" }] = -80_000
   typeface.kerning[Pair { first: "T", second: "o" }] = 0
 
-  typeface.drop_idle_pairs()
-  expect typeface.kerning.size == 2
+  expect typeface.idle_pairs().is_empty()
 }

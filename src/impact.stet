@@ -1,7 +1,7 @@
 // Works out all that a save affects, and why.
 import ./assembly { Assembly }
 import ./borrowers { Trail, is_chain, spread }
-import ./changes { Edit, is_member, is_refitted, is_reshaped }
+import ./changes { Edit, is_member, is_refitted, is_rekerned, is_reshaped }
 import ./font { Font, Pair }
 import ./glyph { Length }
 
@@ -55,9 +55,7 @@ pub fn consequences(before: Version, after: Version) -> List<Consequence> {
   }
 
   claim every pair: Pair {
-    if before.font.kerning.get(pair) != after.font.kerning.get(pair) {
-      includes(result, :pair(pair))
-    }
+    if is_rekerned(before.font, after.font, pair) { includes(result, :pair(pair)) }
   }
 
   glyphs = affected_glyphs(before.font, after.font)
@@ -83,7 +81,7 @@ fn attachment_consequences(names: [Text], before: Assembly, after: Assembly) -> 
 fn kerning_consequences(before: Font, after: Font) -> List<Consequence> {
   claim if before.kerning == after.kerning { result.is_empty() }
   claim every pair: Pair {
-    if before.kerning.get(pair) != after.kerning.get(pair) { includes(result, :pair(pair)) }
+    if is_rekerned(before, after, pair) { includes(result, :pair(pair)) }
   }
 
   changes.edited_pairs(before, after).map(pair => {
@@ -124,9 +122,7 @@ pub fn affected_glyphs(before: Font, after: Font) -> Map<Text, Cause> {
   }
 
   claim every pair: Pair, name: Text {
-    if before.kerning.get(pair) != after.kerning.get(pair) and is_kerned_by(after, pair, name) {
-      result.has(name)
-    }
+    if is_rekerned(before, after, pair) and is_kerned_by(after, pair, name) { result.has(name) }
   }
 
   edited = changes.edited_glyphs(before, after)

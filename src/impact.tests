@@ -141,10 +141,24 @@ fn is_in(typeface: Font, group: Str, name: Str) -> Bool {
   typeface.groups.get(group) is some(members) and members.has(name)
 }
 
+// Whether the font has the pair, other than as a zero that overrides nothing. All of this world's
+// groups are for the first side.
+fn is_felt(typeface: Font, pair: Pair) -> Bool {
+  if (typeface.kerning.get(pair) else return false) != 0 { return true }
+
+  group = typeface.group_of_each(:first).get(pair.first) else return false
+  (typeface.groups.get(pair.second) else [pair.second]).any(name => {
+    [name, pair.second].any(
+      second => (typeface.kerning.get(Pair { first: group, second }) else 0) != 0
+    )
+  })
+}
+
 fn Model.changed_pairs(self) -> List<Pair> {
-  (@before.kerning.keys() + @after.kerning.keys()).filter(
-    pair => @before.kerning.get(pair) != @after.kerning.get(pair)
-  )
+  (@before.kerning.keys() + @after.kerning.keys()).filter(pair => {
+    @before.kerning.get(pair) != @after.kerning.get(pair)
+      and (is_felt(@before, pair) or is_felt(@after, pair))
+  })
 }
 
 fn Model.is_kerned_by(self, pair: Pair, name: Str) -> Bool {

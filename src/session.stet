@@ -2,6 +2,7 @@
 import io
 import printf
 import ./archive { Archive }
+import ./changes { is_rekerned }
 import ./font { Font, Pair }
 import ./impact { Version }
 import ./page
@@ -43,8 +44,8 @@ pub fn Session.review(edit self, take reading: Reading) {
   // The baseline only ever becomes the font that was read.
   claim before Archive.publish(_, shown, _) { identical(shown, (old reading).font) }
 
-  // A save gets a proof if any glyph or kerning pair differs from the baseline's, and none if all
-  // is the same.
+  // A save gets a proof if any glyph or kerning differs from the baseline's, and none if all is the
+  // same.
   claim if succeeds
       and (old @proofs).last_font() is some(last)
       and differs(last, (old reading).font) {
@@ -69,7 +70,7 @@ pub fn Session.review(edit self, take reading: Reading) {
 
 spec fn differs(before: Font, after: Font) -> Bool {
   (any name: Text { before.glyphs.get(name) != after.glyphs.get(name) })
-    or any pair: Pair { before.kerning.get(pair) != after.kerning.get(pair) }
+    or any pair: Pair { is_rekerned(before, after, pair) }
 }
 
 fn Session.make_proof(edit self, before: Version, after: Version) {

@@ -139,7 +139,8 @@ test "the most particular pair applies, and dropping idle pairs never respaces a
     .filter(pair => typeface.kerning.has(pair))
     .first_items(1)
     .map(pair => Subject.pair(pair))
-  typeface.drop_idle_pairs()
+  idle = typeface.idle_pairs()
+  typeface.kerning.retain((pair, _) => not idle.has(pair))
   expect line_of(typeface, "To").placed == line.placed
 }
 

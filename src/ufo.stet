@@ -40,7 +40,6 @@ pub fn read(folder: Path, last: Font) -> Reading {
     read_optional(folder, "groups.plist", plist.spacing_groups, Map(), last.groups, edit damage)
   found.kerning =
     read_optional(folder, "kerning.plist", plist.kerning, Map(), last.kerning, edit damage)
-  found.drop_idle_pairs()
   Reading { font: found, damage }
 }
 

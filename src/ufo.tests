@@ -61,14 +61,16 @@ test "nothing in a glyph is lost in reading it, and two editors' saves read the 
   expect plain == Reading { font: saved, damage: [] }
 }
 
-test "a pair of zero isn't read, unless it's an exception to a group" {
+test "a pair of zero is read, and is idle unless it's an exception to a group" {
   var kept = sample_font()
   kept.kerning[Pair { first: "T", second: "o" }] = 0
   var padded = copy kept
   padded.kerning[Pair { first: "T", second: "a" }] = 0
   padded.kerning[Pair { first: "f", second: "public.kern2.round" }] = 0
   save(padded)
-  expect read("f.ufo", Font {}).font == kept
+  found = read("f.ufo", Font {}).font
+  expect found == padded
+  expect found.idle_pairs() == Set.of(padded.kerning.keys()).difference(Set.of(kept.kerning.keys()))
 }
 
 // How T and f are kerned against o and a. Each side has a group, which may hold either glyph.
