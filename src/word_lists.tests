@@ -11,6 +11,12 @@ test "reads files and folders in order, without comments" {
   expect read(["extra.list", "lists"]) == Words { all: ["one", "two", "C#", "café", "дом"] }
 }
 
+test "a Japanese keyboard's space separates words, and an old Mac's line ending ends a comment" {
+  Fs.files["han.txt"] = "日本\u{3000}東京".bytes
+  Fs.files["mac.txt"] = "# Latin\rno\ron\r".bytes
+  expect read(["han.txt", "mac.txt"]).all == ["日本", "東京", "no", "on"]
+}
+
 test "a list that can't be read is reported, and the rest are used" {
   Fs.files["lists/a.txt"] = [0xff]
   Fs.files["lists/b.txt"] = "word".bytes
