@@ -17,6 +17,22 @@ test "a Japanese keyboard's space separates words, and an old Mac's line ending 
   expect read(["han.txt", "mac.txt"]).all == ["日本", "東京", "no", "on"]
 }
 
+// Between them these have all of Unicode's white space.
+const line_ends = "\n\u{b}\u{c}\r\u{85}\u{2028}\u{2029}"
+
+const spaces = "\t \u{1680}\u{2000}\u{2001}\u{2002}\u{2003}\u{2004}\u{2005}\u{2006}\u{2008}\u{2009}"
+  + "\u{200a}\u{205f}\u{3000}"
+
+const no_break_spaces = "\u{a0}\u{2007}\u{202f}"
+
+test "every kind of line ending and space does its job, and a no-break space stays in its word" {
+  end = each(line_ends.chars.map(c => "{c}") + ["\r\n"])
+  space = each(spaces.char_list())
+  tied = "«{each(no_break_spaces.char_list())}non"
+  Fs.files["list"] = "# a{space}b{end}one{space}{space}#two{end}{end}# c{end}{tied}{space}".bytes
+  expect read(["list"]) == Words { all: ["one", "#two", tied] }
+}
+
 test "a list that can't be read is reported, and the rest are used" {
   Fs.files["lists/a.txt"] = [0xff]
   Fs.files["lists/b.txt"] = "word".bytes
