@@ -42,6 +42,7 @@
   letter has to appear itself.
 - Words are used as written, with no change of case, and one with a character that the font lacks is
   skipped. Ties go to the earlier word in the lists.
+- Any of Unicode's spaces separates words, except that a no-break space is part of its word.
 - A word's script is that of its first letter. Each script shows all that its words can, so a comma
   may be on several sheets. What has no script and no word is listed on the sheet `common`.
 - A glyph on a circle, or with a missing part, is drawn without that part. Words that have it are

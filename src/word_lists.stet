@@ -1,5 +1,6 @@
 // Reads the designers' word lists.
 import io
+import unicode
 import ./problem { Problem }
 
 pub data Words { all: List<Text> = [], problems: List<Problem> = [] }
@@ -25,11 +26,18 @@ fn Words.add_path(edit self, path: Path) {
 
 fn Words.add_file(edit self, file: Path) {
   text = io.read_text(file) catch e { return @report(file, "{e.reason}") }
-  for line in text.trim_prefix("\u{feff}").lines() {
+  for line in unicode.split_where(text.trim_prefix("\u{feff}"), ends_line) {
     if line.starts_with("#") { continue }
-    for word in line.words() { @all.push(word) }
+    for word in unicode.split_where(line, separates_words) {
+      if not word.is_empty() { @all.push(word) }
+    }
   }
 }
+
+fn ends_line(c: Char) -> Bool { c is '\n'..='\r' | '\u{85}' | '\u{2028}' | '\u{2029}' }
+
+// A no-break space is part of its word, as in French punctuation.
+fn separates_words(c: Char) -> Bool { c.is_space() and c is not '\u{a0}' | '\u{2007}' | '\u{202f}' }
 
 fn Words.report(edit self, path: Path, why: Str) {
   @problems.push(:unreadable("{path.display()}", why))
