@@ -2,7 +2,7 @@
 """Gives the program its words in ways that a fake disk can't, such as through a pipe."""
 import os
 import subprocess
-from fonts import glif, read, save
+from fonts import glif, read, save, wait_for
 
 PROGRAM = os.environ["PROGRAM"]
 
@@ -20,9 +20,33 @@ def pipe_of(text):
     return reading
 
 
-# A pipe would be empty by the watcher's second proof.
+# These would be empty by the watcher's second proof, or would hold it up for good.
 save("f.ufo", {"o": glif("o")})
-assert is_refused("/dev/stdin", pipe_of(b"oo"))
+os.mkfifo("named")
+os.symlink("named", "link")
+for words in ["named", "link"]:
+    assert is_refused(words), words
+for stdin in [pipe_of(b"oo"), os.openpty()[1]]:
+    assert is_refused("/dev/stdin", stdin)
+
+# Whatever the watcher does accept gives its words to every proof.
+os.mkdir("folder")
+with open("folder/a.txt", "w") as file:
+    file.write("oo")
+os.symlink("folder/a.txt", "shortcut")
+for at, words in enumerate(["folder", "folder/a.txt", "shortcut", "/dev/stdin"]):
+    command = [PROGRAM, "f.ufo", "--words", words, "--out", f"out{at}"]
+    with open("folder/a.txt") as stdin, open("log", "w") as log:
+        watcher = subprocess.Popen(command, stdin=stdin, stdout=log)
+    try:
+        wait_for(lambda: "recorded" in read("log"))
+        for number in [1, 2]:
+            save("f.ufo", {"o": glif("o", number)})
+            wait_for(lambda: f"{number:04}/latin.html" in read("log"))
+            assert "oo\n  o: outline changed" in read(f"out{at}/{number:04}/latin.txt"), words
+    finally:
+        watcher.kill()
+        watcher.wait()
 
 # A single proof reads it only once.
 for size in [1, 2]:
