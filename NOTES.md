@@ -55,7 +55,7 @@
 - The watcher prints a problem when it appears, and not at each save.
 - Writes that inotify doesn't report, as on a shared disk, are looked for every two seconds.
 - The word lists are read again for each proof. One that can't be read is reported, and the proof is
-  made from the rest.
+  made from the rest. A pipe or a device can't be read again, so it's refused without `--once`.
 - A link inside the font, or inside a folder of lists, can't lead out of that folder.
 - One run at a time may use a folder of proofs, which can't be inside the font. If a proof can't be
   written, the program exits with 2, and the next run makes it. A watcher whose folder was removed

@@ -34,6 +34,14 @@ fn check_paths(options: Options) {
     }
   }
 
+  for list in options.words {
+    if not options.once and io.stat(list.path())?.kind is not some(:file | :folder) {
+      fail error.other(
+        "{list.path().display()} isn't a file that can be read for each proof, so it needs --once"
+      )
+    }
+  }
+
   if io.is_within(options.out.path(), options.font.path()) {
     fail error.other("--out can't be inside the font, which the editor rewrites")
   }
