@@ -409,6 +409,29 @@ test "a run that starts during a save waits for its end, with or without inotify
   })
 }
 
+// Rewrites one file as another machine does on a shared disk, which inotify doesn't report.
+fn save_remotely(saved: Font, wanted: Str) {
+  for (file, text) in ufo_files(saved) {
+    if file != wanted { continue }
+    scenarios.main_host().edit_disk((edit disk) => disk.files["f.ufo/{file}"] = "{text}\n".bytes)
+  }
+}
+
+test "a write on this machine doesn't cut another machine's save in two" with scenarios {
+  names: List<Str> = ["a", "d", "f", "n"]
+  with_watcher(watching => {
+    write_file("f.ufo/.directory", "")
+    for name in names {
+      wait(200ms)
+      save_remotely(widened(names), "glyphs/{name}.glif")
+    }
+
+    wait(5s)
+    expect proofs_made(watching) == 1
+    expect names.all(name => proof_has("0001/latin.txt", "  {name}: width changed"))
+  })
+}
+
 test "a lasting problem is reported once, and doesn't delay later proofs" with scenarios {
   with_watcher(watching => {
     write_file("f.ufo/glyphs/a.glif", "")
