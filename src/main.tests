@@ -432,6 +432,28 @@ test "a write on this machine doesn't cut another machine's save in two" with sc
   })
 }
 
+type Gap = Int where 0 <= it <= 280  // in milliseconds, and always less than --settle
+
+test "a save gets one proof, whichever of its writes inotify reports" (
+  start: Gap,
+  writes: [(Bool, Gap); 7],
+) with scenarios {
+  names: List<Str> = ["a", "d", "f", "n", "q", "t", "x"]
+  edited = widened(names)
+  with_watcher(watching => {
+    wait(Duration.from_ms(start) * 8)  // anywhere between two looks
+    for at, (is_reported, gap) in writes {
+      file = "glyphs/{names[at]}.glif"
+      if is_reported { save_file(edited, file) } else { save_remotely(edited, file) }
+      wait(Duration.from_ms(gap))
+    }
+
+    wait(3s)
+    expect proofs_made(watching) == 1
+    expect names.all(name => proof_has("0001/latin.txt", "  {name}: width changed"))
+  })
+}
+
 test "a lasting problem is reported once, and doesn't delay later proofs" with scenarios {
   with_watcher(watching => {
     write_file("f.ufo/glyphs/a.glif", "")
