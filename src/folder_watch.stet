@@ -10,26 +10,21 @@ import tasks
 pub type FolderWatch {
   folder: Path,
   tree: TreeWatch? = none,
-  listing: List<io.Entry>? = none,  // from the end of the last wait, unless inotify ended that
+  listing: List<io.Entry>,  // from the end of the last wait, or from before the first
 }
 
-pub fn FolderWatch.new(folder: Path) -> FolderWatch { FolderWatch { folder } }
+pub fn FolderWatch.new(folder: Path) -> FolderWatch {
+  FolderWatch { folder, listing: list_font(folder) }
+}
 
 // Waits up to `time`, and returns true if anything has been written since the previous call.
 pub fn FolderWatch.stirs_within(edit self, time: Duration) -> Bool {
-  // A new watch may hear nothing of a save that's under way, so it needs a listing to compare with.
-  if @tree is none and @listing is none { @listing = list_font(@folder) }
-
-  if @has_event_within(time) {
-    @listing = none
-    return true
-  }
-
+  has_event = @has_event_within(time)
   now = list_font(@folder)
-  has_changed = @listing is some(before) and before != now
-  if has_changed { @tree = none }  // It missed this, so it may be watching the wrong folder.
+  was_missed = not has_event and now != @listing
+  if was_missed { @tree = none }  // It may be watching the wrong folder.
   @listing = now
-  has_changed
+  has_event or was_missed
 }
 
 fn FolderWatch.has_event_within(edit self, time: Duration) -> Bool {
