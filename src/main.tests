@@ -1,4 +1,5 @@
 // These tests run the real main on a simulated machine. The scripts in test/ use a real one.
+import file_details
 import server/scenarios {
   CommandResult, HostProcess, read_file, remove_file, run_command, start_command, wait, write_file,
 }
@@ -360,6 +361,35 @@ test "a write that inotify doesn't report is found within two seconds, and settl
     wait(2.5s)
     expect proofs_made(watching) == 1 and proof_has("0001/latin.txt", reason)
     watching.signal(:term)
+  })
+}
+
+test "a write that inotify doesn't report is found in a file that the font links to"
+    with scenarios {
+  file = "glyphs/x.glif"
+  edited = widened(["x"])
+  with_baseline(() => {
+    exhaust_watches()
+    write_file("f.ufo/shared/real", read_file("f.ufo/{file}") else "")
+    remove_file("f.ufo/{file}")
+    link(file, to: "../shared/real")
+    watching = start_command(watch)
+    wait(1s)
+    for (name, text) in ufo_files(edited) {
+      if name == file { write_file("f.ufo/shared/real", text) }
+    }
+
+    wait(2.5s)
+    expect proofs_made(watching) == 1 and proof_has("0001/latin.txt", "x: width changed")
+    watching.signal(:term)
+  })
+}
+
+fn link(file: Str, to: Path) {
+  scenarios.main_host().edit_disk((edit disk) => {
+    with Fs, Disk, FileInfo, FileControl = edit disk {
+      file_details.make_symlink(to, system.any_path("f.ufo/{file}"))
+    }
   })
 }
 
