@@ -364,15 +364,31 @@ test "a write that inotify doesn't report is found within two seconds, and settl
   })
 }
 
-test "a write that inotify doesn't report is found in a file that the font links to"
+test "a write that inotify doesn't report is found in any file that the font links to"
     with scenarios {
-  file = "glyphs/x.glif"
-  edited = widened(["x"])
+  var edited = widened(["x"])
+  edited.glyphs["z"] = drawn("z")
+  edited.groups["public.kern2.round"].push("q")
+  edited.kerning[Pair { first: "T", second: "a" }] = -5000
+  (file, reason) = each(
+    ("glyphs/x.glif", "x: width changed"),
+    ("glyphs/contents.plist", "z: added"),
+    ("groups.plist", "q: joined"),
+    ("kerning.plist", "pair T a"),
+  )
+  target = each("real", "relay")
   with_baseline(() => {
     exhaust_watches()
+    save_file(edited, "glyphs/z.glif")
     write_file("f.ufo/shared/real", read_file("f.ufo/{file}") else "")
     remove_file("f.ufo/{file}")
-    link(file, to: "../shared/real")
+    link("shared/relay", to: "real")
+    link(file, to: "{"../".repeat(file.count("/"))}shared/{target}")
+
+    // Links that can't be followed don't get in the way.
+    link("glyphs/.#x.glif", to: "nowhere")
+    link("glyphs/outside", to: "../../words.txt")
+
     watching = start_command(watch)
     wait(1s)
     for (name, text) in ufo_files(edited) {
@@ -380,15 +396,16 @@ test "a write that inotify doesn't report is found in a file that the font links
     }
 
     wait(2.5s)
-    expect proofs_made(watching) == 1 and proof_has("0001/latin.txt", "x: width changed")
+    expect proofs_made(watching) == 1 and proof_has("0001/latin.txt", reason)
+    expect watching.stderr() == ""
     watching.signal(:term)
   })
 }
 
-fn link(file: Str, to: Path) {
+fn link(file: Str, to: Str) {
   scenarios.main_host().edit_disk((edit disk) => {
     with Fs, Disk, FileInfo, FileControl = edit disk {
-      file_details.make_symlink(to, system.any_path("f.ufo/{file}"))
+      file_details.make_symlink(system.any_path(to), system.any_path("f.ufo/{file}"))
     }
   })
 }
