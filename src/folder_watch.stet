@@ -50,9 +50,23 @@ fn sleep(time: Duration) -> Bool {
   false
 }
 
-fn list_font(folder: Path) -> List<io.Entry> { list(folder) + list("{folder}/glyphs") }
+fn list_font(folder: Path) -> List<io.Entry> {
+  list(folder).map(entry => followed(entry, folder, entry.name))
+    + list("{folder}/glyphs").map(entry => followed(entry, folder, "glyphs/{entry.name}"))
+}
 
 // A folder that can't be listed counts as empty. Reading the font reports why.
 fn list(folder: Path) -> List<io.Entry> {
   io.list(folder) catch _ { [] }
+}
+
+// A link stands for the file that it leads to, if that can be reached. Other kinds of file aren't
+// read, and may well lead out of the font, which the runtime would complain of.
+fn followed(entry: io.Entry, folder: Path, file: Str) -> io.Entry {
+  if entry.stat.kind is not :link or not (file.ends_with(".glif") or file.ends_with(".plist")) {
+    return entry
+  }
+
+  target = io.stat(folder.inside(file) else return entry) catch _ { none }
+  io.Entry { name: entry.name, stat: target else entry.stat }
 }
