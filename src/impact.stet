@@ -156,7 +156,7 @@ spec fn is_kerned_by(typeface: Font, pair: Pair, name: Str) -> Bool {
     and (stands_for(typeface, pair.first, name) or stands_for(typeface, pair.second, name))
 }
 
-spec fn is_regrouped(before: Font, after: Font, group: Str, name: Str) -> Bool {
+pub spec fn is_regrouped(before: Font, after: Font, group: Str, name: Str) -> Bool {
   after.glyphs.has(name) and is_member(before, group, name) != is_member(after, group, name)
 }
 

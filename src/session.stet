@@ -4,7 +4,7 @@ import printf
 import ./archive { Archive }
 import ./changes { is_rekerned }
 import ./font { Font, Pair }
-import ./impact { Version }
+import ./impact { Version, is_regrouped }
 import ./page
 import ./problem { Problem }
 import ./report { Report }
@@ -44,8 +44,8 @@ pub fn Session.review(edit self, take reading: Reading) {
   // The baseline only ever becomes the font that was read.
   claim before Archive.publish(_, shown, _) { identical(shown, (old reading).font) }
 
-  // A save gets a proof if any glyph or kerning differs from the baseline's, and none if all is the
-  // same.
+  // A save gets a proof if any glyph, group or kerning differs from the baseline's, and none if all
+  // is the same.
   claim if succeeds
       and (old @proofs).last_font() is some(last)
       and differs(last, (old reading).font) {
@@ -70,6 +70,7 @@ pub fn Session.review(edit self, take reading: Reading) {
 
 spec fn differs(before: Font, after: Font) -> Bool {
   (any name: Text { before.glyphs.get(name) != after.glyphs.get(name) })
+    or (any group: Text, name: Text { is_regrouped(before, after, group, name) })
     or any pair: Pair { is_rekerned(before, after, pair) }
 }
 
