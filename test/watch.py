@@ -1,5 +1,7 @@
 #!/usr/bin/env python3
 """Runs the watcher against each way that editors have of rewriting a folder."""
+import contextlib
+import glob
 import os
 import shutil
 import time
@@ -34,6 +36,14 @@ def replace_layer(glyphs):
 
 def reviews():
     return len(read("log").splitlines())
+
+
+def is_watched(folder):
+    watches = ""
+    for path in glob.glob(f"/proc/{watcher.pid}/fdinfo/*"):
+        with contextlib.suppress(FileNotFoundError):  # It has just been closed.
+            watches += read(path)
+    return f" ino:{os.stat(folder).st_ino:x} " in watches
 
 
 with open("words.txt", "w", encoding="utf-8") as file:
@@ -77,6 +87,16 @@ try:
         file.write(glif("n", 1))
     wait_for(lambda: "0008/latin.html" in read("log"))
     assert "n: outline changed" in read("proofs/0008/latin.txt")
+
+    # Nor does it say that a link now leads to another font, so the polling has to move the watch.
+    for number, folder in [(9, "one.ufo"), (10, "two.ufo")]:
+        save(folder, font(number))
+        if not os.path.islink("f.ufo"):
+            shutil.rmtree("f.ufo")
+        os.symlink(folder, "link")
+        os.rename("link", "f.ufo")
+        wait_for(lambda: f"{number:04}/latin.html" in read("log"))
+        wait_for(lambda: is_watched(f"{folder}/glyphs"))
 finally:
     watcher.kill()
     watcher.wait()
