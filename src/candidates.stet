@@ -36,7 +36,7 @@ pub spec fn has_letters(
 }
 
 // Whether this is a kerning pair or an attachment point that the version has.
-fn is_place_in(version: Version, subject: Subject) -> Bool {
+spec fn is_place_in(version: Version, subject: Subject) -> Bool {
   match subject {
     :glyph(_) => false
     :attachment(name, anchor) => {
@@ -231,7 +231,15 @@ fn Finder.places_shown_by(self, word: Str, names: [Text], script: Script) -> Lis
 
   used = @now.set(names, script).uses
   old_names = @was.spell(word) else return used
-  used + @was.set(old_names, script).uses.filter(subject => not is_place_in(@now.version, subject))
+  used + @was.set(old_names, script).uses.filter(subject => is_gone(subject, @now.version))
+}
+
+fn is_gone(subject: Subject, version: Version) -> Bool {
+  match subject {
+    :glyph(name) => not version.font.glyphs.has(name)
+    :attachment(name, anchor) => version.assembly.glyphs.get(name)?.anchors.get(anchor) is none
+    :pair(pair) => not version.font.kerning.has(pair)
+  }
 }
 
 // A glyph shows itself, and the accents and untyped parts inside it. It doesn't stand for a letter

@@ -31,6 +31,12 @@ test "an attachment point needs a mark on it" {
   expect offers("q aq\u{301} a\u{301}q", [:attachment("q", "top")]) == "latin: aq\u{301}[0]"
 }
 
+test "an attachment point that was removed is shown by a word that used to use it" {
+  var typeface = sample_font()
+  typeface.glyphs["q"].anchors = []
+  expect offers("q aq\u{301}", [:attachment("q", "top")], typeface) == "latin: aq\u{301}[0]"
+}
+
 test "an attachment point isn't shown by a word whose letter and mark have become one glyph" {
   var before = sample_font()
   before.glyphs.swap_remove("oacute")
