@@ -9,6 +9,16 @@
   shape, so the trail ends there. Going on would reach nearly the whole font from any edit.
 - **Is an edit of kerning or of a group a real change,** though the shapes are the same? It's taken
   to be one, since it changes how words look. Only a save that changes nothing makes no proof.
+- **Do your glyphs have parts that cut holes?** A part is drawn over the rest of its glyph, so the
+  hole is filled, and an edit of it can't be seen in the pictures. Drawing each glyph as one outline
+  would show it, but a page would then repeat every part, which is costly in a Han font.
+- **Do your right-to-left words have numbers or Latin letters in them?** A whole word runs one way,
+  so ١٢٣ is drawn backward, and historic scripts such as Phoenician run left to right. Getting that
+  right takes Unicode's bidirectional algorithm, which would have to be written here.
+- **Should a glyph that joins or leaves a group need a word that's kerned by the group?** Any word
+  with the glyph counts now, so its new kerning may not be seen. Asking for more makes longer proofs.
+- **Should a small capital have to appear itself?** It has no character, so it counts as shown inside
+  its accented form, where its own width isn't seen. Nothing in the font tells it from a mere part.
 
 ## Rules that must always hold
 
@@ -27,14 +37,16 @@
 ## Other rules
 
 - The same shape may differ in the order of its contours, parts and attachment points, in where a
-  closed contour starts, and by rounding to a thousandth of a unit. A reversed contour, or a part
-  that's turned into an outline, is a change.
+  closed contour starts, and in numbers that round to the same thousandth of a unit. Halves round
+  away from zero, so an editor that turns 10.0625 into 10.062 makes a proof, once. A reversed
+  contour, or a part that's turned into an outline, is a change.
 - Other layers, guidelines, notes, features, font info and groups that aren't for kerning are
   ignored. So is adding or removing a kerning pair of zero, unless it overrides a group's kerning.
 - A change of only a glyph's characters affects only that glyph. A renamed glyph is one removed and
   one added, and a removed glyph is listed as having no sample word.
 - An edited kerning pair affects the glyphs on both of its sides, and needs a word that it applies
-  to. An edited group affects the glyphs that joined or left it.
+  to now, or if it was removed, one that it applied to. An edited group affects the glyphs that
+  joined or left it.
 - A glyph borrows the attachment points of its parts unless it has its own. If several offer the same
   one, it takes the farthest from the baseline, or for a mark's own `_top` the nearest. A point that
   changed needs a word with a combining mark attached there.
@@ -42,18 +54,19 @@
   letter has to appear itself.
 - Words are used as written, with no change of case, and one with a character that the font lacks is
   skipped. Ties go to the earlier word in the lists.
+- An accented letter is set in as few glyphs as the font allows, however it was typed.
 - Any of Unicode's spaces separates words, except that a no-break space is part of its word.
 - A word's script is that of its first letter. Each script shows all that its words can, so a comma
   may be on several sheets. What has no script and no word is listed on the sheet `common`.
 - A glyph on a circle, or with a missing part, is drawn without that part. Words that have it are
   still used, but lose ties.
-- A part is drawn over the rest of its glyph, so a part that's meant to cut a hole doesn't.
 - A file that can't be read is reported, and its last good version stands in for it. Without
   glyphs/contents.plist nothing is compared, and the watcher waits for it.
 - A save with newly unreadable files, or that has lost all its groups or kerning, may be unfinished,
   so it's given ten times `--settle` before it's believed.
 - The watcher prints a problem when it appears, and not at each save.
-- Writes that inotify doesn't report, as on a shared disk, are looked for every two seconds.
+- Writes that inotify doesn't report, as on a shared disk, are looked for every two seconds. One
+  that keeps a file's size, time and inode isn't noticed until the next save or start.
 - The word lists are read again for each proof. One that can't be read is reported, and the proof is
   made from the rest. A pipe or a device can't be read again, so it's refused without `--once`.
 - A link inside the font, or inside a folder of lists, can't lead out of that folder.

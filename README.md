@@ -43,7 +43,8 @@ Circular borrowing, missing parts and unreadable files are reported on standard 
 sheet. With `--once` the exit code is 1 if there are any. It's 2 if the program couldn't do its job.
 
 Words are set with kerning and mark attachment, but with no OpenType features, so ligatures and
-Arabic joining forms only appear in words that name them.
+Arabic joining forms only appear in words that name them. A part that cuts a hole is drawn filled,
+and a number in a right-to-left script is drawn backward.
 
 ## What's proved
 
@@ -58,15 +59,17 @@ The proofs start from the font and the words as they were read, and end at the p
 - In the plan, each of those is either a reason for a chosen word or is listed as having no sample
   word. It's only listed if no word was found to show it, and a glyph is never listed if one of your
   words is spelled with it.
-- Each chosen word is one of yours, and is spelled with every letter that it was chosen for. Which
-  glyphs spell a word, and which of them are marks, is only tested.
+- Each chosen word is one of yours, and is spelled with every letter that it was chosen for. It also
+  uses every kerning pair and attachment point that it was chosen for, unless that was removed. How
+  a word is set is only tested: which glyphs spell it, which are marks, and which pairs and points
+  it uses.
 - A script has at most one sheet, and each word there was found to show something that no other
   word on that sheet was. There may still be a smaller set of words.
 - Every missing part is among the font's problems, and no other part is called missing.
-- If a glyph or a kerning pair differs from the baseline's, reviewing the save makes a proof or
-  fails with an error. If the font reads the same as the baseline, it makes none.
-- The only edit of kerning that's ever ignored is adding or removing a pair of zero. That it's
-  ignored just when it overrides nothing is only tested.
+- If a glyph, its groups or a kerning pair differs from the baseline's, reviewing the save makes a
+  proof or fails with an error. If the font reads the same as the baseline, it makes none.
+- The rules above may pass over a kerning pair of zero that was added or removed, and no other pair.
+  That they do so just when it overrides nothing is only tested.
 - When a proof is made, the font that was read becomes the baseline, which is saved before the
   proof is given its name.
 - A reading of the font is only reviewed if a look for writes, made after it, found none. That the
@@ -78,14 +81,15 @@ The proofs start from the font and the words as they were read, and end at the p
   reading, and that the baseline comes back from the disk as it was saved.
 - That no glyph is affected needlessly, and that the cause given for each is true. These are
   compared with a slow model, on generated edits of glyphs, groups and kerning.
+- Splitting the lists into words.
 - Finding the words that show a kerning pair, an attachment point, or a mark or a part inside a
   letter, and which script a word belongs to.
 - That the text and the page each have all of the plan's words, reasons and listed glyphs, and all
   the problems, and how the words are drawn. The pages haven't been tried in a browser.
 - Finding circles, reporting them with missing parts and damaged files, and going on without them.
 - Waiting out a save, whether the editor writes in place, or removes or replaces the folder, and
-  whether or not inotify reports it. Where it doesn't, a write is noticed by the file's size, time
-  or inode.
+  whether inotify reports all, some or none of it. Where it doesn't, a write is noticed by the
+  file's size, time or inode.
 - That a kill, a power cut, a failing disk or a second run leaves each change with one whole proof.
 - That a font or a word list is left alone even if it's inside `--out`.
 - Size: a font of 65,535 glyphs with 500,000 words gets a complete proof. That has taken from one to
