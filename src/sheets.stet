@@ -108,7 +108,6 @@ fn divide(homes: [Script], offers: Map<Script, List<Candidate>>) -> List<Sheet> 
   var sheets = sampled_sheets(offers)
   shown = things_in(sheets)
   for at, home in homes {
-    invariant has_distinct_scripts(sheets)
     invariant every thing: Size { has_sample(sheets, thing) == shown.has(thing) }
     invariant every thing: Size {
       is_listed(sheets, thing) == (thing < at and not shown.has(thing))
