@@ -116,6 +116,9 @@ pub fn find(
       }
     }
 
+    // Naming the spelling first saves the prover a long search.
+    prove finder.now.spell(word) is some(again) and again == names
+    prove script == scripts.of_word(word, finder.now.version.font)
     prove has_places(finder.now, subjects, word, shows)
     if shows.is_empty() { continue }
 
