@@ -108,7 +108,7 @@ pub fn find(
     }
 
     names = finder.now.spell(word) else continue
-    script = scripts.of_word(word, after.font)
+    script = scripts.of_word(word, finder.now.version.font)
     shows = finder.shown_by(word, names, script)
     prove every thing in shows {
       if subjects.get(thing) is some(subject) and subject is not :glyph(_) {
@@ -116,9 +116,6 @@ pub fn find(
       }
     }
 
-    // Naming the spelling first saves the prover a long search.
-    prove finder.now.spell(word) is some(again) and again == names
-    prove script == scripts.of_word(word, finder.now.version.font)
     prove has_places(finder.now, subjects, word, shows)
     if shows.is_empty() { continue }
 
