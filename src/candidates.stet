@@ -110,12 +110,6 @@ pub fn find(
     names = finder.now.spell(word) else continue
     script = scripts.of_word(word, finder.now.version.font)
     shows = finder.shown_by(word, names, script)
-    prove every thing in shows {
-      if subjects.get(thing) is some(subject) and subject is not :glyph(_) {
-        may_use(finder.now, names, script, subject)
-      }
-    }
-
     prove has_places(finder.now, subjects, word, shows)
     if shows.is_empty() { continue }
 
