@@ -219,6 +219,55 @@ test "a pair's new amount isn't shown by a word that an exception has just taken
   })
 }
 
+// Returns the Latin sheet that these words give for an edit of a recorded font.
+fn latin_proof(before: Font, after: Font, words: Str) -> List<Section> {
+  write_file("words.txt", words)
+  for version in [before, after] {
+    save(version)
+    expect run_command(once).exit_code == 0
+  }
+
+  sections_of_text(read_file("proofs/0001/latin.txt") else "")
+}
+
+test "a glyph that leaves its group needs a word where its kerning has changed" with scenarios {
+  var edited = sample_font()
+  edited.groups["public.kern2.round"] = ["e", "o"]
+  (left, kerning) = ("c: left public.kern2.round", "kerning before c: changed with its group")
+  with_font(() => {
+    if each(true, false) {
+      expect latin_proof(sample_font(), edited, "con Tc") == [("Tc", [left, kerning])]
+    } else {
+      expect latin_proof(sample_font(), edited, "con")
+        == [("con", [left]), ("NO SAMPLE WORD", [kerning])]
+    }
+  })
+}
+
+test "renaming a group changes no glyph's kerning" with scenarios {
+  renamed = Font {
+    ..sample_font(),
+    groups: Map.of_pairs([("public.kern2.o", ["c", "e", "o"])]),
+    kerning: Map.of_pairs([(Pair { first: "T", second: "public.kern2.o" }, -80_000)]),
+  }
+
+  with_font(() => {
+    expect latin_proof(sample_font(), renamed, "con Tc") == [
+      (
+        "Tc",
+        [
+          "c: joined public.kern2.o",
+          "T: kerned by the changed pair T public.kern2.o",
+          "pair T public.kern2.o: kerning changed from none to -80",
+          "pair T public.kern2.round: kerning changed from -80 to none",
+        ],
+      ),
+      ("con", ["o: joined public.kern2.o"]),
+      ("NO SAMPLE WORD", ["e: joined public.kern2.o"]),
+    ]
+  })
+}
+
 test "an edit that a damaged file hid is found once it's mended" with scenarios {
   with_baseline(() => {
     save(widened(["x"]))
