@@ -1,10 +1,14 @@
-import ./fixtures { anchor, built, sample_font }
-import ./font { Font, Pair }
+import ./fixtures { anchor, built, drawn, sample_font, sections_of_text }
+import ./font { Font, Pair, Side }
 
 fn sheets_for(words: Str, change: fn(edit Font)) -> List<Text> {
   var edited = sample_font()
   change(edit edited)
-  (before, after) = (Version.of(sample_font()), Version.of(edited))
+  sheets_between(sample_font(), edited, words)
+}
+
+fn sheets_between(recorded: Font, edited: Font, words: Str) -> List<Text> {
+  (before, after) = (Version.of(recorded), Version.of(edited))
   consequences = impact.consequences(before, after)
   report = Report { number: 7, before, after, consequences, problems: after.assembly.problems }
   planned = sheets.plan(consequences, words.words().map(word => copy word), before, after)
@@ -111,6 +115,155 @@ test "an affected letter is under a word that has it, or is listed if no word do
       expect headings.all(word => word.contains(letter.typed) and list.words().has(word))
     } else {
       expect headings == ["NO SAMPLE WORD"]
+    }
+  }
+}
+
+// A small world for kerning. On each side a glyph is in one group or none, and any glyph or group
+// may be kerned against any other.
+type Name = a | b | c
+type Group = x | y
+type Amount = Int where 0 <= it <= 2
+
+// Each side has five keys, which are the glyphs and then the groups.
+type Key = Int where 0 <= it < 5
+
+type Spacing {
+  groups: [[Group?; 3]; 2],  // by side, and then by glyph
+  amounts: [[Amount?; 5]; 5],
+  absent: Name? = none,
+  is_swapped: Bool = false,  // a and b have each other's characters
+}
+
+type Respacing =
+  | regroup(Name, Side, Group?)
+  | kern(Key, Key, Amount?)
+  | rename_groups(Side)
+  | leave_out(Name?)
+  | swap_characters
+
+fn Spacing.apply(edit self, step: Respacing) {
+  match step {
+    :regroup(name, side, group) => @groups[Int(side)][Int(name)] = group
+    :kern(first, second, amount) => @amounts[first][second] = amount
+    :rename_groups(side) => {
+      for edit group in @groups[Int(side)] { group = group.map(was => Group.all[1 - Int(was)]) }
+      if side is :first {
+        @amounts.swap(3, 4)
+      } else {
+        for edit row in @amounts { row.swap(3, 4) }
+      }
+    }
+    :leave_out(name) => @absent = name
+    :swap_characters => @is_swapped = not @is_swapped
+  }
+}
+
+fn Spacing.glyph_for(self, typed: Name) -> Name {
+  if @is_swapped and typed is not :c { Name.all[1 - Int(typed)] } else { typed }
+}
+
+fn Spacing.font(self) -> Font {
+  var made = Font {}
+  made.glyphs["acute"] = drawn("\u{301}")
+  for name in Name.all {
+    if @absent != name { made.glyphs[name.name] = drawn(@glyph_for(name).name) }
+    for side in Side.all {
+      group = @groups[Int(side)][Int(name)] else continue
+      made.groups.get_or_insert("{side.prefix}{group.name}", []).push(name.name)
+    }
+  }
+
+  for row, first in keys_of(:first) {
+    for column, second in keys_of(:second) {
+      if @amounts[row][column] is some(amount) { made.kerning[Pair { first, second }] = amount }
+    }
+  }
+
+  made
+}
+
+fn keys_of(side: Side) -> List<Text> {
+  Name.all.map(name => copy name.name) + Group.all.map(group => "{side.prefix}{group.name}")
+}
+
+fn Spacing.between(self, first: Name, second: Name) -> Int {
+  row = @groups[0][Int(first)].map(group => 3 + Int(group)) else Int(first)
+  column = @groups[1][Int(second)].map(group => 3 + Int(group)) else Int(second)
+  @amounts[Int(first)][Int(second)]
+    else @amounts[Int(first)][column]
+    else @amounts[row][Int(second)]
+    else @amounts[row][column]
+    else 0
+}
+
+fn Spacing.spell(self, word: [Name]) -> List<Name>? {
+  glyphs = word.map(typed => @glyph_for(typed))
+  if glyphs.any(name => @absent == name) { none } else { glyphs }
+}
+
+fn are_respaced(was: Spacing, now: Spacing, first: Name, second: Name) -> Bool {
+  [first, second].all(name => was.absent != name and now.absent != name)
+    and was.between(first, second) != now.between(first, second)
+}
+
+// The word sets the glyph against a neighbor that it's now kerned differently with. If the word
+// could be set before, it had the same two glyphs against each other.
+fn shows_kerning(was: Spacing, now: Spacing, word: [Name], name: Name, side: Side) -> Bool {
+  glyphs = now.spell(word) else return false
+  old_glyphs = was.spell(word) else glyphs
+  neighbors(glyphs).any(two => {
+    two[Int(side)] == name
+      and are_respaced(was, now, two[0], two[1])
+      and neighbors(old_glyphs).has(two)
+  })
+}
+
+fn neighbors(glyphs: [Name]) -> List<[Name; 2]> {
+  List.filled_by(glyphs.size - 1, at => [glyphs[at], glyphs[at + 1]])
+}
+
+test "kerning that changed with a group is under a word that shows it, or is listed if none does" (
+  groups: [[Group?; 3]; 2],
+  amounts: [[Amount?; 5]; 5],
+  earlier: Respacing,
+  steps: List<Respacing>,
+  spellings: List<(Name, Name, Name?)>,
+  has_marks: Bool,
+) {
+  var was = Spacing { groups, amounts }
+  was.apply(earlier)
+  var now = copy was
+  for step in steps.first_items(5) { now.apply(step) }
+
+  words = Map.of(spellings, ((first, second, third)) => {
+    word = [some(first), some(second), third].filter_map(name => name)
+    (word.map(name => name.name).join(if has_marks { "\u{301}" } else { "" }), word)
+  })
+
+  sections =
+    sheets_between(was.font(), now.font(), words.keys().join(" ")).flat_map(sections_of_text)
+  for name in Name.all {
+    for side in Side.all {
+      line = "kerning {if side is :first { "after" } else { "before" }} {name.name}"
+      headings = sections.flat_map(((heading, items)) => {
+        items.filter(item => item.starts_with(line)).map(_ => copy heading)
+      })
+
+      is_owed = was.groups[Int(side)][Int(name)] != now.groups[Int(side)][Int(name)]
+        and Name.all.any(other => {
+          (first, second) = if side is :first { (name, other) } else { (other, name) }
+          are_respaced(was, now, first, second)
+        })
+
+      showing = words.keys().filter(word => shows_kerning(was, now, words[word], name, side))
+      if not is_owed {
+        expect headings == []
+      } else if showing.is_empty() {
+        expect headings == ["NO SAMPLE WORD"]
+      } else {
+        expect headings is [word] and showing.has(word)
+      }
     }
   }
 }
