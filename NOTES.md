@@ -15,8 +15,6 @@
 - **Do your right-to-left words have numbers or Latin letters in them?** A whole word runs one way,
   so ١٢٣ is drawn backward, and historic scripts such as Phoenician run left to right. Getting that
   right takes Unicode's bidirectional algorithm, which would have to be written here.
-- **Should a glyph that joins or leaves a group need a word that's kerned by the group?** Any word
-  with the glyph counts now, so its new kerning may not be seen. Asking for more makes longer proofs.
 - **Should a small capital have to appear itself?** It has no character, so it counts as shown inside
   its accented form, where its own width isn't seen. Nothing in the font tells it from a mere part.
 
@@ -24,8 +22,8 @@
 
 1. A change to a glyph reaches every glyph that's built from it, however indirectly, and the
    glyphs that share a spacing group with any that changed shape.
-2. Every affected glyph appears in the proof or is listed as having no sample word, and it's listed
-   only if none of my words shows it.
+2. Every affected glyph, and every other consequence, appears in the proof or is listed as having no
+   sample word, and it's listed only if none of my words shows it.
 3. Every word in a proof is there for a reason: it shows something that no other word there does.
 4. Saving the same shapes again makes no proof.
 5. Circular borrowing, missing parts and damaged files are reported, and unrelated glyphs still get
@@ -33,6 +31,7 @@
 6. No change goes without its proof, even if the watcher was off or was killed, and a proof is never
    half written or overwritten.
 7. My font and my word lists are never written to.
+8. A word that's given for the kerning before or after a glyph is kerned differently there now.
 
 ## Other rules
 
@@ -47,6 +46,10 @@
 - An edited kerning pair affects the glyphs on both of its sides, and needs a word that it applies
   to now, or if it was removed, one that it applied to. An edited group affects the glyphs that
   joined or left it.
+- If such a glyph now has another amount of kerning against some neighbor on that group's side, the
+  kerning before or after it is one more consequence. Both glyphs must be in both versions, and no
+  kerning counts as 0. It needs a word that sets the two against each other, and that did so in the
+  old version too, unless that version can't set the word at all.
 - A glyph borrows the attachment points of its parts unless it has its own. If several offer the same
   one, it takes the farthest from the baseline, or for a mark's own `_top` the nearest. A point that
   changed needs a word with a combining mark attached there.

@@ -4,7 +4,7 @@ import unicode { Script }
 import ./cover { Candidate, is_shown }
 import ./impact { Subject, Version, has_each_glyph_once }
 import ./scripts
-import ./typesetter { Typesetter }
+import ./typesetter { Gap, Line, Typesetter }
 
 pub spec fn is_offered(offers: Map<Script, List<Candidate>>, thing: Size) -> Bool {
   any _, words in offers { is_shown(words, thing) }
@@ -38,7 +38,7 @@ pub spec fn has_letters(
 // Whether this is a kerning pair or an attachment point that the version has.
 spec fn is_place_in(version: Version, subject: Subject) -> Bool {
   match subject {
-    :glyph(_) => false
+    :glyph(_) | :kerning(_, _) => false
     :attachment(name, anchor) => {
       version.assembly.glyphs.get(name) is some(whole) and whole.anchors.has(anchor)
     }
@@ -52,6 +52,45 @@ pub spec fn has_places(setter: Typesetter, subjects: [Subject], word: Str, thing
     if subjects.get(thing) is some(subject) and is_place_in(setter.version, subject) {
       setter.spell(word) is some(names)
         and setter.set(names, scripts.of_word(word, setter.version.font)).uses.has(subject)
+    }
+  }
+}
+
+// The same two glyphs had another amount of kerning in the old line. If the word couldn't be set
+// then, they had it in the old font.
+spec fn is_respaced(was: Typesetter, old_line: Line?, gap: Gap) -> Bool {
+  if old_line is some(line) {
+    any earlier in line.gaps {
+      earlier.glyphs == gap.glyphs and earlier.kerning != gap.kerning
+    }
+  } else {
+    was.version.font.glyphs.has(gap.glyphs.first)
+      and was.version.font.glyphs.has(gap.glyphs.second)
+      and was.kerning_between(gap.glyphs) != gap.kerning
+  }
+}
+
+spec fn has_gap(was: Typesetter, old_line: Line?, line: Line, subject: Subject) -> Bool {
+  if subject is :kerning(name, side) {
+    any gap in line.gaps {
+      gap.glyphs.on(side) == name and is_respaced(was, old_line, gap)
+    }
+  }
+}
+
+// The word is kerned differently wherever one of these things is the kerning beside a glyph.
+spec fn has_gaps(
+  was: Typesetter,
+  now: Typesetter,
+  subjects: [Subject],
+  word: Str,
+  things: [Size],
+) -> Bool {
+  script = scripts.of_word(word, now.version.font)
+  every thing in things {
+    if subjects.get(thing) is some(subject) and subject is :kerning(_, _) {
+      now.spell(word) is some(names)
+        and has_gap(was, was.set_word(word, script), now.set(names, script), subject)
     }
   }
 }
@@ -78,13 +117,20 @@ pub fn find(
     }
   }
 
-  // Each candidate is one of the words, and has the letters, pairs and points that it's said to
-  // show.
+  // Each candidate is one of the words, and has the letters, pairs, points and changed kerning that
+  // it's said to show.
   claim every _, offered in result {
     every candidate in offered {
       words.has(candidate.word)
         and has_letters(Typesetter.new(after), subjects, candidate.word, candidate.shows)
         and has_places(Typesetter.new(after), subjects, candidate.word, candidate.shows)
+        and has_gaps(
+          Typesetter.new(before),
+          Typesetter.new(after),
+          subjects,
+          candidate.word,
+          candidate.shows,
+        )
     }
   }
 
@@ -96,6 +142,7 @@ pub fn find(
         words.has(candidate.word)
           and has_letters(finder.now, subjects, candidate.word, candidate.shows)
           and has_places(finder.now, subjects, candidate.word, candidate.shows)
+          and has_gaps(finder.was, finder.now, subjects, candidate.word, candidate.shows)
       }
     }
 
@@ -111,6 +158,7 @@ pub fn find(
     script = scripts.of_word(word, finder.now.version.font)
     shows = finder.shown_by(word, names, script)
     prove has_places(finder.now, subjects, word, shows)
+    prove has_gaps(finder.was, finder.now, subjects, word, shows)
     if shows.is_empty() { continue }
 
     if names.any(name => after.assembly.glyphs[name].is_incomplete) {
@@ -156,7 +204,8 @@ type Finder {
   was: Typesetter,
   now: Typesetter,
   numbers: Map<Subject, Size>,
-  needs_places: Bool,                       // a kerning pair or an attachment point is a subject
+  needs_places: Bool,                       // something other than a glyph is a subject
+  needs_gaps: Bool,                         // the kerning before or after a glyph is
   by_glyph: Map<Text, List<Size>> = Map(),  // the answers of `shown_by_glyph` so far
 }
   claim every name, shows in @by_glyph { has_own_number(@numbers, name, shows) }
@@ -176,6 +225,7 @@ spec fn has_own_number(numbers: Map<Subject, Size>, name: Str, shows: [Size]) ->
 }
 
 fn Finder.new(subjects: [Subject], before: Version, after: Version) -> Finder {
+  claim identical(result.was, Typesetter.new(before))
   claim identical(result.now, Typesetter.new(after))
   claim every subject in subjects { result.numbers.has(subject) }
   claim every subject, thing in result.numbers { subjects.get(thing) == subject }
@@ -187,6 +237,7 @@ fn Finder.new(subjects: [Subject], before: Version, after: Version) -> Finder {
     now: Typesetter.new(after),
     numbers,
     needs_places: subjects.any(subject => subject is not :glyph(_)),
+    needs_gaps: subjects.any(subject => subject is :kerning(_, _)),
   }
 }
 
@@ -195,7 +246,9 @@ fn Finder.shown_by(edit self, word: Str, names: [Text], script: Script) -> List<
   claim every thing in result {
     (any name in names { may_show(@now, @numbers, name, thing) })
       or any subject, number in @numbers {
-        number == thing and may_use(@now, names, script, subject)
+        number == thing
+          and may_use(@now, names, script, subject)
+          and has_gap(@was, @was.set_word(word, script), @now.set(names, script), subject)
       }
   }
 
@@ -222,10 +275,42 @@ spec fn may_use(setter: Typesetter, names: [Text], script: Script, subject: Subj
 // A pair or a point that was removed is shown by a word that used to use it.
 fn Finder.places_shown_by(self, word: Str, names: [Text], script: Script) -> List<Subject> {
   claim every subject in result { may_use(@now, names, script, subject) }
+  claim every subject in result {
+    has_gap(@was, @was.set_word(word, script), @now.set(names, script), subject)
+  }
 
-  used = @now.set(names, script).uses
-  old_names = @was.spell(word) else return used
-  used + @was.set(old_names, script).uses.filter(subject => is_gone(subject, @now.version))
+  line = @now.set(names, script)
+  old_line = @was.set_word(word, script)
+  var shown = copy line.uses
+  if old_line is some(was) {
+    shown.append(was.uses.filter(subject => is_gone(subject, @now.version)))
+  }
+
+  if @needs_gaps {
+    for gap in @respaced(line.gaps, old_line) {
+      shown.append([:kerning(gap.glyphs.first, :first), :kerning(gap.glyphs.second, :second)])
+    }
+  }
+
+  shown
+}
+
+// The old font may have spelled the word with other glyphs, so a gap is compared with its own
+// former self. Only if the word couldn't be set is it compared with the old font's kerning.
+fn Finder.respaced(self, gaps: [Gap], old_line: Line?) -> List<Gap> {
+  claim every gap in result { gaps.has(gap) and is_respaced(@was, old_line, gap) }
+
+  if old_line is some(line) {
+    amounts = Map.of(line.gaps, gap => (gap.glyphs, gap.kerning))
+    return gaps.filter(gap => amounts.get(gap.glyphs) is some(was) and was != gap.kerning)
+  }
+
+  glyphs = @was.version.font.glyphs
+  gaps.filter(gap => {
+    glyphs.has(gap.glyphs.first)
+      and glyphs.has(gap.glyphs.second)
+      and @was.kerning_between(gap.glyphs) != gap.kerning
+  })
 }
 
 fn is_gone(subject: Subject, version: Version) -> Bool {
@@ -233,6 +318,7 @@ fn is_gone(subject: Subject, version: Version) -> Bool {
     :glyph(name) => not version.font.glyphs.has(name)
     :attachment(name, anchor) => version.assembly.glyphs.get(name)?.anchors.get(anchor) is none
     :pair(pair) => not version.font.kerning.has(pair)
+    :kerning(_, _) => false
   }
 }
 

@@ -56,3 +56,19 @@ test "a word with a broken glyph is the last resort" {
   typeface.glyphs["a"] = built("a", "a")
   expect offers("ax ox", [:glyph("x")], typeface) == "latin: ox[0] ax[0]"
 }
+
+test "a glyph's kerning isn't shown by a word that's kerned as it was, with another glyph" {
+  var typeface = sample_font()
+  typeface.glyphs["c"].characters = ['a']
+  typeface.glyphs["a"].characters = ['c']
+  typeface.groups["public.kern2.round"] = ["a", "e", "o"]
+  expect offers("Tc Ta /T/a", [:kerning("a", :second)], typeface) == "latin: /T/a[0]"
+}
+
+test "a glyph's kerning is shown by a word with a new glyph, but not against that glyph" {
+  var typeface = sample_font()
+  typeface.glyphs["Z"] = drawn("Z")
+  typeface.groups["public.kern2.round"] = ["e", "o"]
+  typeface.kerning[Pair { first: "Z", second: "c" }] = -10_000
+  expect offers("Zc ZTc", [:kerning("c", :second)], typeface) == "latin: ZTc[0]"
+}

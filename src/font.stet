@@ -11,6 +11,14 @@ pub table Side | prefix: Str     | old_prefix: Str {
   second       | "public.kern2." | "@MMK_R_"
 }
 
+pub fn Side.other(self) -> Side {
+  if self is :first { :second } else { :first }
+}
+
+pub fn Pair.on(self, side: Side) -> Str {
+  if side is :first { @first } else { @second }
+}
+
 pub const usual_em: Length = 1000 * per_unit
 
 pub data Font {
@@ -38,6 +46,26 @@ pub fn Font.group_of_each(self, side: Side) -> Map<Text, Text> {
   }
 
   found
+}
+
+// The names that a pair can call a glyph by: its own, and then its group's.
+pub type Keys = [Str?; 2]
+
+// Returns the kerning pair that applies. An exception for a glyph wins over its group's, in UFO's
+// order.
+pub fn Font.pair_for(self, firsts: Keys, seconds: Keys) -> Pair? {
+  for first in firsts {
+    for second in seconds {
+      pair = Pair { first: first else continue, second: second else continue }
+      if @kerning.has(pair) { return pair }
+    }
+  }
+
+  none
+}
+
+pub fn Font.amount_for(self, firsts: Keys, seconds: Keys) -> Length {
+  @kerning[@pair_for(firsts, seconds) else return 0]
 }
 
 // Some editors write pairs of zero and others drop them. One only matters as an exception to a

@@ -2,14 +2,16 @@
 import ./assembly { Assembly }
 import ./borrowers { Trail, is_chain, spread }
 import ./changes { Edit, is_member, is_refitted, is_rekerned, is_reshaped }
-import ./font { Font, Pair }
+import ./font { Font, Pair, Side }
 import ./glyph { Length }
+import ./regrouping
 
 // Something that a proof has to show.
 pub type Subject =
   | glyph(Text)
   | attachment(glyph: Text, anchor: Text)  // It takes a word with a mark attached there.
-  | pair(Pair)                             // It takes a word that the pair's amount applies to.
+  | pair(Pair)  // It takes a word that the pair's amount applies to.
+  | kerning(glyph: Text, Side)  // It takes a word that's kerned differently on that side of it.
 
 pub type Cause =
   | edited(List<Edit>)
@@ -20,6 +22,7 @@ pub type Cause =
   | kerned(Pair)
   | anchor_changed
   | amount(was: Length?, now: Length?)
+  | group_changed
 
 pub data Consequence { subject: Subject, cause: Cause }
 
@@ -62,6 +65,7 @@ pub fn consequences(before: Version, after: Version) -> List<Consequence> {
   glyphs.map((name, cause) => Consequence { subject: :glyph(name), cause })
     + attachment_consequences(glyphs.keys(), before.assembly, after.assembly)
     + kerning_consequences(before.font, after.font)
+    + group_consequences(before.font, after.font)
 }
 
 fn attachment_consequences(names: [Text], before: Assembly, after: Assembly) -> List<Consequence> {
@@ -87,6 +91,15 @@ fn kerning_consequences(before: Font, after: Font) -> List<Consequence> {
   changes.edited_pairs(before, after).map(pair => {
     cause = Cause.amount(before.kerning.get(pair), after.kerning.get(pair))
     Consequence { subject: :pair(pair), cause }
+  })
+}
+
+fn group_consequences(before: Font, after: Font) -> List<Consequence> {
+  claim if before.groups == after.groups { result.is_empty() }
+
+  Side.all.flat_map(side => {
+    regrouping.respaced_glyphs(before, after, side)
+      .map(name => Consequence { subject: :kerning(name, side), cause: :group_changed })
   })
 }
 

@@ -173,8 +173,26 @@ fn Model.is_affected(self, name: Str) -> Bool {
     or @after.groups.any((_, members) => {
       members.has(name) and members.any(other => @differs_within(other, is_shape_only: true))
     })
-    or Group.all.any(group => is_in(@before, group.key(), name) != is_in(@after, group.key(), name))
+    or @is_regrouped(name)
     or @changed_pairs().any(pair => @is_kerned_by(pair, name))
+}
+
+fn amount_between(typeface: Font, first: Str, second: Str) -> Int {
+  group = typeface.group_of_each(:first).get(first) else first
+  typeface.kerning.get(Pair { first, second })
+    else typeface.kerning.get(Pair { first: group, second })
+    else 0
+}
+
+fn Model.is_regrouped(self, name: Str) -> Bool {
+  Group.all.any(group => is_in(@before, group.key(), name) != is_in(@after, group.key(), name))
+}
+
+fn Model.is_respaced(self, name: Str) -> Bool {
+  @is_regrouped(name) and Name.all.any(other => {
+    [name, other.name].all(one => @before.glyphs.has(one) and @after.glyphs.has(one))
+      and amount_between(@before, name, other.name) != amount_between(@after, name, other.name)
+  })
 }
 
 // Whether the designer would be told the truth.
@@ -191,6 +209,7 @@ fn Model.bears_out(self, consequence: Consequence) -> Bool {
       and @differs_within(reshaped, is_shape_only: true)
     (:glyph(name), :kerned(pair)) => @changed_pairs().has(pair) and @is_kerned_by(pair, name)
     (:attachment(_, _), :anchor_changed) => true
+    (:kerning(name, :first), :group_changed) => @is_respaced(name)
     (:pair(pair), :amount(was, now)) => {
       was == @before.kerning.get(pair) and now == @after.kerning.get(pair)
     }
@@ -207,6 +226,7 @@ test "the consequences are just those that a slow model finds, each once and wit
   var expected = Set.of(model.changed_pairs().map(pair => Subject.pair(pair)))
   for name in Name.all {
     if model.is_affected(name.name) { expected.add(:glyph(name.name)) }
+    if model.is_respaced(name.name) { expected.add(:kerning(name.name, :first)) }
 
     // This looks at every glyph, so it would notice a point that moved in one that's unaffected.
     was = before.assembly.glyphs.get(name.name) else continue

@@ -62,7 +62,7 @@ fn Pen.new(age: Age, version: Version) -> Pen { Pen { age, setter: Typesetter.ne
 
 // Draws nothing if this version lacks one of the word's glyphs.
 fn Pen.draw(edit self, word: Str, script: Script, affected: Set<Subject>) -> Html {
-  line = @setter.set(@setter.spell(word) else return "", script)
+  line = @setter.set_word(word, script) else return ""
   var glyphs = List<Html>()
   for placed in line.placed {
     class = if affected.has(:glyph(placed.glyph)) { "affected" } else { "plain" }

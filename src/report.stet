@@ -54,6 +54,8 @@ fn Report.name_of(self, subject: Subject) -> Text {
     :glyph(name) => @label(name)
     :attachment(name, anchor) => "point {anchor} of {@label(name)}"
     :pair(pair) => "pair {pair.first} {pair.second}"
+    :kerning(name, :first) => "kerning after {@label(name)}"
+    :kerning(name, :second) => "kerning before {@label(name)}"
   }
 }
 
@@ -77,6 +79,7 @@ fn Report.explain(self, cause: Cause) -> Text {
     :kerned(pair) => "kerned by the changed pair {pair.first} {pair.second}"
     :anchor_changed => "marks attach differently"
     :amount(was, now) => "kerning changed from {amount(was)} to {amount(now)}"
+    :group_changed => "changed with its group"
   }
 }
 

@@ -55,7 +55,7 @@ test "attachment points, groups, kerning and problems are explained" {
     and texts[0].contains("loop: added")
   expect texts[1] == """
     Proof 7: Latin
-    1 word for 4 consequences, and 2 with no sample word
+    1 word for 4 consequences, and 4 with no sample word
 
     Tq\u{301}
       q: attachment points changed
@@ -66,6 +66,8 @@ test "attachment points, groups, kerning and problems are explained" {
     NO SAMPLE WORD
       d: joined public.kern2.round
       c: left public.kern2.round
+      kerning before c: changed with its group
+      kerning before d: changed with its group
 
     PROBLEMS
       circular borrowing: loop borrows itself

@@ -23,7 +23,7 @@ pub fn of_subject(subject: Subject, before: Font, after: Font) -> Script {
 
 fn of_subject_in(subject: Subject, typeface: Font) -> Script? {
   match subject {
-    :glyph(name) | :attachment(name, _) => of_glyph(name, typeface)
+    :glyph(name) | :attachment(name, _) | :kerning(name, _) => of_glyph(name, typeface)
     :pair(pair) => of_side(pair.first, typeface) else of_side(pair.second, typeface)
   }
 }

@@ -37,6 +37,7 @@ pub fn plan(
     }
   }
 
+  // What `find` claims of its candidates, such as their changed kerning, holds of the samples.
   claim every sheet in result {
     is_picked_from(sheet, candidates.find(words, subjects_of(consequences), before, after))
   }

@@ -2,7 +2,7 @@
 import unicode { Script }
 import ./assembly { Assembled, Spot }
 import ./font { Pair }
-import ./glyph { Glyph, units }
+import ./glyph { Glyph, Length, units }
 import ./impact { Subject, Version }
 
 pub type Typesetter {
@@ -15,8 +15,15 @@ pub type Typesetter {
 
 pub data Placed { glyph: Text, at: Spot }
 
-// `uses` has the kerning pairs and attachment points that decided the places.
-pub data Line { placed: List<Placed> = [], width: F64 = 0.0, uses: List<Subject> = [] }
+// Two glyphs that are set against each other, and the kerning that was put between them.
+pub data Gap { glyphs: Pair, kerning: Length }
+
+pub data Line {
+  placed: List<Placed> = [],
+  width: F64 = 0.0,
+  gaps: List<Gap> = [],
+  uses: List<Subject> = [],  // the kerning pairs and attachment points that decided the places
+}
 
 pub fn Typesetter.new(version: Version) -> Typesetter {
   var by_character = Map<Char, Text>(), marks = Set<Text>()
@@ -129,19 +136,20 @@ fn Typesetter.glyphs_for(self, characters: [Char]) -> List<Text>? {
   names
 }
 
+// Returns none if the font lacks any of the word's glyphs.
+pub fn Typesetter.set_word(self, word: Str, script: Script) -> Line? {
+  @set(try @spell(word), script)
+}
+
 // `names` are what `spell` returned.
 pub fn Typesetter.set(self, names: [Text], script: Script) -> Line {
-  claim every subject in result.uses { subject is not :glyph(_) }
+  claim every subject in result.uses { subject is :pair(_) | :attachment(_, _) }
 
   runs_leftward = is_right_to_left(script)
   var line = Line {}, letter: Size? = none  // where the last glyph that isn't a mark is
   for at, name in names {
     if not @is_mark(name) {
-      if letter is some(previous) and @pair_for(names[previous], name) is some(pair) {
-        line.width += units(@version.font.kerning[pair])
-        line.uses.push(:pair(pair))
-      }
-
+      if letter is some(previous) { @kern(edit line, names[previous], name) }
       letter = at
     } else if letter is some(base) and @attach(edit line, base, name) {
       continue
@@ -160,17 +168,26 @@ pub fn Typesetter.set(self, names: [Text], script: Script) -> Line {
   line
 }
 
-// Returns the kerning pair that applies. An exception for a glyph wins over its group's, in UFO's
-// order.
-fn Typesetter.pair_for(self, left: Str, right: Str) -> Pair? {
-  for first in [left, @first_groups.get(left) else left] {
-    for second in [right, @second_groups.get(right) else right] {
-      pair = Pair { first, second }
-      if @version.font.kerning.has(pair) { return pair }
-    }
+fn Typesetter.kern(self, edit line: Line, first: Str, second: Str) {
+  var gap = Gap { glyphs: Pair { first, second }, kerning: 0 }
+  if @pair_for(gap.glyphs) is some(pair) {
+    gap.kerning = @version.font.kerning[pair]
+    line.uses.push(:pair(pair))
   }
 
-  none
+  line.width += units(gap.kerning)
+  line.gaps.push(gap)
+}
+
+pub fn Typesetter.kerning_between(self, glyphs: Pair) -> Length {
+  @version.font.kerning[@pair_for(glyphs) else return 0]
+}
+
+fn Typesetter.pair_for(self, glyphs: Pair) -> Pair? {
+  @version.font.pair_for(
+    [glyphs.first, @first_groups.get(glyphs.first)],
+    [glyphs.second, @second_groups.get(glyphs.second)],
+  )
 }
 
 // Puts a mark on the latest glyph that has a point for it, back as far as the letter at `base`.

@@ -1,0 +1,98 @@
+// Finds the glyphs whose kerning changed as they joined or left a group.
+//
+// Trying each of them against every neighbor would take too long when a large font's groups are all
+// renamed. So only neighbors that some pair leads to are tried, those that are kerned alike are
+// tried as one, and the members of a group share the work on its pairs.
+import ./changes
+import ./font { Font, Side, side_of }
+
+// Returns the glyphs that joined or left a group of this side, and now have another amount of
+// kerning against some neighbor there. Both have to be in both versions.
+pub fn respaced_glyphs(before: Font, after: Font, side: Side) -> List<Text> {
+  claim if before.groups == after.groups { result.is_empty() }
+
+  moves = changes.members_only_in(after, before) + changes.members_only_in(before, after)
+  moved = Set.of(moves.filter(((_, group)) => side_of(group) == side).map(((name, _)) => copy name))
+  if moved.is_empty() { return [] }
+
+  search = Search.new(before, after, side)
+  var by_groups = Map<Role, List<Size>>(), found = List<Text>()
+  for name, role in roles(before, after, side) {
+    if not moved.has(name) { continue }
+
+    // Where none of the glyph's own pairs applies, it's kerned as its groups are.
+    plain = Role { ..role, name: none }
+    if not by_groups.has(plain) {
+      by_groups[plain] = search.neighbors_by([role.was_in, role.is_in])
+        .filter(neighbor => search.differs(plain, neighbor))
+    }
+
+    if by_groups[plain].any(neighbor => search.differs(role, neighbor))
+        or search.neighbors_by([role.name]).any(neighbor => search.differs(role, neighbor)) {
+      found.push(name)
+    }
+  }
+
+  found
+}
+
+// All that decides a glyph's kerning on one side: its name, if any pair has it there, and its old
+// and new groups.
+data Role { name: Text?, was_in: Text?, is_in: Text? }
+
+// Returns the role of each glyph that's in both versions.
+fn roles(before: Font, after: Font, side: Side) -> Map<Text, Role> {
+  var paired = Set<Text>()
+  for pair, _ in before.kerning { paired.add(pair.on(side)) }
+  for pair, _ in after.kerning { paired.add(pair.on(side)) }
+
+  (old_groups, groups) = (before.group_of_each(side), after.group_of_each(side))
+  Map.of(after.glyphs.keys().filter(name => before.glyphs.has(name)), name => {
+    own: Text? = if paired.has(name) { name } else { none }
+    (copy name, Role { name: own, was_in: old_groups.get(name), is_in: groups.get(name) })
+  })
+}
+
+// A key is the name of a glyph or a group, as a pair has it.
+type Search {
+  before: read Font,
+  after: read Font,
+  side: Side,
+  neighbors: List<Role>,            // each role that there is on the other side
+  meant_by: Map<Text, List<Size>>,  // for a key of the other side, the neighbors that it stands for
+  partners: Map<Text, Set<Text>>,   // for a key of this side, those it has a pair with, or had
+}
+
+fn Search.new(before: Font, after: Font, side: Side) -> Search {
+  neighbors = Set.of(roles(before, after, side.other()).values()).keys()
+  var meant_by = Map<Text, List<Size>>(), partners = Map<Text, Set<Text>>()
+  for at, role in neighbors {
+    for key in [role.name, role.was_in, role.is_in] {
+      if key is some(name) { meant_by.get_or_insert(name, []).push(at) }
+    }
+  }
+
+  for pair in before.kerning.keys() + after.kerning.keys() {
+    partners.get_or_insert(pair.on(side), Set()).add(pair.on(side.other()))
+  }
+
+  Search { before, after, side, neighbors, meant_by, partners }
+}
+
+// Returns the neighbors that any of these keys is kerned against, in either version.
+fn Search.neighbors_by(self, keys: [Text?]) -> List<Size> {
+  var found = Set<Size>()
+  for key in keys {
+    partners = @partners.get(key else continue) else continue
+    for partner in partners { found.extend(@meant_by.get(partner) else continue) }
+  }
+
+  found.keys()
+}
+
+fn Search.differs(self, role: Role, neighbor: Size) -> Bool {
+  first = if @side is :first { role } else { @neighbors[neighbor] }
+  second = if @side is :first { @neighbors[neighbor] } else { role }
+  @before.amount_for([first.name, first.was_in], [second.name, second.was_in])
+    != @after.amount_for([first.name, first.is_in], [second.name, second.is_in])
+}
