@@ -268,6 +268,32 @@ test "renaming a group changes no glyph's kerning" with scenarios {
   })
 }
 
+test "a small capital has to appear itself for its width, but not for its outline" with scenarios {
+  var recorded = sample_font()
+  recorded.glyphs["aacute"] = built("á", "a acute")
+  recorded.glyphs["a.sc"] = drawn("")
+  recorded.glyphs["aacute.sc"] = built("", "a.sc acute")
+  var wider = copy recorded, redrawn = copy recorded
+  wider.glyphs["a.sc"].width += 10_000
+  redrawn.glyphs["a.sc"] = drawn("", 410)
+
+  accented: Section = ("/aacute.sc", ["aacute.sc: borrows a.sc (width changed)"])
+  with_font(() => match each(0..3) {
+    0 => {
+      expect latin_proof(recorded, wider, "/aacute.sc /a.sc")
+        == [accented, ("/a.sc", ["a.sc: width changed"])]
+    }
+    1 => {
+      expect latin_proof(recorded, wider, "/aacute.sc")
+        == [accented, ("NO SAMPLE WORD", ["a.sc: width changed"])]
+    }
+    else => {
+      expect latin_proof(recorded, redrawn, "/aacute.sc /a.sc")
+        == [("/aacute.sc", ["a.sc: outline changed", "aacute.sc: borrows a.sc (outline changed)"])]
+    }
+  })
+}
+
 test "an edit that a damaged file hid is found once it's mended" with scenarios {
   with_baseline(() => {
     save(widened(["x"]))
