@@ -2,6 +2,7 @@
 import graph
 import unicode { Script }
 import ./cover { Candidate, is_shown }
+import ./font { Font }
 import ./impact { Subject, Version, has_each_glyph_once }
 import ./scripts
 import ./typesetter { Gap, Line, Typesetter }
@@ -14,22 +15,26 @@ pub spec fn is_spelled_with(setter: Typesetter, word: Str, subject: Subject) -> 
   subject is :glyph(name) and setter.spell(word) is some(names) and names.has(name)
 }
 
-// Only a mark, or a glyph with no character, can be shown inside another glyph.
-spec fn is_letter(setter: Typesetter, name: Str) -> Bool {
+// A letter can't be shown inside another glyph, where its own width and spacing aren't seen. It's
+// any glyph but a mark that has a character, another width than before, or a spacing group.
+spec fn is_letter(before: Font, setter: Typesetter, name: Str) -> Bool {
   not setter.is_mark(name)
     and setter.version.font.glyphs.get(name) is some(drawn)
-    and not drawn.characters.is_empty()
+    and (not drawn.characters.is_empty()
+      or (before.glyphs.get(name) is some(was) and was.width != drawn.width)
+      or any _, members in setter.version.font.groups { members.has(name) })
 }
 
 // The word is spelled with each of the letters among these things.
 pub spec fn has_letters(
+  before: Font,
   setter: Typesetter,
   subjects: [Subject],
   word: Str,
   things: [Size],
 ) -> Bool {
   every thing in things {
-    if subjects.get(thing) is some(:glyph(name)) and is_letter(setter, name) {
+    if subjects.get(thing) is some(:glyph(name)) and is_letter(before, setter, name) {
       is_spelled_with(setter, word, subjects[thing])
     }
   }
@@ -122,7 +127,13 @@ pub fn find(
   claim every _, offered in result {
     every candidate in offered {
       words.has(candidate.word)
-        and has_letters(Typesetter.new(after), subjects, candidate.word, candidate.shows)
+        and has_letters(
+          before.font,
+          Typesetter.new(after),
+          subjects,
+          candidate.word,
+          candidate.shows,
+        )
         and has_places(Typesetter.new(after), subjects, candidate.word, candidate.shows)
         and has_gaps(
           Typesetter.new(before),
@@ -140,7 +151,7 @@ pub fn find(
     invariant every candidate: Candidate {
       if holds(found, candidate) or holds(flawed, candidate) {
         words.has(candidate.word)
-          and has_letters(finder.now, subjects, candidate.word, candidate.shows)
+          and has_letters(before.font, finder.now, subjects, candidate.word, candidate.shows)
           and has_places(finder.now, subjects, candidate.word, candidate.shows)
           and has_gaps(finder.was, finder.now, subjects, candidate.word, candidate.shows)
       }
@@ -210,13 +221,21 @@ type Finder {
 }
   claim every name, shows in @by_glyph { has_own_number(@numbers, name, shows) }
   claim every name, shows in @by_glyph {
-    every thing in shows { may_show(@now, @numbers, name, thing) }
+    every thing in shows { may_show(@was.version.font, @now, @numbers, name, thing) }
   }
 
 // A glyph shows no letter but itself.
-spec fn may_show(setter: Typesetter, numbers: Map<Subject, Size>, name: Str, thing: Size) -> Bool {
+spec fn may_show(
+  before: Font,
+  setter: Typesetter,
+  numbers: Map<Subject, Size>,
+  name: Str,
+  thing: Size,
+) -> Bool {
   any subject, number in numbers {
-    number == thing and subject is :glyph(part) and (part == name or not is_letter(setter, part))
+    number == thing
+      and subject is :glyph(part)
+      and (part == name or not is_letter(before, setter, part))
   }
 }
 
@@ -244,7 +263,7 @@ fn Finder.new(subjects: [Subject], before: Version, after: Version) -> Finder {
 fn Finder.shown_by(edit self, word: Str, names: [Text], script: Script) -> List<Size> {
   claim every name in names { has_own_number(@numbers, name, result) }
   claim every thing in result {
-    (any name in names { may_show(@now, @numbers, name, thing) })
+    (any name in names { may_show(@was.version.font, @now, @numbers, name, thing) })
       or any subject, number in @numbers {
         number == thing
           and may_use(@now, names, script, subject)
@@ -326,7 +345,7 @@ fn is_gone(subject: Subject, version: Version) -> Bool {
 // that it borrows, whose own width and spacing it wouldn't show.
 fn Finder.shown_by_glyph(self, name: Str) -> List<Size> {
   claim has_own_number(@numbers, name, result)
-  claim every thing in result { may_show(@now, @numbers, name, thing) }
+  claim every thing in result { may_show(@was.version.font, @now, @numbers, name, thing) }
 
   version = @now.version
   inside = graph.reachable<Text>([name], user => {

@@ -47,6 +47,7 @@ pub fn plan(
     every sample in sheet.samples {
       words.has(sample.word)
         and has_letters(
+          before.font,
           Typesetter.new(after),
           subjects_of(consequences),
           sample.word,
