@@ -15,8 +15,6 @@
 - **Do your right-to-left words have numbers or Latin letters in them?** A whole word runs one way,
   so ١٢٣ is drawn backward, and historic scripts such as Phoenician run left to right. Getting that
   right takes Unicode's bidirectional algorithm, which would have to be written here.
-- **Should a small capital have to appear itself?** It has no character, so it counts as shown inside
-  its accented form, where its own width isn't seen. Nothing in the font tells it from a mere part.
 
 ## Rules that must always hold
 
@@ -53,8 +51,8 @@
 - A glyph borrows the attachment points of its parts unless it has its own. If several offer the same
   one, it takes the farthest from the baseline, or for a mark's own `_top` the nearest. A point that
   changed needs a word with a combining mark attached there.
-- A combining mark, or a glyph with no character, counts as shown inside a glyph that borrows it. A
-  letter has to appear itself.
+- A combining mark counts as shown inside a glyph that borrows it. So does any other glyph with no
+  character, unless its width changed or it's now in a spacing group. A letter has to appear itself.
 - Words are used as written, with no change of case, and one with a character that the font lacks is
   skipped. Ties go to the earlier word in the lists.
 - An accented letter is set in as few glyphs as the font allows, however it was typed.

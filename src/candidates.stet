@@ -215,10 +215,15 @@ type Finder {
   was: Typesetter,
   now: Typesetter,
   numbers: Map<Subject, Size>,
+  grouped: Set<Text>,                       // the glyphs that are now in a spacing group
   needs_places: Bool,                       // something other than a glyph is a subject
   needs_gaps: Bool,                         // the kerning before or after a glyph is
   by_glyph: Map<Text, List<Size>> = Map(),  // the answers of `shown_by_glyph` so far
 }
+  claim every _, members in @now.version.font.groups {
+    every name in members { @grouped.has(name) }
+  }
+
   claim every name, shows in @by_glyph { has_own_number(@numbers, name, shows) }
   claim every name, shows in @by_glyph {
     every thing in shows { may_show(@was.version.font, @now, @numbers, name, thing) }
@@ -255,6 +260,7 @@ fn Finder.new(subjects: [Subject], before: Version, after: Version) -> Finder {
     was: Typesetter.new(before),
     now: Typesetter.new(after),
     numbers,
+    grouped: Set.of(after.font.groups.values().flat_map(members => members)),
     needs_places: subjects.any(subject => subject is not :glyph(_)),
     needs_gaps: subjects.any(subject => subject is :kerning(_, _)),
   }
@@ -353,8 +359,17 @@ fn Finder.shown_by_glyph(self, name: Str) -> List<Size> {
   })
 
   inside.keys()
-    .filter(
-      part => part == name or @now.is_mark(part) or version.font.glyphs[part].characters.is_empty()
-    )
+    .filter(part => part == name or @is_seen_inside(part))
     .filter_map(part => @numbers.get(Subject.glyph(part)))
+}
+
+// Nothing in the font tells a small capital from a mere part, so it goes by what has to be seen.
+fn Finder.is_seen_inside(self, part: Str) -> Bool {
+  claim if result { not is_letter(@was.version.font, @now, part) }
+
+  if @now.is_mark(part) { return true }
+
+  drawn = @now.version.font.glyphs[part]
+  is_resized = @was.version.font.glyphs.get(part) is some(was) and was.width != drawn.width
+  drawn.characters.is_empty() and not is_resized and not @grouped.has(part)
 }

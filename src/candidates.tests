@@ -27,6 +27,15 @@ test "an accent or an untyped part is shown inside a letter, and a letter isn't"
     == "latin: café[1, 2]"
 }
 
+test "an untyped part isn't shown inside a letter if it's in a group now, but a mark is" {
+  var typeface = sample_font()
+  typeface.glyphs["_stem"] = drawn("")
+  typeface.glyphs["e"] = built("e", "_stem")
+  typeface.glyphs["acute"].width += 1
+  typeface.groups[each("public.kern1.stem", "public.kern2.stem")] = ["_stem", "acute"]
+  expect offers("café", [:glyph("acute"), :glyph("_stem")], typeface) == "latin: café[0]"
+}
+
 test "an attachment point needs a mark on it" {
   expect offers("q aq\u{301} a\u{301}q", [:attachment("q", "top")]) == "latin: aq\u{301}[0]"
 }
