@@ -2,12 +2,17 @@ import ./fixtures {
   Section, between, built, drawn, sample_font, sections_of_page, sections_of_text,
 }
 import ./font { Font }
+import ./glyph { Contour, Glyph, Point }
 
-// Returns the last sheet's page.
 fn page_for(word: Str, change: fn(edit Font)) -> Text {
   var edited = sample_font()
   change(edit edited)
-  (before, after) = (Version.of(sample_font()), Version.of(edited))
+  page_between(sample_font(), edited, word)
+}
+
+// Returns the last sheet's page.
+fn page_between(recorded: Font, edited: Font, word: Str) -> Text {
+  (before, after) = (Version.of(recorded), Version.of(edited))
   consequences = impact.consequences(before, after)
   whole = Report { number: 1, before, after, consequences, problems: after.assembly.problems }
   planned = sheets.plan(consequences, [word], before, after)
@@ -134,4 +139,77 @@ test "the page and the text have every word, reason, listed glyph and problem of
       == sheet.samples.map(sample => sample.word.char_count())
     expect Set.of(between(text, "href='#", "'")) == Set.of(between(text, "<g id='", "'"))
   }
+}
+
+// Reads the page as a browser would, and says whether its first picture of this age inks the point.
+// It only knows straight lines.
+fn is_inked(page: Str, age: Age, x: Int, y: Int) -> Bool {
+  picture = between(page, "<svg class='word {age}'", "</svg>")[0]
+  between(picture, "<use", "/>").any(use => {
+    (left, up) = (numbers(between(use, " x='", "'")[0]), numbers(between(use, " y='", "'")[0]))
+    inks(page, use, F64(x) - left[0], F64(y) - up[0])
+  })
+}
+
+fn inks(page: Str, use: Str, x: F64, y: F64) -> Bool {
+  body = between(page, "<g id='{between(use, "href='#", "'")[0]}'>", "</g>")[0]
+  between(between(body, "<path d=", "/>")[0], "M", "Z").sum(ring => winding(ring, x, y)) != 0
+    or between(body, "<use", "/>").any(part => {
+      [a, b, c, d, left, up] = numbers(between(part, "matrix(", ")")[0]) else panic("it's a matrix")
+      (dx, dy, scale) = (x - left, y - up, a * d - b * c)
+      inks(page, part, (d * dx - c * dy) / scale, (a * dy - b * dx) / scale)
+    })
+}
+
+// Counts the edges that cross a ray from the point to the right, upward less downward.
+fn winding(ring: Str, x: F64, y: F64) -> Int {
+  corners = ring.split('L').map(numbers)
+  var total = 0
+  for at, to in corners[1..] {
+    from = corners[at]
+    if (from[1] <= y) == (to[1] <= y) { continue }
+    if from[0] + (y - from[1]) / (to[1] - from[1]) * (to[0] - from[0]) > x {
+      total += if to[1] > y { 1 } else { -1 }
+    }
+  }
+
+  total
+}
+
+fn numbers(text: Str) -> List<F64> {
+  text.words().map(word => word.to_float() else panic("it's a number"))
+}
+
+type Turn = counterclockwise | clockwise
+
+fn box(left: Int, bottom: Int, size: Int, turn: Turn) -> Contour {
+  ring = [(0, 0), (size, 0), (size, size), (0, size)].map(((x, y)) => Point {
+    x: (left + x) * 1000,
+    y: (bottom + y) * 1000,
+    kind: :line,
+  })
+
+  if turn is :clockwise { ring.reversed() } else { ring }
+}
+
+// o is a square from 0 to 500, and borrows a counter that's `margin` from its edges.
+fn font_with_counter(margin: Int, turn: Turn, part: Part = Part { base: "counter" }) -> Font {
+  var made = Font {}
+  made.glyphs["counter"] = Glyph { contours: [box(margin, margin, 500 - 2 * margin, turn)] }
+  made.glyphs["o"] = Glyph {
+    ..drawn("o"),
+    contours: [box(0, 0, 500, :counterclockwise)],
+    parts: [part],
+  }
+
+  made
+}
+
+test "a clockwise part cuts a hole and a counterclockwise one inks, even if it's mirrored" {
+  turn = each(Turn.all)
+  part = each(Part { base: "counter" }, Part { base: "counter", x_scale: -1_000_000, x: 500_000 })
+  page = page_between(font_with_counter(100, turn, part), font_with_counter(150, turn, part), "o")
+  is_solid = turn is :counterclockwise
+  expect Age.all.all(age => is_inked(page, age, 250, 250) == is_solid)
+  expect is_inked(page, :after, 125, 250) and is_inked(page, :before, 125, 250) == is_solid
 }
