@@ -1,5 +1,5 @@
 import ./fixtures {
-  Section, between, built, drawn, sample_font, sections_of_page, sections_of_text,
+  Section, anchor, between, built, drawn, sample_font, sections_of_page, sections_of_text,
 }
 import ./font { Font }
 import ./glyph { Contour, Glyph, Point }
@@ -212,4 +212,79 @@ test "a clockwise part cuts a hole and a counterclockwise one inks, even if it's
   is_solid = turn is :counterclockwise
   expect Age.all.all(age => is_inked(page, age, 250, 250) == is_solid)
   expect is_inked(page, :after, 125, 250) and is_inked(page, :before, 125, 250) == is_solid
+}
+
+// A small world for ink: three glyphs on a grid of cells, each borrowing any of those before it.
+type Cell = Int where 0 <= it < 3
+data Square { left: Cell, bottom: Cell, is_large: Bool, turn: Turn }
+
+// A part's axes may be swapped, then each may be flipped, and then it's moved to the right.
+data Borrowed { steps_back: Cell, is_swapped: Bool, flips: (Bool, Bool), shift: Cell }
+data Sketch { squares: List<Square>, parts: List<Borrowed> }
+
+fn Square.size(self) -> Int {
+  if @is_large { 3 } else { 1 }
+}
+
+fn Borrowed.base(self, user: Int) -> Int { user - 1 - @steps_back % user }
+
+fn Sketch.borrowed(self, user: Int) -> [Borrowed] {
+  @parts.first_items(if user == 0 { 0 } else { 3 })
+}
+
+fn Borrowed.part(self, user: Int) -> Part {
+  [x_sign, y_sign] = [@flips.0, @flips.1].map(flips => if flips { -1_000_000 } else { 1_000_000 })
+    else panic("there are two")
+  moved = Part {
+    base: "{@base(user)}",
+    x: @shift * 100_000 + if @flips.0 { 300_000 } else { 0 },
+    y: if @flips.1 { 300_000 } else { 0 },
+  }
+
+  if @is_swapped {
+    Part { ..moved, x_scale: 0, yx_scale: x_sign, xy_scale: y_sign, y_scale: 0 }
+  } else {
+    Part { ..moved, x_scale: x_sign, y_scale: y_sign }
+  }
+}
+
+// Counts the squares over a cell, with the clockwise ones taken away, however they're placed.
+fn depth_of_ink(sketches: [Sketch], at: Int, x: Int, y: Int) -> Int {
+  own = sketches[at].squares.first_items(3).sum(square => {
+    is_over = 0 <= x - square.left < square.size() and 0 <= y - square.bottom < square.size()
+    if not is_over { 0 } else if square.turn is :clockwise { -1 } else { 1 }
+  })
+
+  own + sketches[at].borrowed(at).sum(part => {
+    across = if part.flips.0 { 2 - (x - part.shift) } else { x - part.shift }
+    up = if part.flips.1 { 2 - y } else { y }
+    (inner_x, inner_y) = if part.is_swapped { (up, across) } else { (across, up) }
+    depth_of_ink(sketches, part.base(at), inner_x, inner_y)
+  })
+}
+
+test "a glyph and all its parts are filled together, and no neighbor or mark cuts into it" (
+  sketches: [Sketch; 3],
+  is_marked: Bool,
+) {
+  var made = Font {}
+  for at, sketch in sketches {
+    made.glyphs["{at}"] = Glyph {
+      contours: sketch.squares.first_items(3).map(square => {
+        box(square.left * 100, square.bottom * 100, square.size() * 100, square.turn)
+      }),
+      parts: sketch.borrowed(at).map(part => part.part(at)),
+    }
+  }
+
+  // The glyphs have no width, so the second of the word lies over the first.
+  made.glyphs["2"].anchors = [anchor("top", 0, 0)]
+  if is_marked { made.glyphs["1"].anchors = [anchor("_top", 0, 0)] }
+  page = page_between(Font {}, made, "/2/1")
+  for x in -1..6 {
+    for y in -1..5 {
+      expect is_inked(page, :after, x * 100 + 50, y * 100 + 50)
+        == [2, 1].any(at => depth_of_ink(sketches, at, x, y) != 0)
+    }
+  }
 }
