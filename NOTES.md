@@ -9,9 +9,6 @@
   shape, so the trail ends there. Going on would reach nearly the whole font from any edit.
 - **Is an edit of kerning or of a group a real change,** though the shapes are the same? It's taken
   to be one, since it changes how words look. Only a save that changes nothing makes no proof.
-- **Do your glyphs have parts that cut holes?** A part is drawn over the rest of its glyph, so the
-  hole is filled, and an edit of it can't be seen in the pictures. Drawing each glyph as one outline
-  would show it, but a page would then repeat every part, which is costly in a Han font.
 - **Do your right-to-left words have numbers or Latin letters in them?** A whole word runs one way,
   so ١٢٣ is drawn backward, and historic scripts such as Phoenician run left to right. Getting that
   right takes Unicode's bidirectional algorithm, which would have to be written here.

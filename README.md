@@ -43,8 +43,14 @@ Circular borrowing, missing parts and unreadable files are reported on standard 
 sheet. With `--once` the exit code is 1 if there are any. It's 2 if the program couldn't do its job.
 
 Words are set with kerning and mark attachment, but with no OpenType features, so ligatures and
-Arabic joining forms only appear in words that name them. A part that cuts a hole is drawn filled,
-and a number in a right-to-left script is drawn backward.
+Arabic joining forms only appear in words that name them. A number in a right-to-left script is
+drawn backward.
+
+A glyph and its parts are filled together, by nonzero winding, so a part can cut a hole, whether or
+not it's mirrored. Neighbors and attached marks never cut each other. A glyph is too large for that
+if it borrows more than 10,000 parts and points, counting each use at any depth. So are the largest
+glyphs of a sheet whose words would borrow more than 20 million in all. Their parts are drawn over
+them, and cut no holes.
 
 ## What's proved
 

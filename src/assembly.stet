@@ -10,9 +10,10 @@ import ./problem { Problem }
 pub data Spot { x: F64, y: F64 }
 
 pub data Assembled {
-  parts: List<Part> = [],            // those that can be drawn
+  parts: List<Part> = [],  // those that can be drawn
   anchors: Map<Text, Spot> = Map(),  // its own attachment points, and those it borrows
-  is_incomplete: Bool = false,       // a part was left out, here or further down
+  is_incomplete: Bool = false,  // a part was left out, here or further down
+  borrowed_size: Int = 0,  // the parts and their points, at any depth and each time they're used
 }
 
 pub data Assembly { glyphs: Map<Text, Assembled>, problems: List<Problem> }
@@ -55,7 +56,7 @@ pub fn assemble(typeface: Font) -> Assembly {
     }
 
     // None is added until all are assembled, so that none finds another of its circle.
-    members = circle.map(name => assemble_one(typeface.glyphs[name], glyphs))
+    members = circle.map(name => assemble_one(typeface.glyphs[name], typeface, glyphs))
     for at, member in take members { glyphs[circle[at]] = member }
   }
 
@@ -66,7 +67,7 @@ spec fn lacks(typeface: Font, name: Str, base: Str) -> Bool {
   is_built_from(typeface, name, base) and not typeface.glyphs.has(base)
 }
 
-fn assemble_one(drawn: Glyph, ready: Map<Text, Assembled>) -> Assembled {
+fn assemble_one(drawn: Glyph, typeface: Font, ready: Map<Text, Assembled>) -> Assembled {
   var whole = Assembled {}, is_all_marks = drawn.contours.is_empty()
   for part in drawn.parts {
     base = ready.get(part.base) else {
@@ -75,6 +76,11 @@ fn assemble_one(drawn: Glyph, ready: Map<Text, Assembled>) -> Assembled {
     }
 
     whole.parts.push(part)
+
+    // This can double with each level of borrowing, so it stops at the largest Int.
+    points = typeface.glyphs[part.base].contours.sum(contour => contour.size)
+    whole.borrowed_size =
+      whole.borrowed_size.saturating_add(base.borrowed_size).saturating_add(1 + points)
     if base.is_incomplete { whole.is_incomplete = true }
     if not base.can_attach() { is_all_marks = false }
     for name, spot in base.anchors { whole.borrow_anchor(name, transformed(spot, part)) }

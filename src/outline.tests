@@ -19,3 +19,22 @@ test "quadratic curves have implied points" {
 test "any contour can be drawn" (contour: Contour) {
   expect path_data([contour]).is_empty() == contour.is_empty()
 }
+
+test "a reversed contour has the same curves, of the same kinds" {
+  points: List<(Int, Int, PointKind)> = [
+    (0, 0, :line),
+    (1, 0, :offcurve),
+    (2, 1, :offcurve),
+    (2, 2, :curve),
+    (2, 4, :offcurve),
+    (0, 4, :offcurve),
+    (0, 3, :qcurve),
+  ]
+  contour = points.map(((x, y, kind)) => Point { x: x * 1000, y: y * 1000, kind })
+  expect path_data([contour]) == "M0 0C1 0 2 1 2 2Q2 4 1 4Q0 4 0 3L0 0Z"
+  expect path_data([reversed(contour)]) == "M0 3Q0 4 1 4Q2 4 2 2C2 1 1 0 0 0L0 3Z"
+}
+
+test "a contour that's reversed twice is as it was" (contour: Contour) {
+  expect reversed(reversed(contour)) == contour
+}

@@ -12,6 +12,11 @@ import ./typesetter { Typesetter }
 
 const style: Html = embed "style.html"
 
+// How many borrowed parts and points are written out for one glyph, and for all that a page has of
+// one version. A Han font fits, and no depth of borrowing can hold up a proof.
+const max_merged_per_glyph = 10_000
+const max_merged_per_page = 20_000_000
+
 pub fn draw(whole: Report, sheet: Sheet) -> Html {
   affected = Set.of(whole.consequences.map(consequence => consequence.subject))
   var now = Pen.new(:after, whole.after), was = Pen.new(:before, whole.before)
@@ -49,8 +54,9 @@ fn section(heading: Str, pictures: Html, items: [Text]) -> Html {
 
 type Age = before | after
 
-// Draws words in one version of the font. Each glyph is defined once, and refers to its parts as
-// the font does, so a page doesn't grow with how often or how deeply a part is borrowed.
+// Draws words in one version of the font. Each glyph is defined once, as one path that has its
+// parts merged in. One that's too large for that refers to its parts as the font does, and they
+// can't cut holes in it.
 type Pen {
   age: Age,
   setter: Typesetter,
@@ -84,10 +90,31 @@ fn Pen.number_of(edit self, name: Str) -> Size {
   number
 }
 
+// Chooses among the words' glyphs, from the smallest, until the page has no more room.
+fn Pen.glyphs_to_merge(self, room: Size) -> Set<Text> {
+  glyphs = @setter.version.assembly.glyphs
+  var chosen = Set<Text>(), left: Int = room
+  for name in @used.sorted_by(name => glyphs[name].borrowed_size) {
+    size = glyphs[name].borrowed_size
+    if size > min(left, max_merged_per_glyph) { break }
+    chosen.add(name)
+    left -= size
+  }
+
+  chosen
+}
+
 fn Pen.definitions(edit self) -> List<Html> {
+  merged = @glyphs_to_merge(max_merged_per_page)
   var defined = List<Html>()
   while defined.size < @used.size {
     name = copy @used[defined.size]
+    if merged.has(name) {
+      path = outline.merged_path_data(@setter.version, name)
+      defined.push("<g id='{@age}-{defined.size}'><path d='{path}'/></g>\n")
+      continue
+    }
+
     var parts = List<Html>()
     for part in copy @setter.version.assembly.glyphs[name].parts {
       number = @number_of(part.base)

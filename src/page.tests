@@ -23,11 +23,9 @@ test "a word is drawn as it is and as it was, with the affected glyphs marked" {
   text = page_for("fó", (edit f) => f.glyphs["acute"].contours = drawn("", 120).contours)
   expect text.contains("<use class='plain' href='#after-0' x='0' y='0'/>")
   expect text.contains("<use class='affected' href='#after-1' x='500' y='0'/>")
-  expect text.contains(
-    "<g id='after-1'><path d=''/><use href='#after-2' transform='matrix(1 0 0 1 0 0)'/>"
-  )
-  expect text.contains("<g id='after-2'><path d='M0 0L120 0L120 120L0 0Z'/></g>")
-  expect text.contains("<g id='before-2'><path d='M0 0L100 0L100 100L0 0Z'/></g>")
+  o = "M0 0L400 0L400 400L0 0Z"
+  expect text.contains("<g id='after-1'><path d='M0 0L120 0L120 120L0 0Z{o}'/></g>")
+  expect text.contains("<g id='before-1'><path d='M0 0L100 0L100 100L0 0Z{o}'/></g>")
   expect text.contains("<li>oacute (ó): borrows acute (outline changed)</li>")
 }
 
@@ -38,17 +36,21 @@ test "a word with a new glyph has no previous version, and is escaped" {
 
 test "a glyph on a circle is drawn without the part that leads back to it" {
   text = page_for("x", (edit f) => f.glyphs["x"] = built("x", "x a"))
-  expect text.contains(
-    "<g id='after-0'><path d=''/><use href='#after-1' transform='matrix(1 0 0 1 0 0)'/></g>"
-  )
+  expect text.contains("<g id='after-0'><path d='M0 0L400 0L400 400L0 0Z'/></g>")
   expect text.contains("<li>circular borrowing: x borrows itself</li>")
 }
 
+fn heap(triangles: Size) -> Glyph {
+  Glyph { contours: List.filled(triangles, drawn("").contours[0]) }
+}
+
 test "a part is drawn with each number of its placement" {
+  is_too_large = each(false, true)
   text = page_for("о", (edit f) => {
+    f.glyphs["heap"] = heap(if is_too_large { 4000 } else { 1 })
     f.glyphs["o-cy"].parts = [
       Part {
-        base: "o",
+        base: "heap",
         x_scale: 1_500_000,
         xy_scale: 2_000_000,
         yx_scale: 3_000_000,
@@ -59,7 +61,13 @@ test "a part is drawn with each number of its placement" {
     ]
   })
 
-  expect text.contains("<use href='#after-1' transform='matrix(1.5 2 3 4 5 6)'/>")
+  expect text.contains(
+    if is_too_large {
+      "<use href='#after-1' transform='matrix(1.5 2 3 4 5 6)'/>"
+    } else {
+      "<path d='M5 6L605 806L1805 2406L5 6Z'/>"
+    }
+  )
 }
 
 test "a word is drawn with each version's kerning and attachment points" {
@@ -77,13 +85,21 @@ test "a word is drawn with each version's kerning and attachment points" {
 }
 
 test "every contour and every part of a glyph is drawn" {
+  is_too_large = each(false, true)
   text = page_for("x", (edit f) => {
+    if is_too_large { f.glyphs["a"].contours = heap(4000).contours }
     f.glyphs["x"] = built("x", "a d")
     f.glyphs["x"].contours = drawn("", 1).contours + drawn("", 2).contours
   })
 
   parts = [1, 2].map(number => "<use href='#after-{number}' transform='matrix(1 0 0 1 0 0)'/>")
-  expect text.contains("<path d='M0 0L1 0L1 1L0 0ZM0 0L2 0L2 2L0 0Z'/>{parts.join("")}</g>")
+  rest = if is_too_large {
+    "'/>{parts.join("")}"
+  } else {
+    "M0 0L400 0L400 400L0 0Z".repeat(2) + "'/>"
+  }
+
+  expect text.contains("<path d='M0 0L1 0L1 1L0 0ZM0 0L2 0L2 2L0 0Z{rest}</g>")
 }
 
 test "a picture is framed by the font's own em, and runs the way that its script does" {
@@ -287,4 +303,38 @@ test "a glyph and all its parts are filled together, and no neighbor or mark cut
         == [2, 1].any(at => depth_of_ink(sketches, at, x, y) != 0)
     }
   }
+}
+
+// The counter is borrowed through `depth` glyphs, each of which has the next one `times` times.
+fn font_with_deep_counter(depth: Int, times: Int) -> Font {
+  var made = font_with_counter(100, :clockwise, Part { base: "{depth}" })
+  for level in 1..=depth {
+    base = if level == 1 { "counter" } else { "{level - 1}" }
+    made.glyphs["{level}"] = built("", "{base} ".repeat(times))
+  }
+
+  made
+}
+
+test "a hole is cut through any depth of parts, until the glyph borrows over 10,000 parts and points" {
+  (depth, is_cut) = each((9995, true), (9996, false))
+  page = page_between(Font {}, font_with_deep_counter(depth, 1), "o")
+  expect page.contains("<g id='after-1'>") != is_cut
+  if is_cut {
+    expect is_inked(page, :after, 50, 50) and not is_inked(page, :after, 250, 250)
+  }
+}
+
+test "a glyph that doubles at each level of borrowing makes a small page" {
+  var made = font_with_deep_counter(100, 2)
+  if each(false, true) { made.glyphs["counter"].contours.clear() }
+  expect page_between(Font {}, made, "o").size < 20_000
+}
+
+test "a page that can't hold every glyph's parts leaves out the largest" {
+  version = Version.of(sample_font())
+  var pen = Pen.new(:after, version)
+  _ = pen.draw("όóоa", :latin, Set())
+  (room, merged) = each((21, "a o-cy oacute omicrontonos"), (20, "a o-cy oacute"), (0, "a"))
+  expect pen.glyphs_to_merge(room).keys().join(" ") == merged
 }
