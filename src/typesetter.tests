@@ -1,5 +1,6 @@
 import ./fixtures { built, drawn, sample_font }
 import ./font { Font }
+import ./scripts
 
 fn spelled(typeface: Font, word: Str) -> Text {
   version = Version.of(typeface)
@@ -170,4 +171,23 @@ test "a spacing accent that borrows a mark isn't a mark" {
 
 test "a right-to-left word begins at the right" {
   expect places(line_of(sample_font(), "Toq\u{301}", :hebrew)) == "920,0 500,0 0,0 200,500"
+}
+
+// Each glyph is named for its character.
+fn font_for(characters: Str) -> Font {
+  Font { glyphs: Map.of(characters.char_list(), c => ("{c}", drawn("{c}"))) }
+}
+
+fn left_to_right(typeface: Font, word: Str) -> List<Text> {
+  line = line_of(typeface, word, scripts.of_word(word, typeface))
+  line.placed.sorted_by(one => one.at.x).map(one => copy one.glyph)
+}
+
+test "numbers run from left to right in a right-to-left word, and Phoenician from right to left" {
+  (word, drawn_as) = each(
+    ("\u{661}\u{662}\u{663}", "\u{661}\u{662}\u{663}"),
+    ("\u{5d1}12.5", "12.5\u{5d1}"),
+    ("\u{10900}\u{10901}", "\u{10901}\u{10900}"),
+  )
+  expect left_to_right(font_for(word), word).join("") == drawn_as
 }
