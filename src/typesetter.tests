@@ -1,5 +1,5 @@
-import ./fixtures { built, drawn, sample_font }
-import ./font { Font }
+import ./fixtures { anchor, built, drawn, sample_font }
+import ./font { Font, Side }
 import ./scripts
 
 fn spelled(typeface: Font, word: Str) -> Text {
@@ -190,4 +190,126 @@ test "numbers run from left to right in a right-to-left word, and Phoenician fro
     ("\u{10900}\u{10901}", "\u{10901}\u{10900}"),
   )
   expect left_to_right(font_for(word), word).join("") == drawn_as
+}
+
+// Unicode sets these ranges aside for the scripts that it writes from right to left.
+fn is_in_leftward_range(c: Char) -> Bool {
+  Int(c) is 0x590..=0x8ff | 0xfb1d..=0xfdff | 0xfe70..=0xfeff | 0x10800..=0x10fff
+    | 0x1e800..=0x1efff
+}
+
+test "every script runs the way that Unicode writes it" {
+  var tried = Set.of([Script.common])
+  for code in 0..0x20000 {
+    letter = Char.of(u32(code)) else continue
+    if not unicode.is_letter(letter) or not tried.add(unicode.script(letter)) { continue }
+
+    line = line_of(font_for("{letter}"), "{letter}{letter}", unicode.script(letter))
+    expect (letter, places(line))
+      == (letter, if is_in_leftward_range(letter) { "500,0 0,0" } else { "0,0 500,0" })
+  }
+
+  // no letter is unknown, inherited, Braille or SignWriting
+  expect tried.size == Script.all.size - 4
+}
+
+// `kind` is L for what makes a run, S for what may join one, and R for the rest.
+table Sign         | typed: Char | kind: Char {
+  bet              | '\u{5d1}'   | 'R'
+  tatweel          | '\u{640}'   | 'R'
+  nko_one          | '\u{7c1}'   | 'R'
+  adlam_one        | '\u{1e951}' | 'R'
+  prime            | '\u{2b9}'   | 'R'
+  hyphen           | '-'         | 'R'
+  half             | '½'         | 'R'
+  x                | 'x'         | 'L'
+  de               | 'д'         | 'L'
+  micro            | 'µ'         | 'L'
+  one              | '1'         | 'L'
+  arabic_one       | '\u{661}'   | 'L'
+  rohingya_one     | '\u{10d31}' | 'L'
+  stop             | '.'         | 'S'
+  comma            | ','         | 'S'
+  colon            | ':'         | 'S'
+  slash            | '/'         | 'S'
+  arabic_point     | '\u{66b}'   | 'S'
+  arabic_thousands | '\u{66c}'   | 'S'
+}
+
+fn Sign.width(self) -> Int { 500 + Int(self) }
+fn Sign.kerning_before(self, next: Sign) -> Int { -1 - 20 * Int(self) - Int(next) }
+
+// Each sign has a width of its own, an alternate with no character, and kerning against all others.
+fn font_of_signs() -> Font {
+  var made = Font {}
+  made.glyphs["acute"] = sample_font().glyphs["acute"]
+  for sign in Sign.all {
+    plain = Glyph { width: sign.width() * 1000, anchors: [anchor("top", 250, 500)] }
+    made.glyphs[sign.glyph()] = Glyph { ..plain, characters: [sign.typed] }
+    made.glyphs["{sign.glyph()}.alt"] = plain
+    for side in Side.all {
+      made.groups["{side.prefix}{sign.name}"] = [sign.glyph(), "{sign.glyph()}.alt"]
+    }
+
+    for next in Sign.all {
+      pair = Pair { first: "public.kern1.{sign.name}", second: "public.kern2.{next.name}" }
+      made.kerning[pair] = sign.kerning_before(next) * 1000
+    }
+  }
+
+  made
+}
+
+fn Sign.glyph(self) -> Text { @name.replace("_", "-") }
+
+fn is_in_run(signs: [Sign], at: Int) -> Bool {
+  signs.get(at)?.kind == 'L'
+    or (signs.get(at)?.kind == 'S'
+      and signs.get(at - 1)?.kind == 'L'
+      and signs.get(at + 1)?.kind == 'L')
+}
+
+// Reverses the word, then each run in it again, and lays that out from the left. Returns where each
+// sign lies, and the whole width.
+fn slow_places(signs: [Sign]) -> (List<Int>, Int) {
+  order = List
+    .filled_by(signs.size, at => at)
+    .reversed()
+    .chunks_by(at => is_in_run(signs, at))
+    .flat_map(run => if is_in_run(signs, run[0]) { run.reversed() } else { copy run })
+  var lefts = List.filled(signs.size, 0), x = 0
+  for k, at in order {
+    if order.get(k - 1) is some(other) and is_in_run(signs, other) == is_in_run(signs, at) {
+      x += signs[min(at, other)].kerning_before(signs[max(at, other)])
+    }
+
+    lefts[at] = x
+    x += signs[at].width()
+  }
+
+  (lefts, x)
+}
+
+test "any right-to-left word is set as a slow model sets it, with its kerning and marks" (
+  letters: List<(Sign, Bool, Bool)>,  // each with whether it has a mark, and is its alternate
+  is_named: Bool,
+) {
+  word = letters.map(((sign, has_mark, is_alternate)) => {
+    if is_named {
+      "/{sign.glyph()}{if is_alternate { ".alt" } else { "" }}{if has_mark { "/acute" } else { "" }}"
+    } else {
+      // The invisible mark keeps a word that begins with a slash from naming its glyphs.
+      "\u{200f}{sign.typed}{if has_mark { "\u{301}" } else { "" }}"
+    }
+  })
+
+  (lefts, width) = slow_places(letters.map(letter => letter.0))
+  var expected = List<Text>()
+  for at, (_, has_mark, _) in letters {
+    expected.push("{lefts[at]},0")
+    if has_mark { expected.push("{lefts[at] + 200},500") }
+  }
+
+  line = line_of(font_of_signs(), word.join(""), :hebrew)
+  expect places(line) == expected.join(" ") and line.width == F64(width)
 }
