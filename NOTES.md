@@ -9,9 +9,6 @@
   shape, so the trail ends there. Going on would reach nearly the whole font from any edit.
 - **Is an edit of kerning or of a group a real change,** though the shapes are the same? It's taken
   to be one, since it changes how words look. Only a save that changes nothing makes no proof.
-- **Do your right-to-left words have numbers or Latin letters in them?** A whole word runs one way,
-  so ١٢٣ is drawn backward, and historic scripts such as Phoenician run left to right. Getting that
-  right takes Unicode's bidirectional algorithm, which would have to be written here.
 
 ## Rules that must always hold
 
@@ -56,6 +53,8 @@
 - Any of Unicode's spaces separates words, except that a no-break space is part of its word.
 - A word's script is that of its first letter. Each script shows all that its words can, so a comma
   may be on several sheets. What has no script and no word is listed on the sheet `common`.
+- In a right-to-left word, a glyph with several characters runs as the lowest of them does, and one
+  with none as the glyph that its name begins with, so `one.tf` is a digit.
 - A glyph on a circle, or with a missing part, is drawn without that part. Words that have it are
   still used, but lose ties.
 - A file that can't be read is reported, and its last good version stands in for it. Without

@@ -43,8 +43,14 @@ Circular borrowing, missing parts and unreadable files are reported on standard 
 sheet. With `--once` the exit code is 1 if there are any. It's 2 if the program couldn't do its job.
 
 Words are set with kerning and mark attachment, but with no OpenType features, so ligatures and
-Arabic joining forms only appear in words that name them. A number in a right-to-left script is
-drawn backward.
+Arabic joining forms only appear in words that name them.
+
+A word runs from right to left if its first letter's script does. Within it, a run of left-to-right
+letters and decimal digits (other than N'Ko's and Adlam's) is drawn from left to right, with its
+marks, and nothing is kerned across its ends. A single `.`, `,`, `:`, `/`, U+066B or U+066C between
+two of them belongs to the run. That's the only rule, and not Unicode's whole algorithm. So a hyphen,
+a sign or a bracket ends a run, brackets aren't mirrored, direction marks have no effect, and Hebrew
+or Arabic inside a left-to-right word is drawn backward.
 
 A glyph and its parts are filled together, by nonzero winding, so a part can cut a hole, whether or
 not it's mirrored. Neighbors and attached marks never cut each other. A glyph is too large for that

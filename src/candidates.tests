@@ -81,3 +81,11 @@ test "a glyph's kerning is shown by a word with a new glyph, but not against tha
   typeface.kerning[Pair { first: "Z", second: "c" }] = -10_000
   expect offers("Zc ZTc", [:kerning("c", :second)], typeface) == "latin: ZTc[0]"
 }
+
+test "no kerning is shown across the end of a left-to-right run" {
+  var typeface = sample_font()
+  typeface.glyphs["T"].characters = ['ב']
+  typeface.groups["public.kern2.round"] = ["a"]
+  pair = Pair { first: "T", second: "public.kern2.round" }
+  expect offers("/T/a", [:pair(pair), :kerning("a", :second)], typeface) == ""
+}

@@ -1,9 +1,11 @@
 // Sets a word in one version of a font: finds its glyphs, kerns them and attaches its marks.
 import unicode { Script }
 import ./assembly { Assembled, Spot }
+import ./direction { Flow }
 import ./font { Pair }
 import ./glyph { Glyph, Length, units }
 import ./impact { Subject, Version }
+import ./scripts
 
 pub type Typesetter {
   pub readonly version: read Version,
@@ -145,7 +147,41 @@ pub fn Typesetter.set_word(self, word: Str, script: Script) -> Line? {
 pub fn Typesetter.set(self, names: [Text], script: Script) -> Line {
   claim every subject in result.uses { subject is :pair(_) | :attachment(_, _) }
 
-  runs_leftward = is_right_to_left(script)
+  if not direction.is_right_to_left(script) { return @set_run(names, runs_leftward: false) }
+
+  // Each run is set alone, so nothing is kerned across its ends, and goes to the left of the last.
+  pieces = direction.runs(names.map(name => @flow_of(name)))
+    .map(run => @set_run(names[run.start..run.end], run.is_leftward))
+  var line = Line { width: pieces.sum(piece => piece.width) }
+  var left = line.width
+  for piece in take pieces {
+    left -= piece.width
+    for placed in piece.placed {
+      line.placed.push(Placed { ..placed, at: Spot { x: left + placed.at.x, y: placed.at.y } })
+    }
+
+    line.gaps.append(piece.gaps)
+    line.uses.append(piece.uses)
+  }
+
+  line
+}
+
+// A glyph goes by its first character, or if it has none, by that of the glyph it's named for.
+fn Typesetter.flow_of(self, name: Str) -> Flow {
+  if @is_mark(name) { return :mark }
+
+  for source in scripts.namesakes(name) {
+    character = @version.font.glyphs.get(source)?.characters.first() else continue
+    return direction.flow_of(character)
+  }
+
+  :other
+}
+
+fn Typesetter.set_run(self, names: [Text], runs_leftward: Bool) -> Line {
+  claim every subject in result.uses { subject is :pair(_) | :attachment(_, _) }
+
   var line = Line {}, letter: Size? = none  // where the last glyph that isn't a mark is
   for at, name in names {
     if not @is_mark(name) {
@@ -206,10 +242,4 @@ fn Typesetter.attach(self, edit line: Line, base: Size, mark: Str) -> Bool {
   }
 
   false
-}
-
-// The living scripts that run from right to left.
-fn is_right_to_left(script: Script) -> Bool {
-  script is :arabic | :hebrew | :syriac | :thaana | :nko | :adlam | :mandaic | :samaritan
-    | :hanifi_rohingya | :mende_kikakui | :yezidi | :garay
 }

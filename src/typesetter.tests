@@ -170,7 +170,12 @@ test "a spacing accent that borrows a mark isn't a mark" {
 }
 
 test "a right-to-left word begins at the right" {
-  expect places(line_of(sample_font(), "Toq\u{301}", :hebrew)) == "920,0 500,0 0,0 200,500"
+  var typeface = sample_font()
+  for (name, letter) in [("T", 'א'), ("o", 'ב'), ("q", 'ג')] {
+    typeface.glyphs[name].characters = [letter]
+  }
+
+  expect places(line_of(typeface, "אבג\u{301}", :hebrew)) == "920,0 500,0 0,0 200,500"
 }
 
 // Each glyph is named for its character.
@@ -190,6 +195,10 @@ test "numbers run from left to right in a right-to-left word, and Phoenician fro
     ("\u{10900}\u{10901}", "\u{10901}\u{10900}"),
   )
   expect left_to_right(font_for(word), word).join("") == drawn_as
+}
+
+test "a vowel sign that takes up room stays in its letter's run" {
+  expect left_to_right(font_for("בक\u{93e}1"), "בक\u{93e}1").join("") == "क\u{93e}1ב"
 }
 
 // Unicode sets these ranges aside for the scripts that it writes from right to left.
