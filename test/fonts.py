@@ -36,10 +36,10 @@ def read(path):
         return file.read()
 
 
-def wait_for(condition):
+def wait_for(condition, log="log"):
     deadline = time.monotonic() + 30
     while not condition():
-        assert time.monotonic() < deadline, f"timed out, after this output:\n{read('log')}"
+        assert time.monotonic() < deadline, f"timed out, after this output:\n{read(log)}"
         time.sleep(0.02)
 
 

@@ -1,43 +1,71 @@
 #!/usr/bin/env python3
 """Starts the watcher in a folder that's then replaced, which a fake disk can't show."""
+import itertools
 import os
 import shutil
 import subprocess
 import tempfile
+from concurrent.futures import ThreadPoolExecutor
 from fonts import glif, read, save, wait_for
 
-TOP = os.getcwd()
+# The folder that the watcher starts in, and its names for the font, the list and the proofs.
+NAMINGS = [
+    "work/f.ufo . {work}/words.txt {work}/out",
+    "work/f.ufo . ../words.txt ../out",
+    "work/f.ufo ./ words.txt ./../out/",
+    "work/f.ufo ../f.ufo ../lists ../lists/../out",
+    "work/f.ufo {work}/f.ufo ../words.txt ../out",
+    "work/f.ufo ../link ../shortcut ../out",
+    "work/f.ufo /proc/self/cwd /proc/self/cwd/words.txt ../out",
+    "work/f.ufo/glyphs .. ../words.txt ../../out",
+    "work/f.ufo/images ../glyphs/.. ../../words.txt ../../out",
+    "work f.ufo words.txt out",
+    "work link/. shortcut f.ufo/../out",
+]
 
 
-def font(width):
-    return {"n": glif("n").replace('width="500"', f'width="{width}"')}
+def write_work(work, width, word):
+    save(f"{work}/f.ufo", {"n": glif("n").replace('width="500"', f'width="{width}"')})
+    os.mkdir(f"{work}/lists")
+    for name in ["words.txt", "lists/a.txt", "f.ufo/words.txt"]:
+        with open(f"{work}/{name}", "w") as file:
+            file.write(word)
+    os.symlink("f.ufo", f"{work}/link")
+    os.symlink("words.txt", f"{work}/shortcut")
 
 
 def keep(folder):
     os.rename(folder, f"{folder}.old")
 
 
-def check(inside, paths, discard):
-    """Starts in the folder `inside`, and has a copy with a wider n put in the font's place."""
-    os.chdir(tempfile.mkdtemp(dir=TOP))
-    save("work/f.ufo", font(500))
-    with open("work/words.txt", "w") as file:
-        file.write("nn")
-    named, words, out = paths.format(work=os.path.abspath("work")).split()
-    command = [os.environ["PROGRAM"], named, "--words", words, "--out", out, "--settle", "100ms"]
-    with open("log", "w") as log:
-        watcher = subprocess.Popen(command, cwd=inside, stdout=log)
+def move_away(folder):
+    os.rename(folder, f"{tempfile.mkdtemp(dir=os.getcwd())}/old")
+
+
+def check(naming, replaced, discard):
+    """A copy with a wider n takes the place of the font, or of the whole folder around it."""
+    top = tempfile.mkdtemp(dir=os.getcwd(), prefix="café.")
+    write_work(f"{top}/work", 500, "n" if replaced == "." else "nn")
+    write_work(f"{top}/copy", 510, "nn")
+    os.mkdir(f"{top}/work/f.ufo/images")
+    inside, font, words, out = (part.format(work=f"{top}/work") for part in naming.split())
+    command = [os.environ["PROGRAM"], font, "--words", words, "--out", out]
+    log = f"{top}/log"
+    with open(log, "w") as file:
+        watcher = subprocess.Popen(command, cwd=f"{top}/{inside}", stdout=file)
     try:
-        wait_for(lambda: "recorded" in read("log"))
-        save("copy", font(510))
-        discard("work/f.ufo")
-        os.rename("copy", "work/f.ufo")
-        wait_for(lambda: f"{out}/0001/latin.html" in read("log"))
-        assert "nn\n  n: width changed" in read("work/out/0001/latin.txt")
+        wait_for(lambda: "recorded" in read(log), log)
+        discard(os.path.normpath(f"{top}/work/{replaced}"))
+        os.rename(*(os.path.normpath(f"{top}/{side}/{replaced}") for side in ["copy", "work"]))
+        wait_for(lambda: "0001/latin.html" in read(log), log)
+        assert "nn\n  n: width changed" in read(f"{top}/work/out/0001/latin.txt"), naming
     finally:
         watcher.kill()
         watcher.wait()
 
 
-for discard in [keep, shutil.rmtree]:
-    check("work/f.ufo", ". {work}/words.txt {work}/out", discard)
+cases = itertools.product(NAMINGS, ["f.ufo", "."], [keep, move_away, shutil.rmtree])
+with ThreadPoolExecutor(11) as pool:
+    runs = {case: pool.submit(check, *case) for case in cases}
+failures = [f"{case}: {run.exception()!r}" for case, run in runs.items() if run.exception()]
+assert not failures, "\n".join([f"{len(failures)} of {len(runs)} failed", *failures])
