@@ -23,7 +23,8 @@
 6. No change goes without its proof, even if the watcher was off or was killed, and a proof is never
    half written or overwritten.
 7. My font and my word lists are never written to.
-8. A word that's given for the kerning before or after a glyph is kerned differently there now.
+8. A running watcher makes a proof of each real change, however I named the font.
+9. A word that's given for the kerning before or after a glyph is kerned differently there now.
 
 ## Other rules
 
@@ -66,6 +67,11 @@
   that keeps a file's size, time and inode isn't noticed until the next save or start.
 - The word lists are read again for each proof. One that can't be read is reported, and the proof is
   made from the rest. A pipe or a device can't be read again, so it's refused without `--once`.
+- The font, the lists and `--out` keep the full paths that they had at the start, even if the working
+  folder is replaced. A link in one is followed to wherever it leads now, unless a `..` comes after
+  it. A watcher refuses a path in /proc or /dev/fd, or one whose full path can't be found, and
+  `--once` uses it as it's given. /dev/stdin, or a link of your own into /proc, stays with what was
+  opened.
 - A link inside the font, or inside a folder of lists, can't lead out of that folder.
 - One run at a time may use a folder of proofs, which can't be inside the font. If a proof can't be
   written, the program exits with 2, and the next run makes it. A watcher whose folder was removed

@@ -5,3 +5,4 @@ limits src/main.stet
   may read $1, each $--words
   may edit $--out
   only src/archive may use files except files.read
+  only src/place may use system.any_path

@@ -9,26 +9,27 @@ import bytes { Bytes }
 import error
 import io
 import ./font { Font }
+import ./place { Place }
 
 const draft_prefix = ".draft-"
 
 data Baseline { font: Font, proof_number: Size }
 Baseline is Bytes { is_saved = true }
 
-pub type Archive { folder: Path, baseline: Baseline?, lock: io.Lock }
+pub type Archive { folder: Place, baseline: Baseline?, lock: io.Lock }
 
-pub fn open(folder: Path) -> Archive {
+pub fn open(folder: Place) -> Archive {
   lock = lock_folder(folder)
 
   // A run that was cut short may have left a baseline or a proof that isn't on the disk yet.
-  io.sync(folder)
+  io.sync(folder.path)
   baseline = load(folder)
-  for name in io.list_names(folder) {
+  for name in io.list_names(folder.path) {
     number = draft_number(name) else continue
     if number == baseline?.proof_number {
       reveal_draft(folder, number)
     } else {
-      io.remove_tree("{folder}/{name}")
+      io.remove_tree(folder.child(name).path)
     }
   }
 
@@ -42,24 +43,24 @@ pub fn is_in_draft(path: Path, folder: Path) -> Bool {
       .any(name => draft_number(name) is not none and io.is_within(path, "{folder}/{name}"))
 }
 
-fn lock_folder(folder: Path) -> io.Lock {
-  io.make_folders(folder)
-  io.lock("{folder}/", 0s) catch io.Error { reason: :busy, .. } {
+fn lock_folder(folder: Place) -> io.Lock {
+  io.make_folders(folder.path)
+  io.lock("{folder.path}/", 0s) catch io.Error { reason: :busy, .. } {
     fail error.other("another letterproof is using {folder.display()}")
   }
 }
 
 // Someone may have cleared out the old proofs by removing the folder, and its lock with it.
 fn Archive.keep_locked(edit self) {
-  is_held = io.stat(@folder) is some(now)
+  is_held = io.stat(@folder.path) is some(now)
     and Disk.stat_file(@lock.file) is :ok(held)
     and now.is_same_file(held)
   if not is_held { @lock = lock_folder(@folder) }
 }
 
-fn load(folder: Path) -> Baseline? {
-  file: Path = "{folder}/.baseline"
-  saved = io.read(file) catch io.Error { reason: :missing, .. } { return none }
+fn load(folder: Place) -> Baseline? {
+  file = folder.child(".baseline")
+  saved = io.read(file.path) catch io.Error { reason: :missing, .. } { return none }
   bytes.try_decode<Baseline>(saved) else fail error.other(
     "{file.display()} is damaged. Remove it to start again from the font as it is"
   )
@@ -78,7 +79,7 @@ pub fn Archive.start_from(edit self, first: Font) {
 
 // Makes the next proof from the names and texts that `files_for` returns for its number, and makes
 // `shown` the baseline. Returns the proof's folder.
-pub fn Archive.publish(edit self, shown: Font, files_for: fn(Int) -> List<(Text, Text)>) -> Path {
+pub fn Archive.publish(edit self, shown: Font, files_for: fn(Int) -> List<(Text, Text)>) -> Place {
   claim before reveal_draft(_, _) { Archive.save returned _ }
   claim if succeeds {
     reveal_draft returned _ and @last_font() is some(last) and identical(last, shown)
@@ -98,7 +99,7 @@ pub fn Archive.publish(edit self, shown: Font, files_for: fn(Int) -> List<(Text,
 // The baseline remembers proofs that were removed, and the folder those of a removed baseline.
 fn Archive.next_number(self) -> Size {
   var last: Size = @baseline?.proof_number else 0
-  for name in io.list_names(@folder) {
+  for name in io.list_names(@folder.path) {
     if name.parse_digits(10) is some(digits) and u32.of(digits) is some(number) {
       last = max(last, Size(number))
     }
@@ -108,19 +109,16 @@ fn Archive.next_number(self) -> Size {
 }
 
 fn Archive.save(edit self, take baseline: Baseline) {
-  io.save("{@folder}/.baseline", bytes.encode(baseline))
+  io.save(@folder.child(".baseline").path, bytes.encode(baseline))
   @baseline = baseline
 }
 
-fn reveal_draft(folder: Path, number: Int) {
-  io.rename(draft_folder(folder, number), proof_folder(folder, number))
+fn reveal_draft(folder: Place, number: Int) {
+  io.rename(draft_folder(folder, number), proof_folder(folder, number).path)
 }
 
 fn draft_number(name: Str) -> Int? { (try name.strip_prefix(draft_prefix)).to_int() }
 
-fn draft_folder(folder: Path, number: Int) -> Path {
-  name = "{draft_prefix}{number}"
-  "{folder}/{name}"
-}
+fn draft_folder(folder: Place, number: Int) -> Path { folder.child("{draft_prefix}{number}").path }
 
-fn proof_folder(folder: Path, number: Int) -> Path { "{folder}/{number.zero_pad(4)}" }
+fn proof_folder(folder: Place, number: Int) -> Place { folder.child(number.zero_pad(4)) }

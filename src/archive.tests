@@ -2,11 +2,13 @@ import system { FakeDisk }
 
 with Fs, Disk, FileInfo, FileControl = FakeDisk.new()
 
+fn open_out() -> Archive { open(place.unpinned("out")) }
+
 fn version(number: Int) -> Font { Font { em: number } }
 
 // Does what a run does: publishes a proof of this version unless the baseline already is it.
 fn catch_up(number: Int) {
-  var proofs = open("out")
+  var proofs = open_out()
   if proofs.last_font() == version(number) { return }
   _ = proofs.publish(version(number), proof_number => {
     [("a", "proof {proof_number} of {number}"), ("b", "its end")]
@@ -22,12 +24,12 @@ fn proofs_on_disk() -> Text {
 
 test "the baseline outlasts a run" {
   {
-    var proofs = open("out")
+    var proofs = open_out()
     expect proofs.last_font() is none
     proofs.start_from(version(1))
   }
 
-  expect open("out").last_font() == version(1)
+  expect open_out().last_font() == version(1)
 }
 
 test "a number is never used again, whatever was removed" {
@@ -41,24 +43,24 @@ test "a number is never used again, whatever was removed" {
 
 test "a damaged baseline isn't taken for a fresh start" {
   Fs.files["out/.baseline"] = "junk".bytes
-  expect open("out") fails error.Error { .. }
+  expect open_out() fails error.Error { .. }
 }
 
 test "only one run at a time uses the folder" {
-  _first = open("out")
-  expect open("out") fails error.Error { .. }
+  _first = open_out()
+  expect open_out() fails error.Error { .. }
 }
 
 test "a folder that was cleared out still has only one run writing in it" {
-  var first = open("out")
+  var first = open_out()
   io.remove_tree("out")
   if each(true, false) {
-    _second = open("out")
+    _second = open_out()
     expect first.publish(version(1), _ => []) fails error.Error { .. }
     expect io.list_names("out") == []
   } else {
     _ = first.publish(version(1), _ => [])
-    expect open("out") fails error.Error { .. }
+    expect open_out() fails error.Error { .. }
   }
 }
 

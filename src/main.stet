@@ -4,6 +4,7 @@ import error
 import io
 import system
 import ./archive
+import ./place { Place }
 import ./session { Session }
 import ./ufo
 import ./watcher { Watcher }
@@ -47,11 +48,22 @@ fn check_paths(options: Options) {
   }
 }
 
+// A single run can make do with a path that a watcher couldn't follow, such as a pipe's.
+fn locate(file: cli.File, options: Options) -> Place {
+  if place.pinned(file.path()) is some(found) { return found }
+  if options.once { return place.unpinned(file.path()) }
+
+  fail error.other(
+    "can't follow {file.path().display()} if its folder is replaced, so name it by the full path that realpath prints"
+  )
+}
+
 fn run(options: Options) -> u8 {
   check_paths(options)
-  var current =
-    Session.new(archive.open(options.out.path()), options.words.map(list => list.path()))
-  var watching = Watcher.new(options.font.path(), options.settle)
+  (font, out) = (locate(options.font, options), locate(options.out, options))
+  lists = options.words.map(list => locate(list, options))
+  var current = Session.new(archive.open(out), lists)
+  var watching = Watcher.new(font.path, options.settle)
   if not options.once {
     watching.run(edit current)
     return 0

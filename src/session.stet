@@ -6,6 +6,7 @@ import ./changes { is_rekerned }
 import ./font { Font, Pair }
 import ./impact { Version, is_regrouped }
 import ./page
+import ./place { Place }
 import ./problem { Problem }
 import ./report { Report }
 import ./sheets
@@ -14,13 +15,13 @@ import ./word_lists
 
 pub type Session {
   proofs: Archive,
-  lists: List<Path>,
+  lists: List<Place>,
   // These have been reported. They're apart because the lists are only read for a proof.
   font_problems: List<Problem> = [],
   list_problems: List<Problem> = [],
 }
 
-pub fn Session.new(take proofs: Archive, take lists: List<Path>) -> Session {
+pub fn Session.new(take proofs: Archive, take lists: List<Place>) -> Session {
   Session { proofs, lists }
 }
 

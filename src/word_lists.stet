@@ -1,31 +1,33 @@
 // Reads the designers' word lists.
 import io
 import unicode
+import ./place { Place }
 import ./problem { Problem }
 
 pub data Words { all: List<Text> = [], problems: List<Problem> = [] }
 
-// Each path is a list, or a folder whose .txt files are. One that can't be read is reported, and
+// Each place is a list, or a folder whose .txt files are. One that can't be read is reported, and
 // the others are still used.
-pub fn read(paths: [Path]) -> Words {
+pub fn read(places: [Place]) -> Words {
   var words = Words {}
-  for path in paths {
-    words.add_path(path) catch e { words.report(path, "{e.reason}") }
+  for list in places {
+    words.add_place(list) catch e { words.report(list, "{e.reason}") }
   }
 
   words
 }
 
-fn Words.add_path(edit self, path: Path) {
-  if io.stat(path)?.kind != :folder { return @add_file(path) }
+fn Words.add_place(edit self, list: Place) {
+  if io.stat(list.path)?.kind != :folder { return @add_file(list) }
 
-  names = io.list_names(path).filter(name => name.ends_with(".txt") and not name.starts_with("."))
-  if names.is_empty() { @report(path, "it has no .txt files") }
-  for name in names { @add_file("{path}/{name}") }
+  names =
+    io.list_names(list.path).filter(name => name.ends_with(".txt") and not name.starts_with("."))
+  if names.is_empty() { @report(list, "it has no .txt files") }
+  for name in names { @add_file(list.child(name)) }
 }
 
-fn Words.add_file(edit self, file: Path) {
-  text = io.read_text(file) catch e { return @report(file, "{e.reason}") }
+fn Words.add_file(edit self, file: Place) {
+  text = io.read_text(file.path) catch e { return @report(file, "{e.reason}") }
   for line in unicode.split_where(text.trim_prefix("\u{feff}"), ends_line) {
     if line.starts_with("#") { continue }
     for word in unicode.split_where(line, separates_words) {
@@ -39,6 +41,6 @@ fn ends_line(c: Char) -> Bool { c is '\n'..='\r' | '\u{85}' | '\u{2028}' | '\u{2
 // A no-break space is part of its word, as in French punctuation.
 fn separates_words(c: Char) -> Bool { c.is_space() and c is not '\u{a0}' | '\u{2007}' | '\u{202f}' }
 
-fn Words.report(edit self, path: Path, why: Str) {
-  @problems.push(:unreadable("{path.display()}", why))
+fn Words.report(edit self, list: Place, why: Str) {
+  @problems.push(:unreadable(list.display(), why))
 }

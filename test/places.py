@@ -16,7 +16,6 @@ NAMINGS = [
     "work/f.ufo ../f.ufo ../lists ../lists/../out",
     "work/f.ufo {work}/f.ufo ../words.txt ../out",
     "work/f.ufo ../link ../shortcut ../out",
-    "work/f.ufo /proc/self/cwd /proc/self/cwd/words.txt ../out",
     "work/f.ufo/glyphs .. ../words.txt ../../out",
     "work/f.ufo/images ../glyphs/.. ../../words.txt ../../out",
     "work f.ufo words.txt out",
@@ -44,7 +43,7 @@ def move_away(folder):
 
 def check(naming, replaced, discard):
     """A copy with a wider n takes the place of the font, or of the whole folder around it."""
-    top = tempfile.mkdtemp(dir=os.getcwd(), prefix="café.")
+    top = tempfile.mkdtemp(dir=os.getcwd(), prefix="café\udcff.")
     write_work(f"{top}/work", 500, "n" if replaced == "." else "nn")
     write_work(f"{top}/copy", 510, "nn")
     os.mkdir(f"{top}/work/f.ufo/images")
@@ -65,7 +64,23 @@ def check(naming, replaced, discard):
 
 
 cases = itertools.product(NAMINGS, ["f.ufo", "."], [keep, move_away, shutil.rmtree])
-with ThreadPoolExecutor(11) as pool:
+with ThreadPoolExecutor(len(NAMINGS)) as pool:
     runs = {case: pool.submit(check, *case) for case in cases}
 failures = [f"{case}: {run.exception()!r}" for case, run in runs.items() if run.exception()]
 assert not failures, "\n".join([f"{len(failures)} of {len(runs)} failed", *failures])
+
+# These can't be followed, so only a single run may use them.
+write_work("plain", 500, "nn")
+opened = os.open("plain/f.ufo", os.O_RDONLY)
+options = dict(cwd="plain/f.ufo", pass_fds=[opened], capture_output=True, text=True, timeout=30)
+for font, words in [
+    ("/proc/self/cwd", "words.txt"),
+    (f"/dev/fd/{opened}", "words.txt"),
+    (".", "/proc/self/cwd/words.txt"),
+]:
+    command = [os.environ["PROGRAM"], font, "--words", words, "--out", "../out"]
+    refusal = subprocess.run(command, **options)
+    assert refusal.returncode == 2 and "name it by the full path" in refusal.stderr, refusal
+    assert not os.path.exists("plain/out")
+    assert "recorded" in subprocess.run([*command, "--once"], **options).stdout
+    shutil.rmtree("plain/out")

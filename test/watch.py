@@ -97,6 +97,16 @@ try:
         os.rename("link", "f.ufo")
         wait_for(lambda: f"{number:04}/latin.html" in read("log"))
         wait_for(lambda: is_watched(f"{folder}/glyphs"))
+
+    # A watcher that starts on a link goes on following the link, and not what it first led to.
+    watcher.kill()
+    watcher.wait()
+    seen = reviews()
+    watcher = start()
+    wait_for(lambda: reviews() > seen)
+    os.symlink("one.ufo", "link")
+    os.rename("link", "f.ufo")
+    wait_for(lambda: "0011/latin.html" in read("log"))
 finally:
     watcher.kill()
     watcher.wait()
