@@ -668,6 +668,23 @@ test "whatever fails in a run, the edit ends up in exactly one whole proof" with
   })
 }
 
+test "a proof that's finished after a kill is announced, once" with scenarios {
+  with_baseline(() => {
+    save(widened(["x"]))
+    expect run_command(once).exit_code == 0
+
+    // This is what's left by a kill after the baseline is saved.
+    scenarios.main_host().run_function(() => io.rename("proofs/0001", "proofs/.draft-1"))
+
+    expect run_command(once) == CommandResult {
+      stdout: "finished proofs/0001, which an earlier run left\n{unchanged.stdout}",
+    }
+
+    expect proof_has("0001/latin.txt", "x: width changed")
+    expect run_command(once) == unchanged
+  })
+}
+
 test "two runs at once make one proof of an edit" with scenarios {
   with_baseline(() => {
     save(widened(["x"]))
