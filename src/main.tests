@@ -685,6 +685,26 @@ test "a proof that's finished after a kill is announced, once" with scenarios {
   })
 }
 
+test "wherever a run is cut short, the run that gives the proof its name says so first"
+    with scenarios {
+  steps = each(0..30)
+  has_later_edit = each(false, true)
+  with_baseline(() => {
+    save(widened(["x"]))
+    scenarios.main_host().edit_disk((edit disk) => disk.failing_changes = [steps])
+    _ = run_command(once)
+    scenarios.main_host().edit_disk((edit disk) => disk.failing_changes = [])
+    was_named = read_file("proofs/0001/latin.txt") is not none
+
+    if has_later_edit { save(widened(["x", "a"])) }
+    printed = run_command(once).stdout
+    expect proof_has("0001/latin.txt", "x: width changed")
+    expect printed.lines()[0].contains("proofs/0001") != was_named
+    expect printed.contains("latin.html") or not has_later_edit
+    expect run_command(once) == unchanged
+  })
+}
+
 test "two runs at once make one proof of an edit" with scenarios {
   with_baseline(() => {
     save(widened(["x"]))
