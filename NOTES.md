@@ -76,5 +76,7 @@
 - One run at a time may use a folder of proofs, which can't be inside the font. If a proof can't be
   written, the program exits with 2, and the next run makes it. A watcher whose folder was removed
   makes it again at its next proof, or exits with 2 if another run is using it by then.
+- A proof is announced just after it's given its name. A run that's killed or fails between the two
+  leaves a whole proof that no run announces.
 - Folders there that are named `.draft-N` are unfinished proofs, which a run clears away. A font or
   a word list inside one is refused.

@@ -30,7 +30,9 @@ The first run only records the font. The second finds the taller o:
 for о, and the Greek one lists ο as having no sample word.
 
 Without `--once` it keeps watching until you stop it, and each save that changes something gets the
-next numbered folder. Edits that were made while it was off are found when it starts.
+next numbered folder. Edits that were made while it was off are found when it starts. If a run was
+killed with a proof all but done, the next one first prints `finished proofs/0001, which an earlier
+run left`.
 
 - `--words PATH` is a UTF-8 word list, or a folder of `.txt` lists, and may be repeated. Spaces or
   lines separate the words, and a line that starts with `#` is a comment. To sample glyphs that

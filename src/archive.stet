@@ -16,7 +16,12 @@ const draft_prefix = ".draft-"
 data Baseline { font: Font, proof_number: Size }
 Baseline is Bytes { is_saved = true }
 
-pub type Archive { folder: Place, baseline: Baseline?, lock: io.Lock }
+pub type Archive {
+  folder: Place,
+  baseline: Baseline?,
+  lock: io.Lock,
+  pub readonly finished: Place?,  // the proof that an earlier run left, if `open` gave one its name
+}
 
 pub fn open(folder: Place) -> Archive {
   lock = lock_folder(folder)
@@ -24,16 +29,20 @@ pub fn open(folder: Place) -> Archive {
   // A run that was cut short may have left a baseline or a proof that isn't on the disk yet.
   io.sync(folder.path)
   baseline = load(folder)
+  var unfinished: Int? = none
   for name in io.list_names(folder.path) {
     number = draft_number(name) else continue
     if number == baseline?.proof_number {
-      reveal_draft(folder, number)
+      unfinished = number
     } else {
       io.remove_tree(folder.child(name).path)
     }
   }
 
-  Archive { folder, baseline, lock }
+  // This comes last, so that no other failure can keep the proof from being announced.
+  if unfinished is some(number) { reveal_draft(folder, number) }
+  finished = unfinished.map(number => proof_folder(folder, number))
+  Archive { folder, baseline, lock, finished }
 }
 
 // Returns true if `path` lies where `open` would take it for part of a draft.

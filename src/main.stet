@@ -62,7 +62,7 @@ fn run(options: Options) -> u8 {
   check_paths(options)
   (font, out) = (locate(options.font, options), locate(options.out, options))
   lists = options.words.map(list => locate(list, options))
-  var current = Session.new(archive.open(out), lists)
+  var current = Session.start(archive.open(out), lists)
   var watching = Watcher.new(font.path, options.settle)
   if not options.once {
     watching.run(edit current)

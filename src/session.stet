@@ -21,7 +21,11 @@ pub type Session {
   list_problems: List<Problem> = [],
 }
 
-pub fn Session.new(take proofs: Archive, take lists: List<Place>) -> Session {
+pub fn Session.start(take proofs: Archive, take lists: List<Place>) -> Session {
+  if proofs.finished is some(folder) {
+    say("finished {folder.display()}, which an earlier run left")
+  }
+
   Session { proofs, lists }
 }
 
