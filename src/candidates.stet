@@ -168,7 +168,8 @@ pub fn find(
     names = finder.now.spell(word) else continue
     script = scripts.of_word(word, finder.now.version.font)
     shows = finder.shown_by(word, names, script)
-    prove has_letters(before.font, finder.now, subjects, word, shows)
+    prove identical(finder.was.version.font, before.font)
+    prove has_letters(finder.was.version.font, finder.now, subjects, word, shows)
     prove has_places(finder.now, subjects, word, shows)
     prove has_gaps(finder.was, finder.now, subjects, word, shows)
     if shows.is_empty() { continue }
