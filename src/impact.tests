@@ -63,6 +63,17 @@ test "an edit of a group affects the glyphs that joined or left it" {
     == Map.of_pairs([("q", Cause.joined(round)), ("c", Cause.left(round))])
 }
 
+test "kerning only changes with a group if both glyphs are in both versions" {
+  regrouped = after_edit((edit f) => f.groups[round] = ["e", "o"])
+  expect consequences(Version.of(sample_font()), Version.of(regrouped))
+    .any(found => found.subject == :kerning("c", :second))
+
+  var versions = [sample_font(), regrouped]
+  versions[each(0, 1)].glyphs.swap_remove(each("T", "c"))
+  expect consequences(Version.of(versions[0]), Version.of(versions[1]))
+    .all(found => found.subject is not :kerning(_, _))
+}
+
 // A small world, where glyphs often borrow each other, go missing, share groups and are kerned.
 type Name = a | b | c | d | e
 type Group = round | flat
