@@ -2,13 +2,9 @@
 
 ## Open questions about the spec
 
-- **Which font format?** The spec names none. A folder with a file for each glyph, which the editor
-  rewrites whole, describes UFO, so this reads the default layer of a UFO 3 font.
-- **How far does a change travel through spacing groups?** One step. A glyph whose outline or width
-  changed, even through a part, affects the others in its kerning groups. Those haven't changed
-  shape, so the trail ends there. Going on would reach nearly the whole font from any edit.
-- **Is an edit of kerning or of a group a real change,** though the shapes are the same? It's taken
-  to be one, since it changes how words look. Only a save that changes nothing makes no proof.
+- **May a word with a new glyph be the sample for another glyph's changed kerning?** It's taken that
+  it may, if the two glyphs at that place are in both versions. Such a word has no old picture to
+  compare with, but refusing it could list kerning that one of your words does set.
 
 ## Rules that must always hold
 
@@ -28,6 +24,10 @@
 
 ## Other rules
 
+- The font is the default layer of a UFO 3 font.
+- A change travels one step through spacing groups. A glyph whose outline or width changed, even
+  through a part, affects the others in its groups, and the trail ends there.
+- An edit of kerning or of a group is a real change, though the shapes are the same.
 - The same shape may differ in the order of its contours, parts and attachment points, in where a
   closed contour starts, and in numbers that round to the same thousandth of a unit. Halves round
   away from zero, so an editor that turns 10.0625 into 10.062 makes a proof, once. A reversed

@@ -41,6 +41,9 @@ run left`.
   is the font that the next save is compared with.
 - `--settle 300ms` is how long the font has to be left alone before a save counts as finished.
 
+Paths keep naming the places that they named at the start, so the font may be given as `.` even if
+your editor replaces its folder. A watcher refuses a path that it can't follow, such as one in /proc.
+
 Circular borrowing, missing parts and unreadable files are reported on standard error and on each
 sheet. With `--once` the exit code is 1 if there are any. It's 2 if the program couldn't do its job.
 
@@ -73,10 +76,14 @@ The proofs start from the font and the words as they were read, and end at the p
 - In the plan, each of those is either a reason for a chosen word or is listed as having no sample
   word. It's only listed if no word was found to show it, and a glyph is never listed if one of your
   words is spelled with it.
-- Each chosen word is one of yours, and is spelled with every letter that it was chosen for. It also
-  uses every kerning pair and attachment point that it was chosen for, unless that was removed. How
-  a word is set is only tested: which glyphs spell it, which are marks, and which pairs and points
-  it uses.
+- Each chosen word is one of yours, and is spelled with every glyph that it was chosen for, other
+  than a mark, if that glyph has a character, another width than before or a spacing group. It also
+  uses every kerning pair and attachment point that it was chosen for, unless that was removed.
+- A word that was chosen for the kerning before or after a glyph sets it against a neighbor on that
+  side, and the two have another amount of kerning than they had in that word before. If the old font
+  can't set the word, they have another amount than in that font.
+- Those two rules rest on how a word is set, which is only tested: which glyphs spell it, which are
+  marks, which are set against each other and by how much, and which pairs and points it uses.
 - A script has at most one sheet, and each word there was found to show something that no other
   word on that sheet was. There may still be a smaller set of words.
 - Every missing part is among the font's problems, and no other part is called missing.
@@ -95,19 +102,24 @@ The proofs start from the font and the words as they were read, and end at the p
   reading, and that the baseline comes back from the disk as it was saved.
 - That no glyph is affected needlessly, and that the cause given for each is true. These are
   compared with a slow model, on generated edits of glyphs, groups and kerning.
+- Finding the glyphs whose kerning changed with their group, which is also compared with a slow model.
 - Splitting the lists into words.
-- Finding the words that show a kerning pair, an attachment point, or a mark or a part inside a
-  letter, and which script a word belongs to.
+- Finding the words that show a kerning pair, a glyph's changed kerning, an attachment point, or a
+  mark or a part inside a letter, and which script a word belongs to.
 - That the text and the page each have all of the plan's words, reasons and listed glyphs, and all
-  the problems, and how the words are drawn. The pages haven't been tried in a browser.
+  the problems, and how the words are drawn, with their holes and their directions. The pages
+  haven't been tried in a browser.
 - Finding circles, reporting them with missing parts and damaged files, and going on without them.
 - Waiting out a save, whether the editor writes in place, or removes or replaces the folder, and
   whether inotify reports all, some or none of it. Where it doesn't, a write is noticed by the
   file's size, time or inode.
-- That a kill, a power cut, a failing disk or a second run leaves each change with one whole proof.
+- That the font, the lists and the proofs keep their places when the working folder is replaced.
+- That a kill, a power cut, a failing disk or a second run leaves each change with one whole proof,
+  and that a run which finishes an earlier one's proof says so.
 - That a font or a word list is left alone even if it's inside `--out`.
-- Size: a font of 65,535 glyphs with 500,000 words gets a complete proof. That has taken from one to
-  eight seconds, by the machine and by how much was edited, but no test sets a limit on the time.
+- Size: a font of 65,535 glyphs with 500,000 words gets a complete proof. That has taken from two to
+  nine seconds, by the machine and by how much was edited, but no test sets a limit on the time.
+  With every part edited, its page is about 200 MB.
 
 ## What's checked as it runs
 
