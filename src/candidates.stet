@@ -168,7 +168,6 @@ pub fn find(
     names = finder.now.spell(word) else continue
     script = scripts.of_word(word, finder.now.version.font)
     shows = finder.shown_by(word, names, script)
-    prove identical(finder.was.version.font, before.font)
     prove has_letters(finder.was.version.font, finder.now, subjects, word, shows)
     prove has_places(finder.now, subjects, word, shows)
     prove has_gaps(finder.was, finder.now, subjects, word, shows)
@@ -252,6 +251,7 @@ spec fn has_own_number(numbers: Map<Subject, Size>, name: Str, shows: [Size]) ->
 
 fn Finder.new(subjects: [Subject], before: Version, after: Version) -> Finder {
   claim identical(result.was, Typesetter.new(before))
+  claim identical(result.was.version.font, before.font)
   claim identical(result.now, Typesetter.new(after))
   claim every subject in subjects { result.numbers.has(subject) }
   claim every subject, thing in result.numbers { subjects.get(thing) == subject }
