@@ -2,17 +2,21 @@
 
 ## Open questions about the spec
 
-- **May a word with a new glyph be the sample for another glyph's changed kerning?** It's taken that
-  it may, if the two glyphs at that place are in both versions. Such a word has no old picture to
-  compare with, but refusing it could list kerning that one of your words does set.
+- **What if a control letter is new in the save that removed a pair or a point?** The old font can't
+  set a string with that letter, so the string wouldn't show what was removed. It's taken that the
+  font lacks the letter, and the string is the core twice.
+- **Should kerning across the end of a left-to-right run get a string?** `/beh/one` isn't kerned, but
+  `/T/beh/one` is, since it runs from left to right. It's taken that it should, as those are the
+  fewest glyphs that would show it as a word, though Arabic is drawn backward there.
 
 ## Rules that must always hold
 
 1. A change to a glyph reaches every glyph that's built from it, however indirectly, and the
    glyphs that share a spacing group with any that changed shape.
 2. Every affected glyph, and every other consequence, appears in the proof or is listed as having no
-   sample word, and it's listed only if none of my words shows it.
-3. Every word in a proof is there for a reason: it shows something that no other word there does.
+   sample word, and it's listed only if none of my words shows it, nor with `--fill` their forms.
+3. Every word in a proof, whether written or a form, is there for a reason: it shows something that
+   no other word there does.
 4. Saving the same shapes again makes no proof.
 5. Circular borrowing, missing parts and damaged files are reported, and unrelated glyphs still get
    their proof.
@@ -21,6 +25,8 @@
 7. My font and my word lists are never written to.
 8. A running watcher makes a proof of each real change, however I named the font.
 9. A word that's given for the kerning before or after a glyph is kerned differently there now.
+10. A control string shows the consequence that it's given for, just as it would if it were one of
+    my words.
 
 ## Other rules
 
@@ -42,14 +48,35 @@
 - If such a glyph now has another amount of kerning against some neighbor on that group's side, the
   kerning before or after it is one more consequence. Both glyphs must be in both versions, and no
   kerning counts as 0. It needs a word that sets the two against each other, and that did so in the
-  old version too, unless that version can't set the word at all.
+  old version too, unless that version can't set the word at all. So a word with a new glyph may be
+  the sample.
 - A glyph borrows the attachment points of its parts unless it has its own. If several offer the same
   one, it takes the farthest from the baseline, or for a mark's own `_top` the nearest. A point that
   changed needs a word with a combining mark attached there.
 - A combining mark counts as shown inside a glyph that borrows it. So does any other glyph with no
   character, unless its width changed or it's now in a spacing group. A letter has to appear itself.
-- Words are used as written, with no change of case, and one with a character that the font lacks is
-  skipped. Ties go to the earlier word in the lists.
+- Without `--fill`, words are used as written, with no change of case. A word or a form with a
+  character that the font lacks is skipped. Ties go to the earlier word in the lists.
+- With `--fill`, a word that doesn't name its glyphs has two forms. One has its first letter in title
+  case and the rest as written, so `«ton»` gives `«Ton»`, and the other is all in capitals. A form may
+  be chosen only if it shows something that no written word of any script does, and then counts for
+  all that it shows. Ties go to written words, then to the earlier word's form, then to title case.
+- With `--fill`, what has no sample word is still listed and counted, and gets a control string, or
+  `no control string` if no core can show it. A string runs the way that it would as a word, whatever
+  its sheet.
+- A glyph's core is itself, with a partner if its reason is a changed pair and two glyphs can show
+  that pair. Any other core is the fewest glyphs that show it as a word. Kerning that the end of a
+  run would hide takes one more glyph, which is never a mark.
+- A mark in a core comes after a glyph that it attaches to now, if the font has one, by the shortest
+  stack that starts on a letter. For a removed point, the last mark goes where it used to attach.
+- Among cores of one length, the first glyph is settled first: those that would be listed on the same
+  sheet come first, and then it goes by name, in code point order.
+- Two control letters go on each side of a core: H or n, Н or н, or Η or η, by the sheet and by
+  whether the nearest glyph other than a mark is a capital. The common sheet has H, n, or 0 beside a
+  decimal digit. On other sheets, or if the font lacks a letter that's needed, it's the core twice.
+- There a glyph goes by its lowest character, or with none by the glyph that its name begins with.
+  Title-case letters, and signs such as Ⅷ that Unicode calls uppercase, count as capitals.
+- A glyph with a slash in its name can't be named in a word, so it's in no control string.
 - An accented letter is set in as few glyphs as the font allows, however it was typed.
 - Any of Unicode's spaces separates words, except that a no-break space is part of its word.
 - A word's script is that of its first letter. Each script shows all that its words can, so a comma
