@@ -107,8 +107,12 @@ spec fn holds(offers: Map<Script, List<Candidate>>, candidate: Candidate) -> Boo
 // Returns, for each script, the words that show any of the subjects, which are numbered by their
 // positions. Words keep their order, except that those with an incomplete glyph come last. Those
 // still count, or one broken letter could deprive its neighbors of their only sample.
+//
+// The first `written` words are from the lists, and the rest are their forms. A form is only
+// offered if it shows something that no written word does.
 pub fn find(
   words: [Text],
+  written: Size,
   subjects: [Subject],
   before: Version,
   after: Version,
@@ -147,6 +151,7 @@ pub fn find(
 
   var finder = Finder.new(subjects, before, after)
   var found = Map<Script, List<Candidate>>(), flawed = Map<Script, List<Candidate>>()
+  var shown_as_written = Set<Size>()
   for at, word in words {
     invariant every candidate: Candidate {
       if holds(found, candidate) or holds(flawed, candidate) {
@@ -172,6 +177,12 @@ pub fn find(
     prove has_places(finder.now, subjects, word, shows)
     prove has_gaps(finder.was, finder.now, subjects, word, shows)
     if shows.is_empty() { continue }
+
+    if at < written {
+      shown_as_written.extend(shows)
+    } else if shows.all(thing => shown_as_written.has(thing)) {
+      continue
+    }
 
     if names.any(name => after.assembly.glyphs[name].is_incomplete) {
       offer(edit flawed, script, [Candidate { word, shows }])

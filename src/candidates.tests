@@ -1,14 +1,12 @@
 import ./fixtures { built, drawn, sample_font }
 import ./font { Font, Pair }
 
-// Lists each script's words, with the numbers of the subjects that they show.
+// Lists each script's words, with the numbers of the subjects that they show. Any after a bar are
+// forms.
 fn offers(words: Str, subjects: [Subject], after: Font = sample_font()) -> Text {
-  found = find(
-    words.words().map(word => copy word),
-    subjects,
-    Version.of(sample_font()),
-    Version.of(after),
-  )
+  all_words = words.replace("|", "").words().map(word => copy word)
+  written = words.cut('|').0.words().count()
+  found = find(all_words, written, subjects, Version.of(sample_font()), Version.of(after))
   found
     .map((script, all) => "{script.name}: {all.map(one => "{one.word}{one.shows}").join(" ")}")
     .join("; ")
@@ -49,7 +47,7 @@ test "an attachment point that was removed is shown by a word that used to use i
 test "an attachment point isn't shown by a word whose letter and mark have become one glyph" {
   var before = sample_font()
   before.glyphs.swap_remove("oacute")
-  found = find(["ó"], [:attachment("o", "top")], Version.of(before), Version.of(sample_font()))
+  found = find(["ó"], 1, [:attachment("o", "top")], Version.of(before), Version.of(sample_font()))
   expect found.is_empty()
 }
 
@@ -64,6 +62,18 @@ test "a word with a broken glyph is the last resort" {
   var typeface = sample_font()
   typeface.glyphs["a"] = built("a", "a")
   expect offers("ax ox", [:glyph("x")], typeface) == "latin: ox[0] ax[0]"
+}
+
+test "a form is offered for all that it shows, if that's something that no written word does" {
+  expect offers("fox дом, | Tox Tx ax, a", [:glyph("T"), :glyph("x"), :glyph(",")])
+    == "latin: fox[1] Tox[0, 1] Tx[0, 1]; cyrillic: дом,[2]"
+}
+
+test "a form comes after the written words, but ahead of any word with a broken glyph" {
+  var typeface = sample_font()
+  typeface.glyphs["a"] = built("a", "a")
+  expect offers("ax ox | Ta To", [:glyph("x"), :glyph("T")], typeface)
+    == "latin: ox[0] To[1] ax[0] Ta[1]"
 }
 
 test "a glyph's kerning isn't shown by a word that's kerned as it was, with another glyph" {

@@ -1,6 +1,8 @@
 // Small fonts for the tests, and a font editor's way of saving them.
 import ./font { Font, Pair }
+import ./glif
 import ./glyph { Anchor, Glyph, Part, Point }
+import ./plist
 
 // A triangle, whose `size` tells its versions apart. Its characters are those of `typed`.
 pub fn drawn(typed: Str, size: Int = 400) -> Glyph {
@@ -38,6 +40,29 @@ pub fn sample_font() -> Font {
   result.glyphs["omicrontonos"] = built("ό", "omicron acute")
   result.groups["public.kern2.round"] = ["c", "e", "o"]
   result.kerning[Pair { first: "T", second: "public.kern2.round" }] = -80_000
+  result
+}
+
+const example_files = embed "../example/Round.ufo/"
+
+// The font in example/, with an extra glyph for each word of `extras`. That's a letter, or else a
+// name, an equals sign and the glyph's characters.
+pub fn example_font(extras: Str = "") -> Font {
+  files = Map.of(example_files, ((path, contents)) => (copy path, copy contents))
+  var result = Font {
+    groups: plist.spacing_groups(files["groups.plist"]),
+    kerning: plist.kerning(files["kerning.plist"]),
+  }
+
+  for (name, file) in plist.glyph_files(files["glyphs/contents.plist"]) {
+    result.glyphs[name] = glif.parse(files["glyphs/{file}"])
+  }
+
+  for extra in extras.words() {
+    (name, typed) = extra.cut('=')
+    result.glyphs[name] = drawn(typed else name)
+  }
+
   result
 }
 

@@ -1,4 +1,4 @@
-// letterproof FONT --words PATH --out FOLDER [--once] [--settle DURATION]
+// letterproof FONT --words PATH --out FOLDER [--once] [--fill] [--settle DURATION]
 import cli
 import error
 import io
@@ -15,6 +15,7 @@ data Options {
   words: WordLists,        // a word list, or a folder of .txt lists
   out: cli.File,           // where to keep the proofs
   once: Bool,              // proof the changes since the last run, and exit
+  fill: Bool,              // show what the words don't, with capitals and control strings
   settle: Settle = 300ms,  // how long the folder has to be quiet after a save
 }
 
@@ -62,7 +63,7 @@ fn run(options: Options) -> u8 {
   check_paths(options)
   (font, out) = (locate(options.font, options), locate(options.out, options))
   lists = options.words.map(list => locate(list, options))
-  var current = Session.start(archive.open(out), lists)
+  var current = Session.start(archive.open(out), lists, options.fill)
   var watching = Watcher.new(font.path, options.settle)
   if not options.once {
     watching.run(edit current)

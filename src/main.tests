@@ -4,7 +4,7 @@ import server/scenarios {
   CommandResult, HostProcess, read_file, remove_file, run_command, start_command, wait, write_file,
 }
 import ./fixtures {
-  Section, built, drawn, sample_font, sections_of_page, sections_of_text, ufo_files,
+  Section, built, drawn, example_font, sample_font, sections_of_page, sections_of_text, ufo_files,
 }
 import ./font { Font, Pair }
 
@@ -32,8 +32,7 @@ fn save(saved: Font, is_ornate: Bool = false) {
   for (file, text) in ufo_files(saved, is_ornate) { write_file("f.ufo/{file}", text) }
 }
 
-fn widened(names: [Str]) -> Font {
-  var edited = sample_font()
+fn widened(names: [Str], take edited: Font = sample_font()) -> Font {
   for name in names { edited.glyphs[name].width += 10_000 }
   edited
 }
@@ -769,4 +768,66 @@ fn latin_sheets() -> List<Text> {
     expect sections_of_page(read_file("{file}.html") else "") == sections_of_text(text)
     sheets.push(text)
   }
+}
+
+const filled = "{once} --fill"
+
+// Runs the scene after the first proof of an edit.
+fn with_proof(before: Font, after: Font, words: Str, command: Str, scene: fn()) {
+  scenarios.run(main, autostart: false, () => {
+    write_file("words.txt", words)
+    for version in [before, after] {
+      save(version)
+      expect run_command(command).exit_code == 0
+    }
+
+    scene()
+  })
+}
+
+// Reads a sheet of the first proof, and expects its page to say the same.
+fn sheet(script: Str) -> List<Section> {
+  sections = sections_of_text(read_file("proofs/0001/{script}.txt") else "")
+  expect sections_of_page(read_file("proofs/0001/{script}.html") else "") == sections
+  sections
+}
+
+test "with --fill a form shows a capital, and the option itself makes no proof" with scenarios {
+  command = each(filled, once)
+  with_proof(example_font(), widened(["T"], example_font()), "no ton", command, () => {
+    heading = if command == filled { "Ton (from ton)" } else { "NO SAMPLE WORD" }
+    expect sheet("latin") == [(copy heading, ["T: width changed"])]
+    expect run_command(once) == unchanged and run_command(filled) == unchanged
+  })
+}
+
+test "a form counts for all that it shows, but isn't used if written words show it all"
+    with scenarios {
+  words = each("con ton", "con ton Tc")
+  with_proof(example_font(), widened(["T", "n"], example_font()), words, filled, () => {
+    expect sheet("latin")
+      == if words == "con ton" {
+        [("Ton (from ton)", ["T: width changed", "n: width changed"])]
+      } else {
+        [("con", ["n: width changed"]), ("Tc", ["T: width changed"])]
+      }
+  })
+}
+
+test "title case wins a tie, and all capitals win if they show more" with scenarios {
+  recorded = example_font("A E R S a e r t germandbls=ß")
+  (names, form) = each(("S", "Straße"), ("E S", "STRASSE"))
+  with_proof(recorded, widened(names.words().list(), recorded), "straße", filled, () => {
+    reasons = names.words().map(name => "{name}: width changed")
+    expect sheet("latin") == [("{form} (from straße)", reasons)]
+  })
+}
+
+test "a written word isn't called a form, and an earlier word's form wins a tie" with scenarios {
+  recorded = example_font("O")
+  (words, heading) =
+    each(("ton Ton", "Ton"), ("ot ton", "OT (from ot)"), ("ton ot", "Ton (from ton)"))
+  with_proof(recorded, widened(["T"], recorded), words, filled, () => {
+    expect sheet("latin") == [(copy heading, ["T: width changed"])]
+  })
 }

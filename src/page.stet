@@ -26,7 +26,8 @@ pub fn draw(whole: Report, sheet: Sheet) -> Html {
       now.draw(sample.word, sheet.script, affected),
       was.draw(sample.word, sheet.script, affected),
     ])
-    sections.push(section(sample.word, pictures, sample.reasons.map(thing => whole.reason(thing))))
+    reasons = sample.reasons.map(thing => whole.reason(thing))
+    sections.push(section(whole.heading(sample.word), pictures, reasons))
   }
 
   sections.push(section("No sample word", "", sheet.unsampled.map(thing => whole.reason(thing))))

@@ -14,8 +14,9 @@ fn page_for(word: Str, change: fn(edit Font)) -> Text {
 fn page_between(recorded: Font, edited: Font, word: Str) -> Text {
   (before, after) = (Version.of(recorded), Version.of(edited))
   consequences = impact.consequences(before, after)
-  whole = Report { number: 1, before, after, consequences, problems: after.assembly.problems }
-  planned = sheets.plan(consequences, [word], before, after)
+  (problems, origins) = (after.assembly.problems, Map<Text, Text>())
+  whole = Report { number: 1, before, after, consequences, problems, origins }
+  planned = sheets.plan(consequences, [word], 1, before, after)
   draw(whole, planned[planned.size - 1]).into_text()
 }
 
@@ -135,9 +136,10 @@ test "the page and the text have every word, reason, listed glyph and problem of
 
   (before, after) = (Version.of(sample_font()), Version.of(edited))
   consequences = impact.consequences(before, after)
-  whole = Report { number: 1, before, after, consequences, problems: after.assembly.problems }
+  (problems, origins) = (after.assembly.problems, Map<Text, Text>())
+  whole = Report { number: 1, before, after, consequences, problems, origins }
   words = spellings.map(word => word.map(letter => letter.typed).join(""))
-  for sheet in sheets.plan(consequences, words, before, after) {
+  for sheet in sheets.plan(consequences, words, words.size, before, after) {
     var expected = List<Section>()
     for sample in sheet.samples {
       expected.push((sample.word, sample.reasons.map(thing => whole.reason(thing))))

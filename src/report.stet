@@ -13,6 +13,7 @@ pub data Report {
   after: read Version,
   consequences: [Consequence],
   problems: [Problem],
+  origins: read Map<Text, Text>,  // the written word that each form comes from
 }
 
 pub fn Report.title(self, script: Script) -> Text {
@@ -26,10 +27,14 @@ pub fn tally(sheet: Sheet) -> Text {
   "{words} for {shown}, and {sheet.unsampled.size.with_commas()} with no sample word"
 }
 
+pub fn Report.heading(self, word: Str) -> Text {
+  if @origins.get(word) is some(written) { "{word} (from {written})" } else { word }
+}
+
 pub fn Report.text(self, sheet: Sheet) -> Text {
   var lines: List<Text> = [@title(sheet.script), tally(sheet)]
   for sample in sheet.samples {
-    add_section(edit lines, sample.word, sample.reasons.map(thing => @reason(thing)))
+    add_section(edit lines, @heading(sample.word), sample.reasons.map(thing => @reason(thing)))
   }
 
   add_section(edit lines, "NO SAMPLE WORD", sheet.unsampled.map(thing => @reason(thing)))

@@ -2,6 +2,7 @@
 import io
 import printf
 import ./archive { Archive }
+import ./capitals
 import ./changes { is_rekerned }
 import ./font { Font, Pair }
 import ./impact { Version, is_regrouped }
@@ -16,17 +17,18 @@ import ./word_lists
 pub type Session {
   proofs: Archive,
   lists: List<Place>,
+  fills_gaps: Bool,
   // These have been reported. They're apart because the lists are only read for a proof.
   font_problems: List<Problem> = [],
   list_problems: List<Problem> = [],
 }
 
-pub fn Session.start(take proofs: Archive, take lists: List<Place>) -> Session {
+pub fn Session.start(take proofs: Archive, take lists: List<Place>, fills_gaps: Bool) -> Session {
   if proofs.finished is some(folder) {
     say("finished {folder.display()}, which an earlier run left")
   }
 
-  Session { proofs, lists }
+  Session { proofs, lists, fills_gaps }
 }
 
 pub fn Session.problems(self) -> List<Problem> { @font_problems + @list_problems }
@@ -89,10 +91,12 @@ fn Session.make_proof(edit self, before: Version, after: Version) {
   // The lists are read each time, so the designers can add words without a restart.
   words = word_lists.read(@lists)
   report_new(edit @list_problems, words.problems)
-  planned = sheets.plan(consequences, words.all, before, after)
+  origins = if @fills_gaps { capitals.forms_of(words.all) } else { Map<Text, Text>() }
+  written = words.all.size
+  planned = sheets.plan(consequences, words.all + origins.keys(), written, before, after)
   problems = @problems()
   folder = @proofs.publish(after.font, number => {
-    whole = Report { number, before, after, consequences, problems }
+    whole = Report { number, before, after, consequences, problems, origins }
     planned.map(sheet => ("{sheet.script.name}.txt", whole.text(sheet)))
       + planned.map(sheet => ("{sheet.script.name}.html", page.draw(whole, sheet).into_text()))
   })

@@ -10,9 +10,11 @@ import ./typesetter { Typesetter }
 // script that no word of any script shows.
 pub data Sheet { script: Script, samples: List<Sample>, unsampled: List<Size> }
 
+// The first `written` words are from the lists, and the rest are their forms.
 pub fn plan(
   consequences: [Consequence],
   words: [Text],
+  written: Size,
   before: Version,
   after: Version,
 ) -> List<Sheet> {
@@ -23,7 +25,10 @@ pub fn plan(
 
   // Only what no word was found for is listed.
   claim every thing: Size {
-    if is_offered(candidates.find(words, subjects_of(consequences), before, after), thing) {
+    if is_offered(
+      candidates.find(words, written, subjects_of(consequences), before, after),
+      thing,
+    ) {
       has_sample(result, thing) and not is_listed(result, thing)
     }
   }
@@ -39,10 +44,10 @@ pub fn plan(
 
   // What `find` claims of its candidates, such as their changed kerning, holds of the samples.
   claim every sheet in result {
-    is_picked_from(sheet, candidates.find(words, subjects_of(consequences), before, after))
+    is_picked_from(sheet, candidates.find(words, written, subjects_of(consequences), before, after))
   }
 
-  // Each chosen word is one of the designers', and has the letters that it was chosen for.
+  // Each chosen word is one of those, and has the letters that it was chosen for.
   claim every sheet in result {
     every sample in sheet.samples {
       words.has(sample.word)
@@ -70,7 +75,7 @@ pub fn plan(
 
   subjects = subjects_of(consequences)
   homes = subjects.map(subject => scripts.of_subject(subject, before.font, after.font))
-  divide(homes, candidates.find(words, subjects, before, after))
+  divide(homes, candidates.find(words, written, subjects, before, after))
 }
 
 spec fn has_sample(sheets: [Sheet], thing: Size) -> Bool {

@@ -7,7 +7,8 @@ fn outline(edited: [Str], words: Str) -> Text {
   for name in edited { typeface.glyphs[name].width += 1 }
   (before, after) = (Version.of(sample_font()), Version.of(typeface))
   all = impact.consequences(before, after)
-  plan(all, words.words().map(word => copy word), before, after)
+  written = words.words().map(word => copy word)
+  plan(all, written, written.size, before, after)
     .map(sheet => {
       lacking = sheet.unsampled.map(thing => "{all[thing].subject}")
       "{sheet.script.name}: {(sheet.samples.map(sample => copy sample.word) + lacking).join(" ")}"
