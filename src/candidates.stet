@@ -223,9 +223,9 @@ fn followed_by(
   first
 }
 
-type Finder {
-  was: Typesetter,
-  now: Typesetter,
+pub type Finder {
+  pub readonly was: Typesetter,
+  pub readonly now: Typesetter,
   numbers: Map<Subject, Size>,
   grouped: Set<Text>,                       // the glyphs that are now in a spacing group
   needs_places: Bool,                       // something other than a glyph is a subject
@@ -260,7 +260,7 @@ spec fn has_own_number(numbers: Map<Subject, Size>, name: Str, shows: [Size]) ->
   if numbers.get(Subject.glyph(name)) is some(thing) { shows.has(thing) }
 }
 
-fn Finder.new(subjects: [Subject], before: Version, after: Version) -> Finder {
+pub fn Finder.new(subjects: [Subject], before: Version, after: Version) -> Finder {
   claim identical(result.was, Typesetter.new(before))
   claim identical(result.was.version.font, before.font)
   claim identical(result.now, Typesetter.new(after))
@@ -277,6 +277,14 @@ fn Finder.new(subjects: [Subject], before: Version, after: Version) -> Finder {
     needs_places: subjects.any(subject => subject is not :glyph(_)),
     needs_gaps: subjects.any(subject => subject is :kerning(_, _)),
   }
+}
+
+// Whether the word shows one of the finder's subjects. A glyph has to appear itself.
+pub fn Finder.shows(self, word: Str, subject: Subject) -> Bool {
+  names = @now.spell(word) else return false
+  if subject is :glyph(name) { return names.has(name) }
+
+  @places_shown_by(word, names, scripts.of_word(word, @now.version.font)).has(subject)
 }
 
 fn Finder.shown_by(edit self, word: Str, names: [Text], script: Script) -> List<Size> {

@@ -158,12 +158,15 @@ fn joined(items: [Text], is_ornate: Bool) -> Text {
 // A heading on a sheet, with the items under it.
 pub type Section = (Text, List<Text>)
 
-// Reads a finished page back. The headings of its two lists are given as the text sheet has them.
+// Reads a finished page back. The headings of its two lists are given as the text sheet has them,
+// and a control string is the item after its entry.
 pub fn sections_of_page(page: Str) -> List<Section> {
   between(page, "<section>", "</section>").map(section => {
     heading = between(section, "<h2>", "</h2>")[0]
     is_list = heading == "No sample word" or heading == "Problems"
-    items = between(section, "<li>", "</li>").map(item => item.replace("&#39;", "'"))
+    items = between(section, "<li>", "</li>")
+      .flat_map(item => [copy item.cut_text("<div>").0] + between(item, "<div>", "</div>"))
+      .map(item => item.replace("&#39;", "'"))
     (if is_list { heading.upper_ascii() } else { copy heading }, items)
   })
 }

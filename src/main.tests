@@ -4,7 +4,8 @@ import server/scenarios {
   CommandResult, HostProcess, read_file, remove_file, run_command, start_command, wait, write_file,
 }
 import ./fixtures {
-  Section, built, drawn, example_font, sample_font, sections_of_page, sections_of_text, ufo_files,
+  Section, between, built, drawn, example_font, sample_font, sections_of_page, sections_of_text,
+  ufo_files,
 }
 import ./font { Font, Pair }
 
@@ -829,5 +830,54 @@ test "a written word isn't called a form, and an earlier word's form wins a tie"
     each(("ton Ton", "Ton"), ("ot ton", "OT (from ot)"), ("ton ot", "Ton (from ton)"))
   with_proof(recorded, widened(["T"], recorded), words, filled, () => {
     expect sheet("latin") == [(copy heading, ["T: width changed"])]
+  })
+}
+
+// Returns the control string under one of the entries of a sheet.
+fn string_of(script: Str, entry: Str) -> Text {
+  (heading, items) = sheet(script).last() else panic("the sheet is missing")
+  expect heading == "NO SAMPLE WORD"
+  items[(items.find_where(item => item.starts_with(entry)) else panic("it isn't listed")) + 1]
+}
+
+// Returns each picture on a page, as its version and the x of each glyph.
+fn pictures(script: Str) -> List<Text> {
+  between(read_file("proofs/0001/{script}.html") else "", "<svg class='word ", "</svg>")
+    .map(picture => "{picture.cut('\'').0} {between(picture, " x='", "'").join(" ")}")
+}
+
+test "what no word shows is still listed and counted, and has a control string" with scenarios {
+  var edited = example_font()
+  edited.glyphs["o"].contours[0][0].y += 1000
+  with_proof(example_font(), edited, "no", filled, () => {
+    expect read_file("proofs/0001/latin.txt") == """
+      Proof 1: Latin
+      1 word for 1 consequence, and 2 with no sample word
+
+      no
+        o: outline changed
+
+      NO SAMPLE WORD
+        oacute (ó): borrows o (outline changed)
+          /n/n/oacute/n/n
+        c: spaced like o in public.kern2.round
+          /n/n/c/n/n
+
+      """
+    expect string_of("latin", "c:") == "/n/n/c/n/n"
+    expect string_of("cyrillic", "o-cy") == "/en-cy/en-cy/o-cy/en-cy/en-cy"
+    expect string_of("greek", "omicron") == "/omicron/omicron"
+    expect pictures("greek") == ["after 0 560", "before 0 560"]
+  })
+}
+
+test "digits, punctuation and joining forms get strings, drawn in their own direction"
+    with scenarios {
+  recorded = example_font("zero=0 one=1 comma=, beh=\u{628} one.tf= beh.init=")
+  with_proof(recorded, widened(["one.tf", "comma", "beh.init"], recorded), "no", filled, () => {
+    expect string_of("common", "one.tf") == "/zero/zero/one.tf/zero/zero"
+    expect string_of("common", "comma") == "/n/n/comma/n/n"
+    expect string_of("arabic", "beh.init") == "/beh.init/beh.init"
+    expect pictures("arabic") == ["after 510 0", "before 500 0"]
   })
 }

@@ -5,8 +5,8 @@ import unicode { Script }
 import ./glyph { Part, ratio, units }
 import ./impact { Subject, Version }
 import ./outline
-import ./problem { Problem }
 import ./report { Report }
+import ./scripts
 import ./sheets { Sheet }
 import ./typesetter { Typesetter }
 
@@ -26,12 +26,22 @@ pub fn draw(whole: Report, sheet: Sheet) -> Html {
       now.draw(sample.word, sheet.script, affected),
       was.draw(sample.word, sheet.script, affected),
     ])
-    reasons = sample.reasons.map(thing => whole.reason(thing))
+    reasons = sample.reasons.map(thing => item(whole.reason(thing)))
     sections.push(section(whole.heading(sample.word), pictures, reasons))
   }
 
-  sections.push(section("No sample word", "", sheet.unsampled.map(thing => whole.reason(thing))))
-  sections.push(section("Problems", "", whole.problems.map(Problem.describe)))
+  entries = sheet.unsampled.map(thing => {
+    string = whole.strings.get(thing) else return item(whole.reason(thing))
+    word = string else return item(whole.reason(thing), "<div>{report.no_string}</div>")
+
+    // It runs the way that it would as a word, which needn't be the sheet's way.
+    script = scripts.of_word(word, whole.after.font)
+    pictures = Html.join([now.draw(word, script, affected), was.draw(word, script, affected)])
+    item(whole.reason(thing), "<div>{word}</div>{pictures}")
+  })
+
+  sections.push(section("No sample word", "", entries))
+  sections.push(section("Problems", "", whole.problems.map(found => item(found.describe()))))
   title = whole.title(sheet.script)
   """
     <!doctype html>
@@ -45,13 +55,13 @@ pub fn draw(whole: Report, sheet: Sheet) -> Html {
     """
 }
 
-fn section(heading: Str, pictures: Html, items: [Text]) -> Html {
+fn section(heading: Str, pictures: Html, items: [Html]) -> Html {
   if items.is_empty() { return "" }
 
-  var list = List<Html>()
-  for item in items { list.push("<li>{item}</li>") }
-  "<section><h2>{heading}</h2>{pictures}<ul>{list}</ul></section>\n"
+  "<section><h2>{heading}</h2>{pictures}<ul>{items}</ul></section>\n"
 }
+
+fn item(text: Str, below: Html = "") -> Html { "<li>{text}{below}</li>" }
 
 type Age = before | after
 

@@ -3,6 +3,7 @@ import ./fixtures {
 }
 import ./font { Font }
 import ./glyph { Contour, Glyph, Point }
+import ./problem { Problem }
 
 fn page_for(word: Str, change: fn(edit Font)) -> Text {
   var edited = sample_font()
@@ -14,8 +15,8 @@ fn page_for(word: Str, change: fn(edit Font)) -> Text {
 fn page_between(recorded: Font, edited: Font, word: Str) -> Text {
   (before, after) = (Version.of(recorded), Version.of(edited))
   consequences = impact.consequences(before, after)
-  (problems, origins) = (after.assembly.problems, Map<Text, Text>())
-  whole = Report { number: 1, before, after, consequences, problems, origins }
+  (problems, origins, strings) = (after.assembly.problems, Map<Text, Text>(), Map<Size, Text?>())
+  whole = Report { number: 1, before, after, consequences, problems, origins, strings }
   planned = sheets.plan(consequences, [word], 1, before, after)
   draw(whole, planned[planned.size - 1]).into_text()
 }
@@ -136,8 +137,8 @@ test "the page and the text have every word, reason, listed glyph and problem of
 
   (before, after) = (Version.of(sample_font()), Version.of(edited))
   consequences = impact.consequences(before, after)
-  (problems, origins) = (after.assembly.problems, Map<Text, Text>())
-  whole = Report { number: 1, before, after, consequences, problems, origins }
+  (problems, origins, strings) = (after.assembly.problems, Map<Text, Text>(), Map<Size, Text?>())
+  whole = Report { number: 1, before, after, consequences, problems, origins, strings }
   words = spellings.map(word => word.map(letter => letter.typed).join(""))
   for sheet in sheets.plan(consequences, words, words.size, before, after) {
     var expected = List<Section>()

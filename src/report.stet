@@ -13,7 +13,8 @@ pub data Report {
   after: read Version,
   consequences: [Consequence],
   problems: [Problem],
-  origins: read Map<Text, Text>,  // the written word that each form comes from
+  origins: read Map<Text, Text>,   // the written word that each form comes from
+  strings: read Map<Size, Text?>,  // the control strings, if they were asked for
 }
 
 pub fn Report.title(self, script: Script) -> Text {
@@ -37,9 +38,16 @@ pub fn Report.text(self, sheet: Sheet) -> Text {
     add_section(edit lines, @heading(sample.word), sample.reasons.map(thing => @reason(thing)))
   }
 
-  add_section(edit lines, "NO SAMPLE WORD", sheet.unsampled.map(thing => @reason(thing)))
+  add_section(edit lines, "NO SAMPLE WORD", sheet.unsampled.map(thing => @entry(thing)))
   add_section(edit lines, "PROBLEMS", @problems.map(Problem.describe))
   lines.join("\n") + "\n"
+}
+
+pub const no_string = "no control string"
+
+fn Report.entry(self, thing: Size) -> Text {
+  string = @strings.get(thing) else return @reason(thing)
+  "{@reason(thing)}\n    {string else no_string}"
 }
 
 fn add_section(edit lines: List<Text>, heading: Str, items: [Text]) {

@@ -10,8 +10,8 @@ fn sheets_for(words: Str, change: fn(edit Font)) -> List<Text> {
 fn sheets_between(recorded: Font, edited: Font, words: Str) -> List<Text> {
   (before, after) = (Version.of(recorded), Version.of(edited))
   consequences = impact.consequences(before, after)
-  (problems, origins) = (after.assembly.problems, Map<Text, Text>())
-  report = Report { number: 7, before, after, consequences, problems, origins }
+  (problems, origins, strings) = (after.assembly.problems, Map<Text, Text>(), Map<Size, Text?>())
+  report = Report { number: 7, before, after, consequences, problems, origins, strings }
   written = words.words().map(word => copy word)
   planned = sheets.plan(consequences, written, written.size, before, after)
   planned.map(sheet => report.text(sheet))

@@ -4,6 +4,7 @@ import printf
 import ./archive { Archive }
 import ./capitals
 import ./changes { is_rekerned }
+import ./controls
 import ./font { Font, Pair }
 import ./impact { Version, is_regrouped }
 import ./page
@@ -94,9 +95,15 @@ fn Session.make_proof(edit self, before: Version, after: Version) {
   origins = if @fills_gaps { capitals.forms_of(words.all) } else { Map<Text, Text>() }
   written = words.all.size
   planned = sheets.plan(consequences, words.all + origins.keys(), written, before, after)
+  strings = if @fills_gaps {
+    controls.strings_for(planned, consequences, before, after)
+  } else {
+    Map<Size, Text?>()
+  }
+
   problems = @problems()
   folder = @proofs.publish(after.font, number => {
-    whole = Report { number, before, after, consequences, problems, origins }
+    whole = Report { number, before, after, consequences, problems, origins, strings }
     planned.map(sheet => ("{sheet.script.name}.txt", whole.text(sheet)))
       + planned.map(sheet => ("{sheet.script.name}.html", page.draw(whole, sheet).into_text()))
   })

@@ -57,6 +57,10 @@ pub fn glyph_names(word: Str) -> List<Str>? {
   if names.is_empty() { none } else { names.split('/').list() }
 }
 
+pub fn word_naming(names: [Text]) -> Text { "/{names.join("/")}" }
+
+pub fn Typesetter.glyph_for(self, character: Char) -> Str? { @by_character.get(character) }
+
 // Returns the word's glyphs, or none if the font lacks any of them.
 pub fn Typesetter.spell(self, word: Str) -> List<Text>? {
   if glyph_names(word) is some(names) {
@@ -167,16 +171,19 @@ pub fn Typesetter.set(self, names: [Text], script: Script) -> Line {
   line
 }
 
-// A glyph goes by its first character, or if it has none, by that of the glyph it's named for.
 fn Typesetter.flow_of(self, name: Str) -> Flow {
   if @is_mark(name) { return :mark }
 
+  direction.flow_of(@character_of(name) else return :other)
+}
+
+// A glyph goes by its first character, or if it has none, by that of the glyph it's named for.
+pub fn Typesetter.character_of(self, name: Str) -> Char? {
   for source in scripts.namesakes(name) {
-    character = @version.font.glyphs.get(source)?.characters.first() else continue
-    return direction.flow_of(character)
+    if @version.font.glyphs.get(source)?.characters.first() is some(character) { return character }
   }
 
-  :other
+  none
 }
 
 fn Typesetter.set_run(self, names: [Text], runs_leftward: Bool) -> Line {
