@@ -359,7 +359,7 @@ fn Finder.respaced(self, gaps: [Gap], old_line: Line?) -> List<Gap> {
   })
 }
 
-fn is_gone(subject: Subject, version: Version) -> Bool {
+pub fn is_gone(subject: Subject, version: Version) -> Bool {
   match subject {
     :glyph(name) => not version.font.glyphs.has(name)
     :attachment(name, anchor) => version.assembly.glyphs.get(name)?.anchors.get(anchor) is none

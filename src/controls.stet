@@ -1,7 +1,9 @@
 // Makes up a control string for each consequence that has no sample word.
 import unicode { Script }
-import ./impact { Consequence, Version, subjects_of }
+import ./candidates { is_gone }
+import ./impact { Consequence, Subject, Version, subjects_of }
 import ./sheets { Sheet }
+import ./stacks { Stacks }
 import ./stock { Core, Stock }
 import ./typesetter { Typesetter, word_naming }
 
@@ -15,22 +17,54 @@ pub fn strings_for(
   glyphs = Stock.new(subjects_of(consequences), before, after)
   var strings = Map<Size, Text?>()
   for sheet in planned {
+    var chooser = Chooser { glyphs, script: sheet.script }
     for thing in sheet.unsampled {
-      strings[thing] = string_for(glyphs, consequences[thing], sheet.script)
+      core = chooser.core_of(consequences[thing])
+      strings[thing] = string_around(glyphs, core, consequences[thing].subject, sheet.script)
     }
   }
 
   strings
 }
 
-fn string_for(glyphs: Stock, consequence: Consequence, script: Script) -> Text? {
-  :glyph(name) = consequence.subject else return none
-  if not glyphs.has(name) { return none }
+// Chooses the cores of one sheet.
+type Chooser {
+  glyphs: read Stock,
+  script: Script,
+  stacks: Map<Bool, Stacks> = Map(),  // by whether they're for removed points, once they're needed
+}
 
-  core: Core = [name]
-  [framed(glyphs, core, script), some(core + core)]
+fn Chooser.core_of(edit self, consequence: Consequence) -> Core? {
+  subject = consequence.subject
+  cores = match subject {
+    :glyph(name) | :attachment(name, _) if not @glyphs.has(name) => return none
+    :glyph(name) if @glyphs.finder.now.is_mark(name) => {
+      return @stacks_for(subject).core_of_mark(name)
+    }
+    :glyph(name) => return [name]
+    :attachment(name, point) => @stacks_for(subject).cores_of_point(name, point)
+    :pair(_) | :kerning(_, _) => return none
+  }
+
+  cores.min_by(core => @glyphs.rank_core(core, @script))
+}
+
+fn Chooser.stacks_for(edit self, subject: Subject) -> edit Stacks {
+  is_removed = is_gone(subject, @glyphs.finder.now.version)
+  if not @stacks.has(is_removed) {
+    @stacks[is_removed] = Stacks.new(@glyphs, @script, is_removed)
+  }
+
+  @stacks[is_removed]
+}
+
+// A control letter that's new would hide a removed pair or point, as the old font couldn't set the
+// string. Then it's as if the font lacked the letter.
+fn string_around(glyphs: Stock, core: Core?, subject: Subject, script: Script) -> Text? {
+  some(middle) = core else return none
+  [framed(glyphs, middle, script), some(middle + middle)]
     .filter_map(names => word_naming(try names))
-    .first_where(word => glyphs.finder.shows(word, consequence.subject))
+    .first_where(word => glyphs.finder.shows(word, subject))
 }
 
 // Returns none if the sheet has no control letters, or the font lacks one that's needed.

@@ -1,5 +1,6 @@
-import ./fixtures { drawn, example_font }
+import ./fixtures { anchor, built, drawn, example_font }
 import ./font { Font }
+import ./glyph { Glyph }
 
 // Returns the string of each consequence of the edit, when there are no words at all.
 fn strings(recorded: Font, change: fn(edit Font)) -> List<Text> {
@@ -50,4 +51,78 @@ test "a new glyph has a string, and a removed one has none" {
 
 test "a glyph that a word can't name is in no string" {
   expect widening("n/o", "n/o=x") == "none" and widening("T", "n/o=H") == "/T/T"
+}
+
+// A glyph with these attachment points, whose names are separated by spaces.
+fn fitted(typed: Str, points: Str) -> Glyph {
+  Glyph { ..drawn(typed), anchors: points.words().map(name => anchor(name, 0, 0)) }
+}
+
+// The grave only goes on the acute, and the tilde only on the grave.
+fn stacking_font() -> Font {
+  var made = example_font("H")
+  made.glyphs.swap_remove("oacute")
+  made.glyphs["acutecomb"] = fitted("\u{301}", "_top above")
+  made.glyphs["gravecomb"] = fitted("\u{300}", "_above higher")
+  made.glyphs["atilde"] = fitted("\u{303}", "_higher")
+  made
+}
+
+test "a mark comes after all the glyphs that it takes to attach it" {
+  expect strings(stacking_font(), (edit f) => f.glyphs["atilde"].width += 1)
+    == ["/n/n/c/acutecomb/gravecomb/atilde/n/n"]
+
+  // This one borrows the acute's point, and so saves a glyph.
+  var recorded = stacking_font()
+  recorded.glyphs["oacute"] = built("ó", "o acutecomb")
+  expect strings(recorded, (edit f) => f.glyphs["atilde"].width += 1)
+    == ["/n/n/oacute/gravecomb/atilde/n/n"]
+}
+
+test "a mark prefers a base of its sheet's script, and is alone if it has none" {
+  var recorded = example_font("H")
+  recorded.glyphs["ring"] = fitted("◌", "top")
+  recorded.glyphs["ogonek"] = fitted("\u{328}", "_tail")
+  expect strings(recorded, (edit f) => f.glyphs["acutecomb"].height += 1)[0]
+    == "/n/n/ring/acutecomb/n/n"
+  expect strings(recorded, (edit f) => f.glyphs["ogonek"].height += 1) == ["/n/n/ogonek/n/n"]
+}
+
+test "a mark's point for other marks takes three glyphs, also if it was removed" {
+  is_removed = each(false, true)
+  found = strings(stacking_font(), (edit f) => {
+    if is_removed {
+      f.glyphs["acutecomb"].anchors.pop()
+    } else {
+      f.glyphs["acutecomb"].anchors[1].y = 1
+    }
+  })
+
+  expect found.last() == "/n/n/c/acutecomb/gravecomb/n/n"
+}
+
+test "a point is shown by a mark that uses it, and not by one that would use another" {
+  var recorded = example_font("H")
+  recorded.glyphs["T"] = fitted("T", "bottom side top")
+  recorded.glyphs["a"] = fitted("\u{323}", "_bottom _top")
+  expect strings(recorded, (edit f) => for edit point in f.glyphs["T"].anchors { point.y = 1 })
+    == ["/H/H/T/H/H", "/H/H/T/a/H/H", "none", "/H/H/T/acutecomb/H/H"]
+  expect strings(recorded, (edit f) => f.glyphs["a"].anchors[1].y = 1)
+    == ["/H/H/T/a/H/H", "/n/n/c/a/n/n"]
+}
+
+test "a removed point's string has no glyph that the old font lacks" {
+  found = strings(example_font(), (edit f) => {
+    f.glyphs["n"].anchors = []
+    f.glyphs["a"] = fitted("\u{300}", "_top")
+  })
+
+  expect found.last() == "/n/n/n/acutecomb/n/n"
+
+  var recorded = example_font()
+  recorded.glyphs["T"] = fitted("T", "top")
+  expect strings(recorded, (edit f) => {
+    f.glyphs["T"].anchors = []
+    f.glyphs["H"] = drawn("H")
+  }) == ["/H/H/T/H/H", "/H/H/H/H/H", "/T/acutecomb/T/acutecomb"]
 }

@@ -4,8 +4,8 @@ import server/scenarios {
   CommandResult, HostProcess, read_file, remove_file, run_command, start_command, wait, write_file,
 }
 import ./fixtures {
-  Section, between, built, drawn, example_font, sample_font, sections_of_page, sections_of_text,
-  ufo_files,
+  Section, anchor, between, built, drawn, example_font, sample_font, sections_of_page,
+  sections_of_text, ufo_files,
 }
 import ./font { Font, Pair }
 
@@ -879,5 +879,36 @@ test "digits, punctuation and joining forms get strings, drawn in their own dire
     expect string_of("common", "comma") == "/n/n/comma/n/n"
     expect string_of("arabic", "beh.init") == "/beh.init/beh.init"
     expect pictures("arabic") == ["after 510 0", "before 500 0"]
+  })
+}
+
+test "a point's string has a mark on it" with scenarios {
+  var edited = example_font()
+  edited.glyphs["n"].anchors[0].x += 10_000
+  with_proof(example_font(), edited, "no", filled, () => {
+    expect string_of("latin", "point top of n") == "/n/n/n/acutecomb/n/n"
+    expect pictures("latin")[2..]
+      == ["after 0 560 1120 1410 1680 2240", "before 0 560 1120 1400 1680 2240"]
+  })
+}
+
+test "a mark's string has a glyph that it attaches to" with scenarios {
+  var edited = example_font()
+  edited.glyphs["acutecomb"].contours[0][0].y += 1000
+  with_proof(example_font(), edited, "no", filled, () => {
+    expect string_of("common", "acutecomb") == "/n/n/c/acutecomb/n/n"
+    expect sheet("latin")[0] == ("no", ["o: spaced like oacute in public.kern2.round"])
+    expect string_of("latin", "c:") == "/n/n/c/n/n"
+    expect string_of("latin", "oacute") == "/n/n/oacute/n/n"
+  })
+}
+
+test "a string on the common sheet runs from right to left if its letter does" with scenarios {
+  var recorded = example_font("beh=\u{628}")
+  recorded.glyphs.retain((name, _) => name == "beh" or name == "acutecomb")
+  recorded.glyphs["beh"].anchors = [anchor("top", 100, 500)]
+  with_proof(recorded, widened(["acutecomb"], recorded), "no", filled, () => {
+    expect string_of("common", "acutecomb") == "/beh/acutecomb/beh/acutecomb"
+    expect pictures("common") == ["after 500 600 0 100", "before 500 600 0 100"]
   })
 }

@@ -238,15 +238,24 @@ fn Typesetter.pair_for(self, glyphs: Pair) -> Pair? {
 fn Typesetter.attach(self, edit line: Line, base: Size, mark: Str) -> Bool {
   for at in reverse base..line.placed.size {
     holder = copy line.placed[at]
-    for own_name, own in @version.assembly.glyphs[mark].anchors {
-      name = own_name.strip_prefix("_") else continue
-      target = @version.assembly.glyphs[holder.glyph].anchors.get(name) else continue
-      spot = Spot { x: holder.at.x + target.x - own.x, y: holder.at.y + target.y - own.y }
-      line.placed.push(Placed { glyph: mark, at: spot })
-      line.uses.append([:attachment(holder.glyph, name), :attachment(mark, own_name)])
-      return true
-    }
+    name = @point_for(holder.glyph, mark) else continue
+    target = @version.assembly.glyphs[holder.glyph].anchors[name]
+    own = @version.assembly.glyphs[mark].anchors["_{name}"]
+    spot = Spot { x: holder.at.x + target.x - own.x, y: holder.at.y + target.y - own.y }
+    line.placed.push(Placed { glyph: mark, at: spot })
+    line.uses.append([:attachment(holder.glyph, name), :attachment(mark, "_{name}")])
+    return true
   }
 
   false
+}
+
+// Returns the point of `holder` that the mark would go on.
+pub fn Typesetter.point_for(self, holder: Str, mark: Str) -> Str? {
+  for own_name, _ in @version.assembly.glyphs[mark].anchors {
+    name = own_name.strip_prefix("_") else continue
+    if @version.assembly.glyphs[holder].anchors.has(name) { return name }
+  }
+
+  none
 }
