@@ -2,6 +2,7 @@
 import unicode { Script }
 import ./candidates { is_gone }
 import ./impact { Consequence, Subject, Version, subjects_of }
+import ./partners { Partners }
 import ./sheets { Sheet }
 import ./stacks { Stacks }
 import ./stock { Core, Stock }
@@ -17,7 +18,12 @@ pub fn strings_for(
   glyphs = Stock.new(subjects_of(consequences), before, after)
   var strings = Map<Size, Text?>()
   for sheet in planned {
-    var chooser = Chooser { glyphs, script: sheet.script }
+    var chooser = Chooser {
+      glyphs,
+      script: sheet.script,
+      partners: Partners.new(glyphs, sheet.script),
+    }
+
     for thing in sheet.unsampled {
       core = chooser.core_of(consequences[thing])
       strings[thing] = string_around(glyphs, core, consequences[thing].subject, sheet.script)
@@ -31,22 +37,26 @@ pub fn strings_for(
 type Chooser {
   glyphs: read Stock,
   script: Script,
+  partners: Partners,
   stacks: Map<Bool, Stacks> = Map(),  // by whether they're for removed points, once they're needed
 }
 
 fn Chooser.core_of(edit self, consequence: Consequence) -> Core? {
   subject = consequence.subject
-  cores = match subject {
-    :glyph(name) | :attachment(name, _) if not @glyphs.has(name) => return none
-    :glyph(name) if @glyphs.finder.now.is_mark(name) => {
-      return @stacks_for(subject).core_of_mark(name)
+  match subject {
+    :glyph(name) | :attachment(name, _) if not @glyphs.has(name) => none
+    :glyph(name) if @glyphs.finder.now.is_mark(name) => @stacks_for(subject).core_of_mark(name)
+    :glyph(name) => {
+      :kerned(pair) = consequence.cause else return [name]
+      @partners.core_with(name, pair) else [name]
     }
-    :glyph(name) => return [name]
-    :attachment(name, point) => @stacks_for(subject).cores_of_point(name, point)
-    :pair(_) | :kerning(_, _) => return none
+    :attachment(name, point) => {
+      cores = @stacks_for(subject).cores_of_point(name, point)
+      cores.min_by(core => @glyphs.rank_core(core, @script))
+    }
+    :pair(pair) => @partners.core_of_pair(pair)
+    :kerning(_, _) => none
   }
-
-  cores.min_by(core => @glyphs.rank_core(core, @script))
 }
 
 fn Chooser.stacks_for(edit self, subject: Subject) -> edit Stacks {

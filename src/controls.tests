@@ -1,5 +1,5 @@
 import ./fixtures { anchor, built, drawn, example_font }
-import ./font { Font }
+import ./font { Font, Pair }
 import ./glyph { Glyph }
 
 // Returns the string of each consequence of the edit, when there are no words at all.
@@ -125,4 +125,45 @@ test "a removed point's string has no glyph that the old font lacks" {
     f.glyphs["T"].anchors = []
     f.glyphs["H"] = drawn("H")
   }) == ["/H/H/T/H/H", "/H/H/H/H/H", "/T/acutecomb/T/acutecomb"]
+}
+
+fn Font.kern(edit self, first: Str, second: Str, amount: Int) {
+  @kerning[Pair { first, second }] = amount
+}
+
+test "a pair settles its first glyph first, and prefers its sheet's script" {
+  var recorded = example_font("H V A-cy=А")
+  recorded.groups["public.kern1.wide"] = ["T", "V"]
+  recorded.groups["public.kern2.narrow"] = ["A-cy", "n"]
+  recorded.kern("T", "n", 5)
+  expect strings(recorded, (edit f) => f.kern("public.kern1.wide", "public.kern2.narrow", 9)) == [
+    "/H/H/T/A-cy/H/H",
+    "/H/H/V/n/n/n",
+    "/T/A-cy/T/A-cy",
+    "/H/H/V/n/n/n",
+    "/H/H/T/A-cy/H/H",
+  ]
+}
+
+test "a pair that no two glyphs can use has no string, and its glyphs go without partners" {
+  expect strings(example_font("H"), (edit f) => f.kern("T", "gone", 9)) == ["/H/H/T/H/H", "none"]
+  expect strings(example_font("H"), (edit f) => f.kern("T", "acutecomb", 9))
+    == ["/H/H/T/H/H", "/n/n/c/acutecomb/n/n", "none"]
+}
+
+test "a removed pair's string has no glyph that the old font lacks" {
+  found = strings(example_font(), (edit f) => {
+    f.kerning.clear()
+    f.glyphs["H"] = drawn("H")
+  })
+
+  expect found.last() == "/T/c/T/c"
+}
+
+test "a pair across the end of a run takes a third glyph" {
+  recorded = example_font("beh=\u{628} one=1 one-ar=\u{661} period=.")
+  expect strings(recorded, (edit f) => f.kern("beh", "one", 9))
+    == ["/beh/beh", "/one/one", "/T/beh/one/T/beh/one"]
+  expect strings(recorded, (edit f) => f.kern("one-ar", "period", 9)).last()
+    == "/one-ar/period/one-ar/one-ar/period/one-ar"
 }

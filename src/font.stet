@@ -19,6 +19,10 @@ pub fn Pair.on(self, side: Side) -> Str {
   if side is :first { @first } else { @second }
 }
 
+pub fn Pair.replacing(self, side: Side, name: Str) -> Pair {
+  if side is :first { Pair { ..self, first: name } } else { Pair { ..self, second: name } }
+}
+
 pub const usual_em: Length = 1000 * per_unit
 
 pub data Font {

@@ -912,3 +912,24 @@ test "a string on the common sheet runs from right to left if its letter does" w
     expect pictures("common") == ["after 500 600 0 100", "before 500 600 0 100"]
   })
 }
+
+test "a changed or removed pair and its glyphs are set with partners that it applies to"
+    with scenarios {
+  has_capital_control = each(true, false)
+  var recorded = example_font(if has_capital_control { "H" } else { "" })
+  recorded.kerning[Pair { first: "T", second: "c" }] = -20_000
+  var edited = copy recorded
+  pair = Pair { first: "T", second: "public.kern2.round" }
+  if each(true, false) { edited.kerning[pair] = -60_000 } else { edited.kerning.swap_remove(pair) }
+
+  with_proof(recorded, edited, "no", filled, () => {
+    found =
+      ["pair T public.kern2.round", "T:", "oacute", "c:"].map(entry => string_of("latin", entry))
+    expect found
+      == if has_capital_control {
+        ["/H/H/T/o/n/n", "/H/H/T/o/n/n", "/H/H/T/oacute/n/n", "/n/n/c/n/n"]
+      } else {
+        ["/T/o/T/o", "/T/o/T/o", "/T/oacute/T/oacute", "/n/n/c/n/n"]
+      }
+  })
+}

@@ -37,7 +37,7 @@ fn of_side(side: Str, typeface: Font) -> Script? {
 // with. Returns the names to try, starting with its own.
 pub fn namesakes(name: Str) -> [Str; 3] { [name, name.cut('.').0, name.cut('.').0.cut('_').0] }
 
-fn of_glyph(name: Str, typeface: Font) -> Script? {
+pub fn of_glyph(name: Str, typeface: Font) -> Script? {
   for source in namesakes(name) {
     drawn = typeface.glyphs.get(source) else continue
     if first_script(drawn.characters) is some(script) { return script }

@@ -1,32 +1,54 @@
 // The glyphs that control strings are made of, and which of them a sheet prefers.
 import unicode { Script }
 import ./candidates { Finder }
+import ./direction { Flow }
 import ./impact { Subject, Version }
 import ./scripts
+import ./typesetter { Typesetter }
 
 // The glyphs in the middle of a control string, which are what it's there to show.
 pub type Core = List<Text>
 
+// A list of glyphs for each manner, by rank.
+pub type Shelves = List<List<Text>>
+
 pub type Stock {
   pub readonly finder: Finder,
-  homes: Map<Text, Script>,  // the sheet that each glyph would be listed on, in order of name
+  entries: Map<Text, Entry>,  // in order of name
 }
+
+// `home` is the sheet that the glyph would be listed on.
+data Entry { home: Script, manner: Manner }
+
+// All that decides whether a glyph is set against its neighbor in a word, in each version. The
+// flows come with whether it's a mark.
+data Manner { is_right_to_left: Bool?, now: (Flow, Bool), was: (Flow, Bool)? }
 
 // It has the font's glyphs, other than any that a word can't name.
 pub fn Stock.new(subjects: [Subject], before: Version, after: Version) -> Stock {
+  finder = Finder.new(subjects, before, after)
   names = after.font.glyphs.keys().filter(name => not name.contains("/")).sorted()
-  homes = Map.of(names, name => {
-    (copy name, scripts.of_subject(:glyph(name), before.font, after.font))
+  entries = Map.of(names, name => {
+    home = scripts.of_subject(:glyph(name), before.font, after.font)
+    (copy name, Entry { home, manner: manner_of(finder.was, finder.now, name) })
   })
 
-  Stock { finder: Finder.new(subjects, before, after), homes }
+  Stock { finder, entries }
 }
 
-pub fn Stock.has(self, name: Str) -> Bool { @homes.has(name) }
+fn manner_of(was: Typesetter, now: Typesetter, name: Str) -> Manner {
+  Manner {
+    is_right_to_left: scripts.of_glyph(name, now.version.font).map(direction.is_right_to_left),
+    now: (now.flow_of(name), now.is_mark(name)),
+    was: was.version.font.glyphs.get(name).map(_ => (was.flow_of(name), was.is_mark(name))),
+  }
+}
+
+pub fn Stock.has(self, name: Str) -> Bool { @entries.has(name) }
 
 // A sheet prefers glyphs of its own script, and then goes by name. The lowest rank is the best.
-pub fn Stock.rank(self, name: Str, script: Script) -> (Bool, Text) {
-  (@homes[name] != script, name)
+fn Stock.rank(self, name: Str, script: Script) -> (Bool, Text) {
+  (@entries[name].home != script, name)
 }
 
 pub fn Stock.rank_core(self, core: [Text], script: Script) -> (Size, List<(Bool, Text)>) {
@@ -36,9 +58,23 @@ pub fn Stock.rank_core(self, core: [Text], script: Script) -> (Size, List<(Bool,
 // Returns all the glyphs, by rank.
 pub fn Stock.in_order(self, script: Script) -> List<Str> {
   var own = List<Str>(), others = List<Str>()
-  for name, home in @homes {
-    if home == script { own.push(name) } else { others.push(name) }
+  for name, entry in @entries {
+    if entry.home == script { own.push(name) } else { others.push(name) }
   }
 
   own + others
+}
+
+pub fn Stock.best_of_each_manner(self, script: Script) -> List<Text> {
+  var best = Map<Manner, Text>()
+  for name in @in_order(script) { _ = best.get_or_insert(@entries[name].manner, name) }
+  best.values()
+}
+
+// Leaves out any name that isn't in stock.
+pub fn Stock.shelve(self, names: [Text], script: Script) -> Shelves {
+  var ranks = names.filter(name => @has(name)).map(name => @rank(name, script))
+  ranks.sort()
+  ranks.dedup()
+  ranks.map(((_, name)) => copy name).group_by(name => @entries[name].manner).values()
 }

@@ -171,7 +171,7 @@ pub fn Typesetter.set(self, names: [Text], script: Script) -> Line {
   line
 }
 
-fn Typesetter.flow_of(self, name: Str) -> Flow {
+pub fn Typesetter.flow_of(self, name: Str) -> Flow {
   if @is_mark(name) { return :mark }
 
   direction.flow_of(@character_of(name) else return :other)
@@ -226,7 +226,7 @@ pub fn Typesetter.kerning_between(self, glyphs: Pair) -> Length {
   @version.font.kerning[@pair_for(glyphs) else return 0]
 }
 
-fn Typesetter.pair_for(self, glyphs: Pair) -> Pair? {
+pub fn Typesetter.pair_for(self, glyphs: Pair) -> Pair? {
   @version.font.pair_for(
     [glyphs.first, @first_groups.get(glyphs.first)],
     [glyphs.second, @second_groups.get(glyphs.second)],

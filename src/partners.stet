@@ -1,0 +1,108 @@
+// Finds the cores that show kerning.
+//
+// Whether two glyphs are kerned at all depends on their manners, since a mark isn't, and nothing is
+// across the end of a run. So the best partner of each manner is tried, and no other.
+import unicode { Script }
+import ./candidates { is_gone }
+import ./font { Pair, Side }
+import ./impact { Subject }
+import ./stock { Core, Shelves, Stock }
+import ./typesetter { Typesetter, word_naming }
+
+// The choices of one sheet. A key is the name of a glyph or a group, as a pair has it.
+pub type Partners {
+  glyphs: read Stock,
+  script: Script,
+  by_key: Map<Text, Shelves> = Map(),  // the glyphs that a key stands for, or stood for
+  // how many start each shelf and can't use the pair
+  ousted: Map<(Pair, Side), List<Size>> = Map(),
+  extras: List<Text>,  // the best glyph of each manner, other than marks
+}
+
+pub fn Partners.new(glyphs: Stock, script: Script) -> Partners {
+  extras = glyphs.best_of_each_manner(script).filter(name => not glyphs.finder.now.is_mark(name))
+  Partners { glyphs, script, extras }
+}
+
+pub fn Partners.core_of_pair(edit self, pair: Pair) -> Core? {
+  @prepare(pair)
+  cores = @couples(pair, @open_shelves(pair, :first), @open_shelves(pair, :second))
+  @shortest_from(cores, :pair(pair))
+}
+
+// Returns the glyph and a partner, if any two show the pair.
+pub fn Partners.core_with(edit self, name: Str, pair: Pair) -> Core? {
+  @prepare(pair)
+  alone: List<Text> = [name]
+  cores = @couples(pair, [alone], @open_shelves(pair, :second))
+    + @couples(pair, @open_shelves(pair, :first), [alone])
+  @best_showing(cores, :pair(pair))
+}
+
+fn Partners.prepare(edit self, pair: Pair) {
+  for side in Side.all {
+    if @ousted.has((pair, side)) { continue }
+
+    key = pair.on(side)
+    if not @by_key.has(key) {
+      names = [copy key] + members(@glyphs.finder.was, key) + members(@glyphs.finder.now, key)
+      @by_key[key] = @glyphs.shelve(names, @script)
+    }
+
+    setter = @setter_of(pair)
+    @ousted[(pair, side)] = @by_key[key].map(shelf => {
+      shelf.find_where(name => setter.pair_for(pair.replacing(side, name)) == pair) else shelf.size
+    })
+  }
+}
+
+fn members(setter: Typesetter, key: Str) -> List<Text> {
+  setter.version.font.groups.get(key) else []
+}
+
+// A pair that was removed is shown by glyphs that it applied to.
+fn Partners.setter_of(self, pair: Pair) -> read Typesetter {
+  finder = @glyphs.finder
+  if is_gone(:pair(pair), finder.now.version) { finder.was } else { finder.now }
+}
+
+// An exception can take a glyph from the pair whatever its partner is. Those at the start of a
+// shelf are passed over once, and not again for each partner.
+fn Partners.open_shelves(self, pair: Pair, side: Side) -> List<[Text]> {
+  shelves = @by_key[pair.on(side)]
+  List.filled_by(shelves.size, at => shelves[at][@ousted[(pair, side)][at]..])
+}
+
+// Returns, for each two shelves, the first two glyphs that the pair applies to.
+fn Partners.couples(self, pair: Pair, firsts: [[Text]], seconds: [[Text]]) -> List<Core> {
+  setter = @setter_of(pair)
+  firsts.flat_map(left => seconds.filter_map(right => first_couple(setter, pair, left, right)))
+}
+
+fn first_couple(setter: Typesetter, pair: Pair, firsts: [Text], seconds: [Text]) -> Core? {
+  if not seconds.any(second => setter.pair_for(Pair { ..pair, second }) == pair) { return none }
+
+  for first in firsts {
+    if setter.pair_for(Pair { ..pair, first }) != pair { continue }
+    for second in seconds {
+      if setter.pair_for(Pair { first, second }) == pair { return [first, second] }
+    }
+  }
+
+  none
+}
+
+// If the end of a run comes between every two, a third glyph can make the word run the other way,
+// or bring a period into a number.
+fn Partners.shortest_from(self, couples: [Core], subject: Subject) -> Core? {
+  if @best_showing(couples, subject) is some(core) { return core }
+
+  longer = couples.flat_map(two => @extras.flat_map(extra => [[copy extra] + two, two + [extra]]))
+  @best_showing(longer, subject)
+}
+
+fn Partners.best_showing(self, cores: [Core], subject: Subject) -> Core? {
+  cores
+    .sorted_by(core => @glyphs.rank_core(core, @script))
+    .first_where(core => @glyphs.finder.shows(word_naming(core), subject))
+}
