@@ -1,8 +1,10 @@
 // Makes up a control string for each consequence that has no sample word.
 import unicode { Script }
 import ./candidates { is_gone }
+import ./font { Side }
 import ./impact { Consequence, Subject, Version, subjects_of }
 import ./partners { Partners }
+import ./regrouping { Search }
 import ./sheets { Sheet }
 import ./stacks { Stacks }
 import ./stock { Core, Stock }
@@ -16,12 +18,13 @@ pub fn strings_for(
   after: Version,
 ) -> Map<Size, Text?> {
   glyphs = Stock.new(subjects_of(consequences), before, after)
+  searches = Side.all.map(side => Search.new(before.font, after.font, side))
   var strings = Map<Size, Text?>()
   for sheet in planned {
     var chooser = Chooser {
       glyphs,
       script: sheet.script,
-      partners: Partners.new(glyphs, sheet.script),
+      partners: Partners.new(glyphs, searches, sheet.script),
     }
 
     for thing in sheet.unsampled {
@@ -44,7 +47,7 @@ type Chooser {
 fn Chooser.core_of(edit self, consequence: Consequence) -> Core? {
   subject = consequence.subject
   match subject {
-    :glyph(name) | :attachment(name, _) if not @glyphs.has(name) => none
+    :glyph(name) | :attachment(name, _) | :kerning(name, _) if not @glyphs.has(name) => none
     :glyph(name) if @glyphs.finder.now.is_mark(name) => @stacks_for(subject).core_of_mark(name)
     :glyph(name) => {
       :kerned(pair) = consequence.cause else return [name]
@@ -55,7 +58,7 @@ fn Chooser.core_of(edit self, consequence: Consequence) -> Core? {
       cores.min_by(core => @glyphs.rank_core(core, @script))
     }
     :pair(pair) => @partners.core_of_pair(pair)
-    :kerning(_, _) => none
+    :kerning(name, side) => @partners.core_beside(name, side)
   }
 }
 

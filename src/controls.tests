@@ -167,3 +167,18 @@ test "a pair across the end of a run takes a third glyph" {
   expect strings(recorded, (edit f) => f.kern("one-ar", "period", 9)).last()
     == "/one-ar/period/one-ar/one-ar/period/one-ar"
 }
+
+test "kerning that changed with a group is set against a neighbor that it changed for" {
+  var recorded = example_font("H A V")
+  for first in ["A", "V"] { recorded.kern(first, "public.kern2.round", -50) }
+  recorded.kern("A", "n", 0)
+  recorded.kern("T", "n", -90_000)
+  expect strings(recorded, (edit f) => f.groups["public.kern2.round"].push("n"))
+    == ["/n/n/n/n/n", "/H/H/V/n/n/n"]
+}
+
+test "kerning that only changed against a mark has no string" {
+  var recorded = example_font()
+  recorded.kern("public.kern1.n", "acutecomb", 9)
+  expect strings(recorded, (edit f) => f.groups["public.kern1.n"] = ["n"]) == ["/n/n/n/n/n", "none"]
+}

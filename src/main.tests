@@ -933,3 +933,14 @@ test "a changed or removed pair and its glyphs are set with partners that it app
       }
   })
 }
+
+test "kerning that changed with a group has a string, and a removed glyph has none" with scenarios {
+  var edited = example_font("H")
+  edited.groups["public.kern2.round"] = ["o", "oacute"]
+  edited.glyphs.swap_remove("omicron")
+  with_proof(example_font("H"), edited, "con", filled, () => {
+    expect string_of("latin", "kerning before c: changed with its group") == "/H/H/T/c/n/n"
+    expect string_of("greek", "omicron: removed") == "no control string"
+    expect pictures("greek") == []
+  })
+}

@@ -6,22 +6,27 @@ import unicode { Script }
 import ./candidates { is_gone }
 import ./font { Pair, Side }
 import ./impact { Subject }
+import ./regrouping { Role, Search }
 import ./stock { Core, Shelves, Stock }
 import ./typesetter { Typesetter, word_naming }
 
 // The choices of one sheet. A key is the name of a glyph or a group, as a pair has it.
 pub type Partners {
   glyphs: read Stock,
+  searches: [Search],  // by side
   script: Script,
   by_key: Map<Text, Shelves> = Map(),  // the glyphs that a key stands for, or stood for
   // how many start each shelf and can't use the pair
   ousted: Map<(Pair, Side), List<Size>> = Map(),
+  // The neighbors that a glyph's groups are kerned differently against.
+  by_groups: Map<(Side, Role), Shelves> = Map(),
+  stand_ins: Map<(Side, Size), List<Text>> = Map(),  // each neighbor's best glyph of each manner
   extras: List<Text>,  // the best glyph of each manner, other than marks
 }
 
-pub fn Partners.new(glyphs: Stock, script: Script) -> Partners {
+pub fn Partners.new(glyphs: Stock, searches: [Search], script: Script) -> Partners {
   extras = glyphs.best_of_each_manner(script).filter(name => not glyphs.finder.now.is_mark(name))
-  Partners { glyphs, script, extras }
+  Partners { glyphs, searches, script, extras }
 }
 
 pub fn Partners.core_of_pair(edit self, pair: Pair) -> Core? {
@@ -90,6 +95,46 @@ fn first_couple(setter: Typesetter, pair: Pair, firsts: [Text], seconds: [Text])
   }
 
   none
+}
+
+// Returns the core for the kerning on one side of a glyph, which has changed with its group.
+pub fn Partners.core_beside(edit self, name: Str, side: Side) -> Core? {
+  role = @searches[Int(side)].roles[name]
+  plain = Role { ..role, name: none }
+  if not @by_groups.has((side, plain)) { @by_groups[(side, plain)] = @neighbors_of(plain, side) }
+  by_name = if role.name is none { Shelves() } else { @neighbors_of(role, side) }
+
+  // The glyph's own pairs may hide what has changed for its groups.
+  finder = @glyphs.finder
+  var couples = List<Core>()
+  for shelves in [@by_groups[(side, plain)][..], by_name[..]] {
+    for shelf in shelves {
+      for neighbor in shelf {
+        two = Pair { first: neighbor, second: neighbor }.replacing(side, name)
+        if finder.was.kerning_between(two) != finder.now.kerning_between(two) {
+          couples.push([two.first, two.second])
+          break
+        }
+      }
+    }
+  }
+
+  @shortest_from(couples, :kerning(name, side))
+}
+
+fn Partners.neighbors_of(edit self, role: Role, side: Side) -> Shelves {
+  search = @searches[Int(side)]
+  var names = List<Text>()
+  for neighbor in search.respaced_neighbors(role) {
+    if not @stand_ins.has((side, neighbor)) {
+      shelves = @glyphs.shelve(search.glyphs[neighbor], @script)
+      @stand_ins[(side, neighbor)] = shelves.map(shelf => copy shelf[0])
+    }
+
+    names.extend(@stand_ins[(side, neighbor)])
+  }
+
+  @glyphs.shelve(names, @script)
 }
 
 // If the end of a run comes between every two, a third glyph can make the word run the other way,

@@ -17,15 +17,12 @@ pub fn respaced_glyphs(before: Font, after: Font, side: Side) -> List<Text> {
 
   search = Search.new(before, after, side)
   var by_groups = Map<Role, List<Size>>(), found = List<Text>()
-  for name, role in roles(before, after, side) {
+  for name, role in search.roles {
     if not moved.has(name) { continue }
 
     // Where none of the glyph's own pairs applies, it's kerned as its groups are.
     plain = Role { ..role, name: none }
-    if not by_groups.has(plain) {
-      by_groups[plain] = search.neighbors_by([role.was_in, role.is_in])
-        .filter(neighbor => search.differs(plain, neighbor))
-    }
+    if not by_groups.has(plain) { by_groups[plain] = search.respaced_neighbors(plain) }
 
     if by_groups[plain].any(neighbor => search.differs(role, neighbor))
         or search.neighbors_by([role.name]).any(neighbor => search.differs(role, neighbor)) {
@@ -38,7 +35,7 @@ pub fn respaced_glyphs(before: Font, after: Font, side: Side) -> List<Text> {
 
 // All that decides a glyph's kerning on one side: its name, if any pair has it there, and its old
 // and new groups.
-data Role { name: Text?, was_in: Text?, is_in: Text? }
+pub data Role { name: Text?, was_in: Text?, is_in: Text? }
 
 // Returns the role of each glyph that's in both versions.
 fn roles(before: Font, after: Font, side: Side) -> Map<Text, Role> {
@@ -54,17 +51,24 @@ fn roles(before: Font, after: Font, side: Side) -> Map<Text, Role> {
 }
 
 // A key is the name of a glyph or a group, as a pair has it.
-type Search {
+pub type Search {
   before: read Font,
   after: read Font,
   side: Side,
-  neighbors: List<Role>,            // each role that there is on the other side
+  pub readonly roles: Map<Text, Role>,  // of the glyphs, on this side
+  neighbors: List<Role>,  // each role that there is on the other side
+  pub readonly glyphs: List<List<Text>>,  // those that each neighbor is the role of
   meant_by: Map<Text, List<Size>>,  // for a key of the other side, the neighbors that it stands for
-  partners: Map<Text, Set<Text>>,   // for a key of this side, those it has a pair with, or had
+  partners: Map<Text, Set<Text>>,  // for a key of this side, those it has a pair with, or had
 }
 
-fn Search.new(before: Font, after: Font, side: Side) -> Search {
-  neighbors = Set.of(roles(before, after, side.other()).values()).keys()
+pub fn Search.new(before: Font, after: Font, side: Side) -> Search {
+  var by_role = Map<Role, List<Text>>()
+  for name, role in roles(before, after, side.other()) {
+    by_role.get_or_insert(role, []).push(name)
+  }
+
+  neighbors = by_role.keys()
   var meant_by = Map<Text, List<Size>>(), partners = Map<Text, Set<Text>>()
   for at, role in neighbors {
     for key in [role.name, role.was_in, role.is_in] {
@@ -76,7 +80,15 @@ fn Search.new(before: Font, after: Font, side: Side) -> Search {
     partners.get_or_insert(pair.on(side), Set()).add(pair.on(side.other()))
   }
 
-  Search { before, after, side, neighbors, meant_by, partners }
+  (own, glyphs) = (roles(before, after, side), by_role.values())
+  Search { before, after, side, roles: own, neighbors, glyphs, meant_by, partners }
+}
+
+// Returns the neighbors that this role has another amount of kerning against. If it has a name,
+// that's just among those that its own pairs lead to.
+pub fn Search.respaced_neighbors(self, role: Role) -> List<Size> {
+  keys = if role.name is none { [role.was_in, role.is_in] } else { [role.name, none] }
+  @neighbors_by(keys).filter(neighbor => @differs(role, neighbor))
 }
 
 // Returns the neighbors that any of these keys is kerned against, in either version.
