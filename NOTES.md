@@ -66,7 +66,7 @@
   its sheet.
 - A glyph's core is itself, with a partner if its reason is a changed pair and two glyphs can show
   that pair. Any other core is the fewest glyphs that show it as a word. Kerning that the end of a
-  run would hide takes one more glyph, which is never a mark.
+  run would hide takes one more glyph, before or after the two.
 - A mark in a core comes after a glyph that it attaches to now, if the font has one, by the shortest
   stack that starts on a letter. For a removed point, the last mark goes where it used to attach.
 - Among cores of one length, the first glyph is settled first: those that would be listed on the same

@@ -21,12 +21,9 @@ pub fn strings_for(
   searches = Side.all.map(side => Search.new(before.font, after.font, side))
   var strings = Map<Size, Text?>()
   for sheet in planned {
-    var chooser = Chooser {
-      glyphs,
-      script: sheet.script,
-      partners: Partners.new(glyphs, searches, sheet.script),
-    }
+    if sheet.unsampled.is_empty() { continue }
 
+    var chooser = Chooser.new(glyphs, searches, sheet.script)
     for thing in sheet.unsampled {
       core = chooser.core_of(consequences[thing])
       strings[thing] = string_around(glyphs, core, consequences[thing].subject, sheet.script)
@@ -41,34 +38,38 @@ type Chooser {
   glyphs: read Stock,
   script: Script,
   partners: Partners,
-  stacks: Map<Bool, Stacks> = Map(),  // by whether they're for removed points, once they're needed
+  stacks: Stacks,
+  old_stacks: Stacks,
+}
+
+fn Chooser.new(glyphs: Stock, searches: [Search], script: Script) -> Chooser {
+  stacks = Stacks.new(glyphs, glyphs.finder.now, script)
+  extras = glyphs.best_of_each_manner(script).map(name => stacks.core_of(name))
+  Chooser {
+    glyphs,
+    script,
+    partners: Partners.new(glyphs, searches, script, extras),
+    stacks,
+    old_stacks: Stacks.new(glyphs, glyphs.finder.was, script),
+  }
 }
 
 fn Chooser.core_of(edit self, consequence: Consequence) -> Core? {
   subject = consequence.subject
+  now = @glyphs.finder.now
   match subject {
     :glyph(name) | :attachment(name, _) | :kerning(name, _) if not @glyphs.has(name) => none
-    :glyph(name) if @glyphs.finder.now.is_mark(name) => @stacks_for(subject).core_of_mark(name)
-    :glyph(name) => {
-      :kerned(pair) = consequence.cause else return [name]
+    :glyph(name) if consequence.cause is :kerned(pair) and not now.is_mark(name) => {
       @partners.core_with(name, pair) else [name]
     }
+    :glyph(name) => @stacks.core_of(name)
     :attachment(name, point) => {
-      cores = @stacks_for(subject).cores_of_point(name, point)
-      cores.min_by(core => @glyphs.rank_core(core, @script))
+      stacks = if is_gone(subject, now.version) { @old_stacks } else { @stacks }
+      stacks.cores_of_point(name, point).min_by(core => @glyphs.rank_core(core, @script))
     }
     :pair(pair) => @partners.core_of_pair(pair)
     :kerning(name, side) => @partners.core_beside(name, side)
   }
-}
-
-fn Chooser.stacks_for(edit self, subject: Subject) -> edit Stacks {
-  is_removed = is_gone(subject, @glyphs.finder.now.version)
-  if not @stacks.has(is_removed) {
-    @stacks[is_removed] = Stacks.new(@glyphs, @script, is_removed)
-  }
-
-  @stacks[is_removed]
 }
 
 // A control letter that's new would hide a removed pair or point, as the old font couldn't set the

@@ -182,3 +182,260 @@ test "kerning that only changed against a mark has no string" {
   recorded.kern("public.kern1.n", "acutecomb", 9)
   expect strings(recorded, (edit f) => f.groups["public.kern1.n"] = ["n"]) == ["/n/n/n/n/n", "none"]
 }
+
+test "kerning beside a glyph that used to be a mark takes a new glyph, even if that's a mark" {
+  var recorded = example_font()
+  recorded.glyphs["c"].characters = ['\u{302}']
+  found = strings(recorded, (edit f) => {
+    f.glyphs["c"].characters = ['c']
+    f.groups["public.kern2.round"] = ["o", "oacute"]
+    f.glyphs["grave"] = drawn("\u{300}")
+  })
+
+  expect found.last() == "/T/c/grave/T/c/grave"
+}
+
+// A small world with every kind of glyph, in order of name. `home` is the sheet that it's listed
+// on.
+table Name | typed: Str | home: Script {
+  acute    | "\u{301}"  | :common
+  beh      | "\u{628}"  | :arabic
+  cap_h    | "H"        | :latin
+  en       | "н"        | :cyrillic
+  grave    | "\u{300}"  | :common
+  n        | "n"        | :latin
+  one_ar   | "\u{661}"  | :arabic
+  period   | "."        | :common
+  zero     | "0"        | :common
+}
+
+type Group = x | y
+type Key = glyph(Name) | group(Group)
+type Amount = Int where 0 <= it <= 2
+
+table Point | label: Str {
+  own_low   | "_low"
+  own_top   | "_top"
+  low       | "low"
+  top       | "top"
+}
+
+type Step =
+  | widen(Name)
+  | add_or_remove(Name)
+  | set_point(Name, Point, y: Amount?)
+  | regroup(Name, Side, Group?)
+  | kern(Key, Key, Amount?)
+  | unkern(nth: Amount)
+
+fn Key.on(self, side: Side) -> Text {
+  match self {
+    :glyph(name) => name.name
+    :group(group) => "{side.prefix}{group.name}"
+  }
+}
+
+fn Font.apply(edit self, step: Step) {
+  match step {
+    :widen(name) => if edit @glyphs.get(name.name) is some(found) { found.width += 1 }
+    :add_or_remove(name) => {
+      if @glyphs.swap_remove(name.name) is none { @glyphs[name.name] = drawn(name.typed) }
+    }
+    :set_point(name, point, y) => if edit @glyphs.get(name.name) is some(found) {
+      found.anchors.retain(other => other.name != point.label)
+      if y is some(height) { found.anchors.push(anchor(point.label, 0, height)) }
+      found.normalize()
+    }
+    :regroup(name, side, group) => {
+      for other in Group.all {
+        edit members = @groups.get_or_insert(Key.group(other).on(side), [])
+        members.retain(member => member != name.name)
+        if group == other { members.push(name.name) }
+      }
+    }
+    :kern(first, second, amount) => {
+      pair = Pair { first: first.on(:first), second: second.on(:second) }
+      if amount is some(length) { @kerning[pair] = length } else { @kerning.swap_remove(pair) }
+    }
+    :unkern(nth) => if @kerning.keys().get(nth) is some(pair) { @kerning.swap_remove(pair) }
+  }
+}
+
+type World {
+  points: [[Bool; 4]; 9],    // by glyph, and then by point
+  groups: [[Group?; 2]; 9],  // by glyph, and then by side
+  between_groups: [[Amount?; 2]; 2],
+  history: List<Step>,
+}
+
+fn World.font(self) -> Font {
+  var made = Font {}
+  for at, name in Name.all {
+    made.apply(:add_or_remove(name))
+    for side in Side.all { made.apply(:regroup(name, side, @groups[at][Int(side)])) }
+    for point in Point.all {
+      if @points[at][Int(point)] { made.apply(:set_point(name, point, 0)) }
+    }
+  }
+
+  for row, first in Group.all {
+    for column, second in Group.all {
+      made.apply(:kern(:group(first), :group(second), @between_groups[row][column]))
+    }
+  }
+
+  for step in @history { made.apply(step) }
+  made
+}
+
+fn Name.is_mark(self) -> Bool { self is :acute | :grave }
+
+fn spelled(core: [Name]) -> Text { core.map(name => "/{name.name}").join("") }
+
+// Works out the ticket's rules by trying every core as a word.
+type Model { before: Version, after: Version, consequences: List<Consequence> }
+
+// No core is longer than three glyphs, except for a letter with three marks.
+fn Model.every_core(self) -> List<List<Name>> {
+  names = Name.all.filter(name => @after.font.glyphs.has(name.name))
+  var level: List<List<Name>> = [[]], cores = List<List<Name>>()
+  for size in 1..=4 {
+    level = level
+      .flat_map(core => names.map(name => core + [name]))
+      .filter(core => size < 4 or core[1..].all(Name.is_mark))
+    cores.append(level)
+  }
+
+  cores
+}
+
+// Returns the numbers of the consequences that each word would show if it were in the lists.
+fn Model.shown_by(self, words: [Text]) -> Map<Text, List<Size>> {
+  offers = candidates.find(words, words.size, subjects_of(@consequences), @before, @after)
+  Map.of(offers.values().flat_map(all => all), found => (copy found.word, copy found.shows))
+}
+
+fn Model.attaches(self, mark: Name, holder: Name) -> Bool {
+  points = (@after.font.glyphs.get(holder.name) else return false).anchors
+  @after.font.glyphs[mark.name].anchors.any(own => points.any(point => own.name == "_{point.name}"))
+}
+
+// Whether a mark doesn't come after a glyph that it attaches to, though the font has one.
+fn Model.has_stray_mark(self, core: [Name]) -> Bool {
+  List.filled_by(core.size, at => at).any(at => {
+    core[at].is_mark()
+      and Name.all.any(holder => @attaches(core[at], holder))
+      and (core[0].is_mark() or not @attaches(core[at], core[at - 1]))
+  })
+}
+
+fn Model.choices(
+  self,
+  thing: Size,
+  cores: [List<Name>],
+  showing: Map<Size, List<List<Name>>>,
+) -> List<List<Name>> {
+  Consequence { subject, cause } = @consequences[thing]
+  :glyph(own) = subject else return showing.get(thing) else []
+
+  name = Name.from_name(own) else panic("it's one of the world's")
+  if cause is :kerned(pair) {
+    number =
+      @consequences.find_where(other => other.subject == :pair(pair)) else panic("it changed")
+    couples = (showing.get(number) else []).filter(core => core.size == 2 and core.has(name))
+    if not couples.is_empty() { return couples }
+  }
+
+  cores.filter(core => core.last() == name)
+}
+
+fn Model.best(self, choices: [List<Name>], subject: Subject, script: Script) -> List<Name>? {
+  is_removed =
+    subject is :attachment(name, point) and not @after.assembly.glyphs[name].anchors.has(point)
+  choices.min_by(core => {
+    attached = if is_removed { core[..core.size - 1] } else { core[..] }
+    (@has_stray_mark(attached), core.size, core.map(name => (name.home != script, Int(name))))
+  })
+}
+
+fn Model.control(self, neighbor: Name?, script: Script) -> Name? {
+  letter: Name = match (script, neighbor) {
+    (:cyrillic, some(:cap_h)) => return none
+    (:cyrillic, _) => :en
+    (:common, some(:zero | :one_ar)) => :zero
+    (:latin | :common, some(:cap_h)) => :cap_h
+    (:latin | :common, _) => :n
+    else => return none
+  }
+
+  if @after.font.glyphs.has(letter.name) { letter } else { none }
+}
+
+fn Model.string(self, core: [Name], thing: Size, script: Script) -> Text {
+  letters = core.filter(name => not name.is_mark())
+  left = @control(letters.first(), script) else return spelled(core + core)
+  right = @control(letters.last(), script) else return spelled(core + core)
+  word = spelled([left, left] + core + [right, right])
+  has_new = [left, right].any(name => not @before.font.glyphs.has(name.name))
+  if has_new and not @shows(word, thing) { spelled(core + core) } else { word }
+}
+
+fn Model.shows(self, word: Str, thing: Size) -> Bool {
+  @shown_by([word]).get(word) is some(things) and things.has(thing)
+}
+
+test "each string is the one that a slow model finds, and would show its consequence as a word" (
+  world: World,
+  edits: List<Step>,
+) {
+  var edited = world.font()
+  for step in edits.first_items(6) { edited.apply(step) }
+  (before, after) = (Version.of(world.font()), Version.of(edited))
+  model = Model { before, after, consequences: impact.consequences(before, after) }
+
+  cores = model.every_core()
+  shown = model.shown_by(cores.map(core => spelled(core)))
+  var showing = Map<Size, List<List<Name>>>()
+  for core in cores {
+    for thing in shown.get(spelled(core)) else continue {
+      showing.get_or_insert(thing, []).push(core)
+    }
+  }
+
+  planned = sheets.plan(model.consequences, [], 0, before, after)
+  found = strings_for(planned, model.consequences, before, after)
+  expect found.size == model.consequences.size
+  for sheet in planned {
+    for thing in sheet.unsampled {
+      subject = model.consequences[thing].subject
+      best = model.best(model.choices(thing, cores, showing), subject, sheet.script)
+      expected = best.map(core => model.string(core, thing, sheet.script))
+      expect (subject, found[thing]) == (subject, expected)
+      if found[thing] is some(word) { expect model.shows(word, thing) }
+    }
+  }
+}
+
+// A glyph that's given another's character may turn into a mark, or run the other way.
+test "whatever characters change too, what any core shows has a string that shows it" (
+  world: World,
+  edits: List<Step>,
+  retyped: List<(Name, Name?, Bool)>,
+) {
+  var recorded = world.font(), edited = world.font()
+  for step in edits.first_items(6) { edited.apply(step) }
+  for (name, like, is_old) in retyped.first_items(3) {
+    edit version = if is_old { recorded } else { edited }
+    edit found = version.glyphs.get(name.name) else continue
+    found.characters = (like?.typed else "").char_list()
+  }
+
+  (before, after) = (Version.of(recorded), Version.of(edited))
+  model = Model { before, after, consequences: impact.consequences(before, after) }
+  shown = model.shown_by(model.every_core().map(core => spelled(core)))
+  showable = Set.of(shown.values().flat_map(things => things))
+  planned = sheets.plan(model.consequences, [], 0, before, after)
+  for thing, string in strings_for(planned, model.consequences, before, after) {
+    expect if string is some(word) { model.shows(word, thing) } else { not showable.has(thing) }
+  }
+}

@@ -21,11 +21,15 @@ pub type Partners {
   // The neighbors that a glyph's groups are kerned differently against.
   by_groups: Map<(Side, Role), Shelves> = Map(),
   stand_ins: Map<(Side, Size), List<Text>> = Map(),  // each neighbor's best glyph of each manner
-  extras: List<Text>,  // the best glyph of each manner, other than marks
+  extras: List<Core>,  // the best glyph of each manner, with a base if it's a mark
 }
 
-pub fn Partners.new(glyphs: Stock, searches: [Search], script: Script) -> Partners {
-  extras = glyphs.best_of_each_manner(script).filter(name => not glyphs.finder.now.is_mark(name))
+pub fn Partners.new(
+  glyphs: Stock,
+  searches: [Search],
+  script: Script,
+  take extras: List<Core>,
+) -> Partners {
   Partners { glyphs, searches, script, extras }
 }
 
@@ -138,11 +142,11 @@ fn Partners.neighbors_of(edit self, role: Role, side: Side) -> Shelves {
 }
 
 // If the end of a run comes between every two, a third glyph can make the word run the other way,
-// or bring a period into a number.
+// or bring a period into a number. A new glyph helps too, if one of the two used to be a mark.
 fn Partners.shortest_from(self, couples: [Core], subject: Subject) -> Core? {
   if @best_showing(couples, subject) is some(core) { return core }
 
-  longer = couples.flat_map(two => @extras.flat_map(extra => [[copy extra] + two, two + [extra]]))
+  longer = couples.flat_map(two => @extras.flat_map(extra => [extra + two, two + extra]))
   @best_showing(longer, subject)
 }
 

@@ -18,9 +18,9 @@ pub type Stacks {
   marks: Map<Text, List<Text>> = Map(),    // the marks that go on each point, best first
 }
 
-// A point that was removed is shown by glyphs that used it in the old version.
-pub fn Stacks.new(glyphs: Stock, script: Script, for_removed: Bool) -> Stacks {
-  setter = if for_removed { glyphs.finder.was } else { glyphs.finder.now }
+// `setter` is the old version's for points that were removed, which are shown by glyphs that used
+// them.
+pub fn Stacks.new(glyphs: Stock, setter: Typesetter, script: Script) -> Stacks {
   var made = Stacks { glyphs, setter }, preferred = Map<Fitting, Text>()
   for name in glyphs.in_order(script) {
     if setter.version.font.glyphs.has(name) {
@@ -98,9 +98,8 @@ fn Stacks.stack_to(self, name: Str) -> Core {
   (@leads.get(@fitting(name)) else @any_letter) + [name]
 }
 
-pub fn Stacks.core_of_mark(self, name: Str) -> Core {
-  (@leads.get(@fitting(name)) else []) + [name]
-}
+// Returns the glyph, after what it attaches to if it's a mark.
+pub fn Stacks.core_of(self, name: Str) -> Core { (@leads.get(@fitting(name)) else []) + [name] }
 
 // Returns the best cores in which the point holds a mark, and in which it's a mark's own. A mark
 // with several points uses the first that fits, so not every glyph that has the point will do.
