@@ -1,3 +1,4 @@
+import ./capitals
 import ./fixtures { anchor, built, drawn, sample_font, sections_of_text }
 import ./font { Font, Pair, Side }
 
@@ -7,13 +8,14 @@ fn sheets_for(words: Str, change: fn(edit Font)) -> List<Text> {
   sheets_between(sample_font(), edited, words)
 }
 
-fn sheets_between(recorded: Font, edited: Font, words: Str) -> List<Text> {
+fn sheets_between(recorded: Font, edited: Font, words: Str, has_forms: Bool = false) -> List<Text> {
   (before, after) = (Version.of(recorded), Version.of(edited))
   consequences = impact.consequences(before, after)
-  (problems, origins, strings) = (after.assembly.problems, Map<Text, Text>(), Map<Size, Text?>())
-  report = Report { number: 7, before, after, consequences, problems, origins, strings }
   written = words.words().map(word => copy word)
-  planned = sheets.plan(consequences, written, written.size, before, after)
+  origins = if has_forms { capitals.forms_of(written) } else { Map<Text, Text>() }
+  (problems, strings) = (after.assembly.problems, Map<Size, Text?>())
+  report = Report { number: 7, before, after, consequences, problems, origins, strings }
+  planned = sheets.plan(consequences, written + origins.keys(), written.size, before, after)
   planned.map(sheet => report.text(sheet))
 }
 
@@ -121,6 +123,76 @@ test "an affected letter is under a word that has it, or is listed if no word do
       expect headings == ["NO SAMPLE WORD"]
     }
   }
+}
+
+// Each glyph is named by its character. The font has no t, so only a form can show the T of a word.
+table Cased | small: Str | capital: Str {
+  a         | "a"        | "A"
+  t         | "t"        | "T"
+  sharp_s   | "ß"        | "SS"
+  de        | "д"        | "Д"
+}
+
+const cased_glyphs = "aATßSдД"
+
+// This reads the finished text, and knows a word's glyphs only by its characters.
+test "a form is only used for what no written word shows, and no word is spare" (
+  is_widened: [Bool; 7],
+  spellings: List<List<(Cased, Bool)>>,
+) {
+  var recorded = Font {}
+  for letter in cased_glyphs.chars { recorded.glyphs["{letter}"] = drawn("{letter}") }
+  affected =
+    List.filled_by(7, at => at).filter(at => is_widened[at]).map(at => recorded.glyphs.keys()[at])
+  var edited = copy recorded
+  for name in affected { edited.glyphs[name].width += 1 }
+
+  var written = List<Text>(), forms = List<(Text, Text)>()
+  for letters in spellings.filter(word => not word.is_empty()) {
+    typed =
+      letters.map(((one, is_capital)) => copy if is_capital { one.capital } else { one.small })
+    word = typed.join("")
+    first = if typed[0] == "ß" { "Ss" } else { letters[0].0.capital }
+    written.push(word)
+    forms.push((first + typed[1..].join(""), word))
+    forms.push((letters.map(((one, _)) => one.capital).join(""), word))
+  }
+
+  usable = written.filter(word => word.chars.all(c => recorded.glyphs.has("{c}")))
+  forms.retain(((form, _)) => form.chars.all(c => recorded.glyphs.has("{c}")))
+  gaps = affected.filter(name => not usable.any(word => word.contains(name)))
+
+  var listed = List<Text>(), sampled = Set<Text>()
+  for text in sheets_between(recorded, edited, written.join(" "), has_forms: true) {
+    var chosen = List<Text>()
+    for (heading, items) in sections_of_text(text) {
+      names = items.map(item => copy item.cut(':').0)
+      if heading == "NO SAMPLE WORD" {
+        listed.append(names)
+        continue
+      }
+
+      word = heading.cut(' ').0
+      expect names.all(name => word.contains(name))
+      sampled.extend(names)
+      chosen.push(word)
+      if usable.has(heading) { continue }
+
+      expect gaps.any(name => word.contains(name))
+      expect forms.first_where(((form, _)) => form == word) is some((_, origin))
+        and heading == "{word} (from {origin})"
+    }
+
+    for word in chosen {
+      expect affected.any(
+        name => word.contains(name) and chosen.count(any_word => any_word.contains(name)) == 1
+      )
+    }
+  }
+
+  expect listed.sorted()
+    == gaps.filter(name => not forms.any(((form, _)) => form.contains(name))).sorted()
+  expect sampled == Set.of(affected).difference(Set.of(listed))
 }
 
 // A small world for kerning. On each side a glyph is in one group or none, and any glyph or group
