@@ -1,0 +1,73 @@
+#!/usr/bin/env python3
+"""Runs --fill on a font of 65,535 glyphs with 500,000 words, where nearly every glyph needs a string."""
+import random
+import re
+import string
+import time
+from fonts import glif, proofs, read, save, start
+
+LEFT, RIGHT = "public.kern1.all", "public.kern2.all"
+letters = {f"{c}_" if c.isupper() else c: c for c in string.ascii_letters}
+marks = [f"mark{n:04}" for n in range(2_000)]
+alternates = [f"a.{n:05}" for n in range(65_535 - len(letters) - len(marks))]
+
+chance = random.Random(1)
+words = ["".join(chance.choices("abcdefghij", k=chance.randint(3, 9))) for _ in range(500_000)]
+with open("words.txt", "w") as file:
+    file.write("\n".join(words))
+
+
+def glyphs(size):
+    def fitted(point):
+        return glif(size=size).replace("<outline>", f'<anchor name="{point}" x="0" y="{size}"/><outline>')
+
+    made = {name: glif(character, size) for name, character in letters.items()}
+    return made | {name: fitted("top") for name in alternates} | {name: fitted("_top") for name in marks}
+
+
+def strings_after(label, *font):
+    """Returns the string of each listed consequence, by its name."""
+    save("f.ufo", *font)
+    began = time.monotonic()
+    assert start("--once", "--fill").wait() == 0
+    print(f"{label}: {time.monotonic() - began:.1f} s")
+
+    found = {}
+    for sheet in re.findall(rf"(proofs/{proofs()[-1]}/\w+)\.html", read("log")):
+        text, page = read(f"{sheet}.txt"), read(f"{sheet}.html")
+        entries = re.findall(r"^  (\S.*)\n    (.*)", text, re.M)
+        assert f"and {len(entries):,} with no sample word" in text
+        assert re.findall(r"<li>([^<]*)<div>([^<]*)</div><svg class='word after", page) == entries
+        found |= {entry.split(":")[0]: string for entry, string in entries}
+    return found
+
+
+# Exceptions take the first half of the right-hand group from the pair, and each of the left-hand
+# group has a pair of its own, so no two of them are kerned alike.
+groups = {LEFT: alternates, RIGHT: alternates}
+half = len(alternates) // 2
+partner = alternates[half]
+kerning = {name: {"z": 1} for name in alternates} | {LEFT: {name: 0 for name in alternates[:half]}}
+kerning[LEFT][RIGHT] = -10
+save("f.ufo", glyphs(400), groups, kerning)
+assert start("--once").wait() == 0
+
+found = strings_after("every glyph and point edited", glyphs(401), groups, kerning)
+assert len(found) == 2 * (len(alternates) + len(marks)) + 2 * 16
+assert re.search(r"^[A-J]+ \(from [a-j]+\)$", read("proofs/0001/latin.txt"), re.M)
+for name in alternates:
+    assert found[name] == f"/n/n/{name}/n/n"
+    assert found[f"point top of {name}"] == f"/n/n/{name}/mark0000/n/n"
+for name in marks:
+    assert found[name] == found[f"point _top of {name}"] == f"/n/n/a.00000/{name}/n/n"
+
+kerning[LEFT][RIGHT] = -20
+found = strings_after("the groups' pair edited", glyphs(401), groups, kerning)
+assert found.pop(f"pair {LEFT} {RIGHT}") == f"/n/n/a.00000/{partner}/n/n"
+assert found == {
+    name: f"/n/n/{name}/{partner}/n/n" if at < half else f"/n/n/a.00000/{name}/n/n"
+    for at, name in enumerate(alternates)
+}
+
+found = strings_after("the left-hand group emptied", glyphs(401), {**groups, LEFT: []}, kerning)
+assert all(found[f"kerning after {name}"] == f"/n/n/{name}/{partner}/n/n" for name in alternates)
