@@ -100,6 +100,23 @@ spec fn has_gaps(
   }
 }
 
+// The candidate is one of the first `written` words, or shows something that they aren't spelled
+// with.
+spec fn is_wanted(
+  setter: Typesetter,
+  subjects: [Subject],
+  words: [Text],
+  written: Size,
+  candidate: Candidate,
+) -> Bool {
+  (any at in 0..min(written, words.size) { words[at] == candidate.word })
+    or any thing in candidate.shows {
+      every at in 0..min(written, words.size) {
+        if subjects.get(thing) is some(subject) { not is_spelled_with(setter, words[at], subject) }
+      }
+    }
+}
+
 spec fn holds(offers: Map<Script, List<Candidate>>, candidate: Candidate) -> Bool {
   any _, words in offers { words.has(candidate) }
 }
@@ -149,6 +166,13 @@ pub fn find(
     }
   }
 
+  // A form has something to show other than the glyphs that written words are spelled with.
+  claim every _, offered in result {
+    every candidate in offered {
+      is_wanted(Typesetter.new(after), subjects, words, written, candidate)
+    }
+  }
+
   var finder = Finder.new(subjects, before, after)
   var found = Map<Script, List<Candidate>>(), flawed = Map<Script, List<Candidate>>()
   var shown_as_written = Set<Size>()
@@ -167,6 +191,22 @@ pub fn find(
         if is_spelled_with(finder.now, words[done], subjects[thing]) {
           is_offered(found, thing) or is_offered(flawed, thing)
         }
+      }
+    }
+
+    invariant every candidate: Candidate {
+      if holds(found, candidate) or holds(flawed, candidate) {
+        is_wanted(finder.now, subjects, words, written, candidate)
+      }
+    }
+
+    invariant every thing in shown_as_written {
+      is_offered(found, thing) or is_offered(flawed, thing)
+    }
+
+    invariant every done in 0..min(at, written) {
+      every thing in 0..subjects.size {
+        if is_spelled_with(finder.now, words[done], subjects[thing]) { shown_as_written.has(thing) }
       }
     }
 
@@ -279,8 +319,29 @@ pub fn Finder.new(subjects: [Subject], before: Version, after: Version) -> Finde
   }
 }
 
+// The word has the glyph, or uses the pair or the point, or used it before it was removed, or is
+// kerned differently beside the glyph.
+pub spec fn would_show(was: Typesetter, now: Typesetter, word: Str, subject: Subject) -> Bool {
+  names = now.spell(word) else return false
+  script = scripts.of_word(word, now.version.font)
+  match subject {
+    :glyph(name) => names.has(name)
+    :kerning(_, _) => has_gap(was, was.set_word(word, script), now.set(names, script), subject)
+    :pair(_) | :attachment(_, _) => {
+      is_used(was.set_word(word, script), now.set(names, script), now.version, subject)
+    }
+  }
+}
+
+spec fn is_used(old_line: Line?, line: Line, version: Version, subject: Subject) -> Bool {
+  line.uses.has(subject)
+    or (not is_place_in(version, subject) and old_line is some(was) and was.uses.has(subject))
+}
+
 // Whether the word shows one of the finder's subjects. A glyph has to appear itself.
 pub fn Finder.shows(self, word: Str, subject: Subject) -> Bool {
+  claim if result { would_show(@was, @now, word, subject) }
+
   names = @now.spell(word) else return false
   if subject is :glyph(name) { return names.has(name) }
 
@@ -323,6 +384,11 @@ fn Finder.places_shown_by(self, word: Str, names: [Text], script: Script) -> Lis
   claim every subject in result { may_use(@now, names, script, subject) }
   claim every subject in result {
     has_gap(@was, @was.set_word(word, script), @now.set(names, script), subject)
+  }
+
+  claim every subject in result {
+    subject is :kerning(_, _)
+      or is_used(@was.set_word(word, script), @now.set(names, script), @now.version, subject)
   }
 
   line = @now.set(names, script)

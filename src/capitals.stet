@@ -6,6 +6,21 @@ import ./typesetter
 // Returns each form with the first word that has it, in the order that wins ties. One that's also
 // written in the lists is left out, since it counts as a written word.
 pub fn forms_of(words: [Text]) -> Map<Text, Text> {
+  claim every form, word in result {
+    words.has(word)
+      and not words.has(form)
+      and typesetter.glyph_names(word) is none
+      and (form == with_title_case(word) or form == unicode.upper(word))
+  }
+
+  // No form is overlooked.
+  claim every word in words {
+    if typesetter.glyph_names(word) is none {
+      (words.has(with_title_case(word)) or result.has(with_title_case(word)))
+        and (words.has(unicode.upper(word)) or result.has(unicode.upper(word)))
+    }
+  }
+
   written = Set.of(words)
   var forms = Map<Text, Text>()
   for word in words {

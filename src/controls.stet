@@ -1,6 +1,6 @@
 // Makes up a control string for each consequence that has no sample word.
 import unicode { Script }
-import ./candidates { is_gone }
+import ./candidates { is_gone, would_show }
 import ./font { Side }
 import ./impact { Consequence, Subject, Version, subjects_of }
 import ./partners { Partners }
@@ -17,6 +17,17 @@ pub fn strings_for(
   before: Version,
   after: Version,
 ) -> Map<Size, Text?> {
+  claim every sheet in planned {
+    every thing in sheet.unsampled { result.has(thing) }
+  }
+
+  claim every thing, string in result {
+    if string is some(word) {
+      consequences.get(thing) is some(consequence)
+        and would_show(Typesetter.new(before), Typesetter.new(after), word, consequence.subject)
+    }
+  }
+
   glyphs = Stock.new(subjects_of(consequences), before, after)
   searches = Side.all.map(side => Search.new(before.font, after.font, side))
   var strings = Map<Size, Text?>()
@@ -75,6 +86,10 @@ fn Chooser.core_of(edit self, consequence: Consequence) -> Core? {
 // A control letter that's new would hide a removed pair or point, as the old font couldn't set the
 // string. Then it's as if the font lacked the letter.
 fn string_around(glyphs: Stock, core: Core?, subject: Subject, script: Script) -> Text? {
+  claim if result is some(word) {
+    would_show(glyphs.finder.was, glyphs.finder.now, word, subject)
+  }
+
   some(middle) = core else return none
   [framed(glyphs, middle, script), some(middle + middle)]
     .filter_map(names => word_naming(try names))

@@ -26,6 +26,9 @@ data Manner { is_right_to_left: Bool?, now: (Flow, Bool), was: (Flow, Bool)? }
 
 // It has the font's glyphs, other than any that a word can't name.
 pub fn Stock.new(subjects: [Subject], before: Version, after: Version) -> Stock {
+  claim identical(result.finder.was, Typesetter.new(before))
+  claim identical(result.finder.now, Typesetter.new(after))
+
   finder = Finder.new(subjects, before, after)
   names = after.font.glyphs.keys().filter(name => not name.contains("/")).sorted()
   entries = Map.of(names, name => {
