@@ -69,6 +69,13 @@ test "a form is offered for all that it shows, if that's something that no writt
     == "latin: fox[1] Tox[0, 1] Tx[0, 1]; cyrillic: дом,[2]"
 }
 
+test "a form isn't offered for a pair, a point or a part that a written word shows" {
+  pair = Pair { first: "T", second: "public.kern2.round" }
+  subjects: List<Subject> = [:pair(pair), :attachment("q", "top"), :glyph("acute")]
+  expect offers("To q\u{301} | Te aq\u{301}", subjects) == "latin: To[0] q\u{301}[1, 2]"
+  expect offers("é | ó Te", subjects) == "latin: é[2] Te[0]"
+}
+
 test "a form comes after the written words, but ahead of any word with a broken glyph" {
   var typeface = sample_font()
   typeface.glyphs["a"] = built("a", "a")

@@ -16,7 +16,7 @@ pub type Partners {
   searches: [Search],  // by side
   script: Script,
   by_key: Map<Text, Shelves> = Map(),  // the glyphs that a key stands for, or stood for
-  // how many start each shelf and can't use the pair
+  // How many glyphs at the start of each shelf the pair can't apply to.
   ousted: Map<(Pair, Side), List<Size>> = Map(),
   // The neighbors that a glyph's groups are kerned differently against.
   by_groups: Map<(Side, Role), Shelves> = Map(),
