@@ -57,20 +57,21 @@
   character, unless its width changed or it's now in a spacing group. A letter has to appear itself.
 - Without `--fill`, words are used as written, with no change of case. A word or a form with a
   character that the font lacks is skipped. Ties go to the earlier word in the lists.
-- With `--fill`, a word that doesn't name its glyphs has two forms. One has its first letter in title
-  case and the rest as written, so `«ton»` gives `«Ton»`, and the other is all in capitals. A form may
-  be chosen only if it shows something that no written word of any script does, and then counts for
-  all that it shows. Ties go to written words, then to the earlier word's form, then to title case.
+- With `--fill`, a word that doesn't name its glyphs has two forms. One has its first letter in
+  title case and the rest as written, so `«ton»` gives `«Ton»`, and the other is all in capitals. A
+  form may be chosen only if it shows something that no written word of any script does, and then
+  counts for all that it shows. Ties go to written words, then to the earlier word's form, then to
+  title case.
 - With `--fill`, what has no sample word is still listed and counted, and gets a control string, or
-  `no control string` if no core can show it. A string runs the way that it would as a word, whatever
-  its sheet.
+  `no control string` if no core can show it. A string runs the way that it would as a word,
+  whatever its sheet.
 - A glyph's core is itself, with a partner if its reason is a changed pair and two glyphs can show
   that pair. Any other core is the fewest glyphs that show it as a word. Kerning that the end of a
   run would hide takes one more glyph, before or after the two.
 - A mark in a core comes after a glyph that it attaches to now, if the font has one, by the shortest
   stack that starts on a letter. For a removed point, the last mark goes where it used to attach.
-- Among cores of one length, the first glyph is settled first: those that would be listed on the same
-  sheet come first, and then it goes by name, in code point order.
+- Among cores of one length, the first glyph is settled first: those that would be listed on the
+  same sheet come first, and then it goes by name, in code point order.
 - Two control letters go on each side of a core: H or n, Н or н, or Η or η, by the sheet and by
   whether the nearest glyph other than a mark is a capital. The common sheet has H, n, or 0 beside a
   decimal digit. On other sheets, or if the font lacks a letter that's needed, it's the core twice.

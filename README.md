@@ -40,6 +40,7 @@ run left`.
 - `--out FOLDER` holds the proofs of one font. You may delete old ones. The hidden `.baseline` there
   is the font that the next save is compared with.
 - `--settle 300ms` is how long the font has to be left alone before a save counts as finished.
+- `--fill` shows what your words don't, as described below. Turning it on or off makes no proof.
 
 Paths keep naming the places that they named at the start, so the font may be given as `.` even if
 your editor replaces its folder. A watcher refuses a path that it can't follow, such as one in /proc.
@@ -48,7 +49,7 @@ Circular borrowing, missing parts and unreadable files are reported on standard 
 sheet. With `--once` the exit code is 1 if there are any. It's 2 if the program couldn't do its job.
 
 Words are set with kerning and mark attachment, but with no OpenType features, so ligatures and
-Arabic joining forms only appear in words that name them.
+Arabic joining forms only appear in words that name them, and in control strings.
 
 A word runs from right to left if its first letter's script does. Within it, a run of left-to-right
 letters and decimal digits (other than N'Ko's and Adlam's) is drawn from left to right, with its
@@ -63,9 +64,31 @@ if it borrows more than 10,000 parts and points, counting each use at any depth.
 glyphs of a sheet whose words would borrow more than 20 million in all. Their parts are drawn over
 them, and cut no holes.
 
+## Filling the gaps
+
+With `--fill`, each word that doesn't name its glyphs has two more forms: with its first letter in
+title case, and all in capitals. A form is only used if it shows something that none of your words
+does as written, and is headed like `Ton (from ton)`. The mappings are Unicode's for no particular
+language. So ß becomes SS, a Turkish i becomes I and not İ, the Dutch ijs becomes Ijs, and Greek
+capitals keep their accents. Write such words out in your lists.
+
+What still has no sample word stays listed and counted, and gets a control string, which the page
+draws as it is and as it was:
+
+    NO SAMPLE WORD
+      comma (,): width changed
+        /n/n/comma/n/n
+
+Its core is the glyph, or the fewest glyphs that show the pair, the point or the kerning. A mark is
+put on a glyph that it attaches to. Two control letters go on each side: H or n for Latin, Н or н
+for Cyrillic, Η or η for Greek, and on the common sheet H, n or 0. On other sheets, or if the font
+lacks the letter, the core is set twice. What no core can show, such as a removed glyph, has `no
+control string`. NOTES.md says how the glyphs are chosen.
+
 ## What's proved
 
-The proofs start from the font and the words as they were read, and end at the plan of the sheets.
+The proofs start from the font and the words as they were read, and end at the plan of the sheets
+and its control strings. With `--fill`, the words there include their forms.
 
 - A glyph that differs between two versions is affected. If its outline, parts, width, height or
   attachment points differ, so is every glyph that's built from it, however indirectly. A change of
@@ -86,6 +109,14 @@ The proofs start from the font and the words as they were read, and end at the p
   marks, which are set against each other and by how much, and which pairs and points it uses.
 - A script has at most one sheet, and each word there was found to show something that no other
   word on that sheet was. There may still be a smaller set of words.
+- Each form is made from one of your words, and isn't itself in your lists. No word's form is left
+  out, unless the word names its glyphs. The case mappings themselves are only tested.
+- A form is never chosen if all that it shows is glyphs that your written words are spelled with.
+  The same rule for pairs, points, kerning and parts inside a letter is only tested.
+- With `--fill`, each listed consequence has a control string or is said to have none. A string is
+  spelled with its glyph, uses its pair or point (or did before that was removed), or is kerned
+  differently beside its glyph. That's checked on every string before it's given, and rests on how a
+  word is set. That a string is found whenever a core exists is only tested.
 - Every missing part is among the font's problems, and no other part is called missing.
 - If a glyph, its groups or a kerning pair differs from the baseline's, reviewing the save makes a
   proof or fails with an error. If the font reads the same as the baseline, it makes none.
@@ -103,12 +134,14 @@ The proofs start from the font and the words as they were read, and end at the p
 - That no glyph is affected needlessly, and that the cause given for each is true. These are
   compared with a slow model, on generated edits of glyphs, groups and kerning.
 - Finding the glyphs whose kerning changed with their group, which is also compared with a slow model.
-- Splitting the lists into words.
+- Splitting the lists into words, adding their forms after them, and which one wins a tie.
+- That a control string has the shortest and preferred core and the right control letters. That's
+  compared with a slow model, which tries every core as a word on generated fonts and edits.
 - Finding the words that show a kerning pair, a glyph's changed kerning, an attachment point, or a
   mark or a part inside a letter, and which script a word belongs to.
-- That the text and the page each have all of the plan's words, reasons and listed glyphs, and all
-  the problems, and how the words are drawn, with their holes and their directions. The pages
-  haven't been tried in a browser.
+- That the text and the page each have all of the plan's words, reasons, listed glyphs and control
+  strings, and all the problems, and how the words are drawn, with their holes and their directions.
+  The pages haven't been tried in a browser.
 - Finding circles, reporting them with missing parts and damaged files, and going on without them.
 - Waiting out a save, whether the editor writes in place, or removes or replaces the folder, and
   whether inotify reports all, some or none of it. Where it doesn't, a write is noticed by the
@@ -120,6 +153,9 @@ The proofs start from the font and the words as they were read, and end at the p
 - Size: a font of 65,535 glyphs with 500,000 words gets a complete proof. That has taken from two to
   nine seconds, by the machine and by how much was edited, but no test sets a limit on the time.
   With every part edited, its page is about 200 MB.
+- Size with `--fill`: at those sizes, with a string for nearly every glyph, a run has taken from
+  five to seven seconds, and made up to 350 MB of sheets. With 160 scripts, and 160,000 pairs whose
+  groups were all renamed or emptied, it took 45 seconds and 1 GB of memory.
 
 ## What's checked as it runs
 
