@@ -61,8 +61,8 @@ or Arabic inside a left-to-right word is drawn backward.
 A glyph and its parts are filled together, by nonzero winding, so a part can cut a hole, whether or
 not it's mirrored. Neighbors and attached marks never cut each other. A glyph is too large for that
 if it borrows more than 10,000 parts and points, counting each use at any depth. So are the largest
-glyphs of a sheet whose words would borrow more than 20 million in all. Their parts are drawn over
-them, and cut no holes.
+glyphs of a sheet whose words and control strings would borrow more than 20 million in all. Their
+parts are drawn over them, and cut no holes.
 
 ## Filling the gaps
 
