@@ -2,12 +2,9 @@
 
 ## Open questions about the spec
 
-- **What if a control letter is new in the save that removed a pair or a point?** The old font can't
-  set a string with that letter, so the string wouldn't show what was removed. It's taken that the
-  font lacks the letter, and the string is the core twice.
-- **Should kerning across the end of a left-to-right run get a string?** `/beh/one` isn't kerned, but
-  `/T/beh/one` is, since it runs from left to right. It's taken that it should, as those are the
-  fewest glyphs that would show it as a word, though Arabic is drawn backward there.
+- **What if only a mixed word shows something?** Passing over that word would list the thing as having
+  no sample word, though one of my words shows it, which rule 2 forbids. It's taken that the rule
+  wins, so the mixed word is used as a last resort, even if it's alone on its sheet.
 
 ## Rules that must always hold
 
@@ -27,6 +24,7 @@
 9. A word that's given for the kerning before or after a glyph is kerned differently there now.
 10. A control string shows the consequence that it's given for, just as it would if it were one of
     my words.
+11. A word whose letters are all of one script is never taken for a mixed one.
 
 ## Other rules
 
@@ -59,15 +57,22 @@
   character that the font lacks is skipped. Ties go to the earlier word in the lists.
 - With `--fill`, a word that doesn't name its glyphs has two forms. One has its first letter in
   title case and the rest as written, so `«ton»` gives `«Ton»`, and the other is all in capitals. A
-  form may be chosen only if it shows something that no written word of any script does, and then
-  counts for all that it shows. Ties go to written words, then to the earlier word's form, then to
-  title case.
+  form may be chosen only if it shows something that no unmixed written word of any script does, and
+  then counts for all that it shows. Ties go to written words, then to the earlier word's form, then
+  to title case.
+- A mixed word or form is passed over, unless it shows something that no unmixed word or form of any
+  script does. An unmixed word with a broken glyph still comes first. A mixed form also has to show
+  something that no written word does, mixed or not.
+- The mixed words that are needed are chosen for those things alone, and once for the whole proof, so
+  each shows something that no other word on any sheet does. It then counts for all that it shows,
+  and a word or a form on its sheet that it makes needless is left out.
 - With `--fill`, what has no sample word is still listed and counted, and gets a control string, or
   `no control string` if no core can show it. A string runs the way that it would as a word,
   whatever its sheet.
 - A glyph's core is itself, with a partner if its reason is a changed pair and two glyphs can show
   that pair. Any other core is the fewest glyphs that show it as a word. Kerning that the end of a
-  run would hide takes one more glyph, before or after the two.
+  run would hide takes one more glyph, before or after the two, as in `/T/beh/one`, though Arabic is
+  drawn backward there.
 - A mark in a core comes after a glyph that it attaches to now, if the font has one, by the shortest
   stack that starts on a letter. For a removed point, the last mark goes where it used to attach.
 - Among cores of one length, the first glyph is settled first: those that would be listed on the
@@ -75,8 +80,11 @@
 - Two control letters go on each side of a core: H or n, Н or н, or Η or η, by the sheet and by
   whether the nearest glyph other than a mark is a capital. The common sheet has H, n, or 0 beside a
   decimal digit. On other sheets, or if the font lacks a letter that's needed, it's the core twice.
-- There a glyph goes by its lowest character, or with none by the glyph that its name begins with.
-  Title-case letters, and signs such as Ⅷ that Unicode calls uppercase, count as capitals.
+- A control letter that's new in the save that removed a pair or a point counts as lacking for that
+  string, since the old font couldn't set it.
+- For control letters, a glyph goes by its lowest character, or with none by the glyph that its name
+  begins with. Title-case letters, and signs such as Ⅷ that Unicode calls uppercase, count as
+  capitals.
 - A glyph with a slash in its name can't be named in a word, so it's in no control string.
 - An accented letter is set in as few glyphs as the font allows, however it was typed.
 - Any of Unicode's spaces separates words, except that a no-break space is part of its word.
