@@ -16,6 +16,52 @@ pub fn of_word(word: Str, typeface: Font) -> Script {
   found else :common
 }
 
+// Whether the word has letters of more than one script. One that names its glyphs never does.
+pub fn is_mixed(word: Str) -> Bool {
+  claim result
+    == (typesetter.glyph_names(word) is none and any a in word.char_list() {
+      any b in word.char_list() { are_foreign(a, b) }
+    })
+
+  if typesetter.glyph_names(word) is not none { return false }
+
+  var seen: Script? = none
+  for character in word.chars {
+    script = script_of_letter(character) else continue
+    if seen is some(earlier) and earlier != script { return true }
+    seen = script
+  }
+
+  false
+}
+
+// The scripts that are written together with Han count as Han.
+fn script_of_letter(character: Char) -> Script? {
+  if not unicode.is_letter(character) { return none }
+
+  match unicode.script(character) {
+    :common | :inherited | :unknown => none
+    :hiragana | :katakana | :hangul | :bopomofo => :han
+    script => script
+  }
+}
+
+// Both are letters with a script of their own, and those scripts aren't written together.
+spec fn are_foreign(a: Char, b: Char) -> Bool {
+  has_own_script(a)
+    and has_own_script(b)
+    and unicode.script(a) != unicode.script(b)
+    and not (is_east_asian(a) and is_east_asian(b))
+}
+
+spec fn has_own_script(character: Char) -> Bool {
+  unicode.is_letter(character) and unicode.script(character) is not :common | :inherited | :unknown
+}
+
+spec fn is_east_asian(character: Char) -> Bool {
+  unicode.script(character) is :han | :hiragana | :katakana | :hangul | :bopomofo
+}
+
 // `before` is for glyphs and groups that are gone.
 pub fn of_subject(subject: Subject, before: Font, after: Font) -> Script {
   of_subject_in(subject, after) else of_subject_in(subject, before) else :common

@@ -18,3 +18,37 @@ test "a glyph's script comes from its characters, or else from its name" {
   expect of_subject(:pair(Pair { first: ",", second: "public.kern2.round" }), Font {}, after)
     == :latin
 }
+
+test "a word is mixed if it has letters of two scripts, wherever they are" {
+  expect is_mixed(each("\u{441}ontrol", "πεδίοpg", "n\u{43e}n", "1n-д", "n\u{2bc}д", "אب", "日のn"))
+}
+
+test "a word of one script, or of none, isn't mixed" {
+  expect not is_mixed(each("", "2027", "café", "Straße", "дом", "πεδίο", "אב", "हिन्दी", "ªb"))
+}
+
+// These are an Arabic digit, comma and mark, a Devanagari vowel sign, a Cyrillic mark, a Hebrew
+// hyphen, a Roman numeral and a private character.
+test "what isn't a letter doesn't make a word mixed, even if it belongs to a script" {
+  other = each('\u{661}', '\u{60c}', '\u{656}', '\u{93f}', '\u{483}', '\u{5be}', 'Ⅷ', '\u{e000}')
+  word = each("no", "το")
+  expect not is_mixed("{word}{other}") and not is_mixed("{other}{word}")
+}
+
+// These are an apostrophe, the micro sign, the tatweel, kana's long vowel and a bold A.
+test "a letter of no one script doesn't make a word mixed" {
+  letter = each('\u{2bc}', '\u{b5}', '\u{640}', '\u{30fc}', '\u{1d400}')
+  word = each("no", "дом", "日の")
+  expect not is_mixed("{word}{letter}") and not is_mixed("{letter}{word}")
+}
+
+test "the scripts that are written with Han count as one, but keep their own sheets" {
+  letters = "日のカ한ㄅ".char_list()
+  (first, second) = (letters[each(0..5)], letters[each(0..5)])
+  expect not is_mixed("{first}{second}") and is_mixed("{first}{second}n")
+  expect of_word("{first}{second}", Font {}) == unicode.script(first)
+}
+
+test "a word that names its glyphs is never mixed" {
+  expect not is_mixed("/n/д") and is_mixed("n/д")
+}
