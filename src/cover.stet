@@ -37,15 +37,30 @@ pub fn choose(candidates: [Candidate]) -> List<Sample> {
   claim is_drawn_from(result, candidates)
   claim has_no_spare(result)
 
+  with_reasons(needed(candidates, Set()))
+}
+
+// Picks words for all that isn't `known`, which is what's shown already. A word gets no credit for
+// those things.
+pub fn needed(candidates: [Candidate], known: Set<Size>) -> List<Candidate> {
+  claim every thing: Size {
+    if not known.has(thing) { is_shown(result, thing) == is_shown(candidates, thing) }
+  }
+
+  claim every candidate in result { candidates.has(candidate) }
+  claim every at in 0..result.size {
+    any thing in result[at].shows { not known.has(thing) and is_only(result, at, thing) }
+  }
+
   // All the candidates follow the favorites, so nothing is lost however those were chosen.
-  ranked = favorites(candidates).map(at => copy candidates[at]) + candidates
-  with_reasons(without_spares(ranked))
+  ranked = favorites(candidates, known).map(at => copy candidates[at]) + candidates
+  without_spares(ranked, known)
 }
 
 // Keeps taking the word that shows the most that's new. A word's gain can only fall, so the heap
 // holds old gains, and only the one on top is counted again.
-fn favorites(candidates: [Candidate]) -> List<Size> {
-  var waiting = Heap<Bid>(), shown = Set<Size>(), picks = List<Size>()
+fn favorites(candidates: [Candidate], known: Set<Size>) -> List<Size> {
+  var waiting = Heap<Bid>(), shown = copy known, picks = List<Size>()
   for at, candidate in candidates {
     waiting.push(Bid { gain: candidate.shows.size, at }, Bid.beats)
   }
@@ -70,31 +85,38 @@ fn Bid.beats(self, other: Bid) -> Bool { (@gain, other.at) > (other.gain, @at) }
 
 // Goes from the last word to the first, and keeps one only if it's the last chance to show
 // something. That also drops a favorite that later picks have made needless.
-fn without_spares(ranked: [Candidate]) -> List<Candidate> {
-  claim every thing: Size { is_shown(result, thing) == is_shown(ranked, thing) }
+fn without_spares(ranked: [Candidate], known: Set<Size>) -> List<Candidate> {
+  claim every thing: Size {
+    if not known.has(thing) { is_shown(result, thing) == is_shown(ranked, thing) }
+  }
+
   claim every candidate in result { ranked.has(candidate) }
   claim every at in 0..result.size {
-    any thing in result[at].shows { is_only(result, at, thing) }
+    any thing in result[at].shows { not known.has(thing) and is_only(result, at, thing) }
   }
 
   first = first_showings(ranked)
-  var kept = List<Candidate>(), shown = Set<Size>()
+  var kept = List<Candidate>(), shown = copy known
   spec var own = List<Size>()  // for each kept word, the thing that only it shows
   for at, candidate in reverse ranked {
-    invariant every thing: Size { shown.has(thing) == is_shown(kept, thing) }
+    invariant every thing: Size {
+      shown.has(thing) == (known.has(thing) or is_shown(kept, thing))
+    }
+
     invariant every thing, position in first { position < at or shown.has(thing) }
     invariant every word in kept { ranked.has(word) }
     invariant own.size == kept.size
     invariant every k in 0..kept.size {
       kept[k].shows.has(own[k])
+        and not known.has(own[k])
         and is_only(kept, k, own[k])
         and first.has(own[k])
         and first[own[k]] >= at
     }
 
     if candidate.shows.first_where(thing => first[thing] == at and not shown.has(thing))
-        is some(needed) {
-      spec own = own + [needed]
+        is some(reason) {
+      spec own = own + [reason]
       kept.push(candidate)
       shown.extend(candidate.shows)
     }
