@@ -4,7 +4,7 @@ import unicode { Script }
 import ./cover { Candidate, is_shown }
 import ./font { Font }
 import ./impact { Subject, Version, has_each_glyph_once }
-import ./scripts
+import ./scripts { is_mixed }
 import ./typesetter { Gap, Line, Typesetter }
 
 pub spec fn is_offered(offers: Map<Script, List<Candidate>>, thing: Size) -> Bool {
@@ -100,8 +100,21 @@ spec fn has_gaps(
   }
 }
 
+// The word has the letters, pairs, points and changed kerning that it's said to show.
+spec fn is_truthful(
+  before: Version,
+  after: Version,
+  subjects: [Subject],
+  candidate: Candidate,
+) -> Bool {
+  (was, now) = (Typesetter.new(before), Typesetter.new(after))
+  has_letters(before.font, now, subjects, candidate.word, candidate.shows)
+    and has_places(now, subjects, candidate.word, candidate.shows)
+    and has_gaps(was, now, subjects, candidate.word, candidate.shows)
+}
+
 // The candidate is one of the first `written` words, or shows something that they aren't spelled
-// with.
+// with. Only a mixed form has to give way to a mixed word.
 spec fn is_wanted(
   setter: Typesetter,
   subjects: [Subject],
@@ -112,13 +125,36 @@ spec fn is_wanted(
   (any at in 0..min(written, words.size) { words[at] == candidate.word })
     or any thing in candidate.shows {
       every at in 0..min(written, words.size) {
-        if subjects.get(thing) is some(subject) { not is_spelled_with(setter, words[at], subject) }
+        if subjects.get(thing) is some(subject) and is_spelled_with(setter, words[at], subject) {
+          is_mixed(words[at]) and not is_mixed(candidate.word)
+        }
       }
     }
 }
 
-spec fn holds(offers: Map<Script, List<Candidate>>, candidate: Candidate) -> Bool {
-  any _, words in offers { words.has(candidate) }
+// One of these things isn't a glyph that an unmixed word is spelled with.
+pub spec fn has_rarity(
+  setter: Typesetter,
+  subjects: [Subject],
+  words: [Text],
+  things: [Size],
+) -> Bool {
+  any thing in things {
+    every word in words {
+      if subjects.get(thing) is some(subject) and is_spelled_with(setter, word, subject) {
+        is_mixed(word)
+      }
+    }
+  }
+}
+
+// The candidate shows something that no other does, in any script.
+spec fn is_vital(offers: Map<Script, List<Candidate>>, candidate: Candidate) -> Bool {
+  any thing in candidate.shows {
+    every _, others in offers {
+      every other in others { other == candidate or not other.shows.has(thing) }
+    }
+  }
 }
 
 // Returns, for each script, the words that show any of the subjects, which are numbered by their
@@ -126,7 +162,10 @@ spec fn holds(offers: Map<Script, List<Candidate>>, candidate: Candidate) -> Boo
 // still count, or one broken letter could deprive its neighbors of their only sample.
 //
 // The first `written` words are from the lists, and the rest are their forms. A form is only
-// offered if it shows something that no written word does.
+// offered if it shows something that no unmixed written word does.
+//
+// Mixed words are passed over, except for a few at the very end that show what no other word does.
+// Without them, that would be listed as having no sample word though it has one.
 pub fn find(
   words: [Text],
   written: Size,
@@ -147,68 +186,109 @@ pub fn find(
   // it's said to show.
   claim every _, offered in result {
     every candidate in offered {
-      words.has(candidate.word)
-        and has_letters(
-          before.font,
-          Typesetter.new(after),
-          subjects,
-          candidate.word,
-          candidate.shows,
-        )
-        and has_places(Typesetter.new(after), subjects, candidate.word, candidate.shows)
-        and has_gaps(
-          Typesetter.new(before),
-          Typesetter.new(after),
-          subjects,
-          candidate.word,
-          candidate.shows,
-        )
+      words.has(candidate.word) and is_truthful(before, after, subjects, candidate)
     }
   }
 
-  // A form has something to show other than the glyphs that written words are spelled with.
+  // A form has something to show other than the glyphs that unmixed written words are spelled with.
   claim every _, offered in result {
     every candidate in offered {
       is_wanted(Typesetter.new(after), subjects, words, written, candidate)
     }
   }
 
-  var finder = Finder.new(subjects, before, after)
-  var found = Map<Script, List<Candidate>>(), flawed = Map<Script, List<Candidate>>()
-  var shown_as_written = Set<Size>()
-  for at, word in words {
-    invariant every candidate: Candidate {
-      if holds(found, candidate) or holds(flawed, candidate) {
-        words.has(candidate.word)
-          and has_letters(before.font, finder.now, subjects, candidate.word, candidate.shows)
-          and has_places(finder.now, subjects, candidate.word, candidate.shows)
-          and has_gaps(finder.was, finder.now, subjects, candidate.word, candidate.shows)
+  // A mixed word is a last resort.
+  claim every _, offered in result {
+    every candidate in offered {
+      if is_mixed(candidate.word) {
+        is_vital(result, candidate)
+          and has_rarity(Typesetter.new(after), subjects, words, candidate.shows)
       }
+    }
+  }
+
+  var found = gather(words, written, subjects, before, after, are_mixed: false, known: Set())
+  if words.any(word => is_mixed(word)) {
+    known = things_in(found)
+    mixed = gather(words, written, subjects, before, after, are_mixed: true, known)
+    needed = Set.of(cover.needed(mixed, known))
+    found.append(mixed.filter(candidate => needed.has(candidate)))
+  }
+
+  by_script(found, after.font)
+}
+
+// Goes through either the mixed words or the others. A form has to show something that isn't
+// `known`, and that no written word of its own kind shows.
+fn gather(
+  words: [Text],
+  written: Size,
+  subjects: [Subject],
+  before: Version,
+  after: Version,
+  are_mixed: Bool,
+  known: Set<Size>,
+) -> List<Candidate> {
+  proved require has_each_glyph_once(subjects)
+  claim every word in words {
+    every thing in 0..subjects.size {
+      if is_mixed(word) == are_mixed
+          and is_spelled_with(Typesetter.new(after), word, subjects[thing]) {
+        known.has(thing) or is_shown(result, thing)
+      }
+    }
+  }
+
+  claim every candidate in result {
+    words.has(candidate.word)
+      and is_mixed(candidate.word) == are_mixed
+      and is_truthful(before, after, subjects, candidate)
+  }
+
+  claim every candidate in result {
+    is_new(Typesetter.new(after), subjects, words, written, known, candidate)
+  }
+
+  var finder = Finder.new(subjects, before, after)
+  var found = List<Candidate>(), flawed = List<Candidate>()
+  var shown = copy known  // and what the written words show
+  for at, word in words {
+    invariant every candidate in found + flawed {
+      words.has(candidate.word)
+        and is_mixed(candidate.word) == are_mixed
+        and has_letters(before.font, finder.now, subjects, candidate.word, candidate.shows)
+        and has_places(finder.now, subjects, candidate.word, candidate.shows)
+        and has_gaps(finder.was, finder.now, subjects, candidate.word, candidate.shows)
     }
 
     invariant every done in 0..at {
       every thing in 0..subjects.size {
-        if is_spelled_with(finder.now, words[done], subjects[thing]) {
-          is_offered(found, thing) or is_offered(flawed, thing)
+        if is_mixed(words[done]) == are_mixed
+            and is_spelled_with(finder.now, words[done], subjects[thing]) {
+          known.has(thing) or is_shown(found, thing) or is_shown(flawed, thing)
         }
       }
     }
 
-    invariant every candidate: Candidate {
-      if holds(found, candidate) or holds(flawed, candidate) {
-        is_wanted(finder.now, subjects, words, written, candidate)
-      }
+    invariant every candidate in found + flawed {
+      is_new(finder.now, subjects, words, written, known, candidate)
     }
 
-    invariant every thing in shown_as_written {
-      is_offered(found, thing) or is_offered(flawed, thing)
+    invariant every thing in known { shown.has(thing) }
+    invariant every thing in shown {
+      known.has(thing) or is_shown(found, thing) or is_shown(flawed, thing)
     }
 
     invariant every done in 0..min(at, written) {
       every thing in 0..subjects.size {
-        if is_spelled_with(finder.now, words[done], subjects[thing]) { shown_as_written.has(thing) }
+        if is_mixed(words[done]) == are_mixed
+            and is_spelled_with(finder.now, words[done], subjects[thing]) {
+          shown.has(thing)
+        }
       }
     }
+
+    if is_mixed(word) != are_mixed { continue }
 
     names = finder.now.spell(word) else continue
     script = scripts.of_word(word, finder.now.version.font)
@@ -219,48 +299,61 @@ pub fn find(
     if shows.is_empty() { continue }
 
     if at < written {
-      shown_as_written.extend(shows)
-    } else if shows.all(thing => shown_as_written.has(thing)) {
+      shown.extend(shows)
+    } else if shows.all(thing => shown.has(thing)) {
       continue
     }
 
     if names.any(name => after.assembly.glyphs[name].is_incomplete) {
-      offer(edit flawed, script, [Candidate { word, shows }])
+      flawed.push(Candidate { word, shows })
     } else {
-      offer(edit found, script, [Candidate { word, shows }])
+      found.push(Candidate { word, shows })
     }
   }
 
-  followed_by(found, flawed)
+  found + flawed
 }
 
-fn offer(edit offers: Map<Script, List<Candidate>>, script: Script, take words: List<Candidate>) {
-  claim every thing: Size {
-    is_offered(offers, thing) == (is_offered(old offers, thing) or is_shown(old words, thing))
-  }
-
-  claim every candidate: Candidate {
-    if holds(offers, candidate) { holds(old offers, candidate) or (old words).has(candidate) }
-  }
-
-  offers.get_or_insert(script, []).append(words)
+// The candidate is one of the first `written` words, or shows something that isn't known, and that
+// those of its own kind aren't spelled with.
+spec fn is_new(
+  setter: Typesetter,
+  subjects: [Subject],
+  words: [Text],
+  written: Size,
+  known: Set<Size>,
+  candidate: Candidate,
+) -> Bool {
+  (any at in 0..min(written, words.size) { words[at] == candidate.word })
+    or any thing in candidate.shows {
+      not known.has(thing) and every at in 0..min(written, words.size) {
+        if subjects.get(thing) is some(subject) and is_spelled_with(setter, words[at], subject) {
+          is_mixed(words[at]) != is_mixed(candidate.word)
+        }
+      }
+    }
 }
 
-// Puts each script's words from `last` after those that it has in `first`.
-fn followed_by(
-  take first: Map<Script, List<Candidate>>,
-  last: Map<Script, List<Candidate>>,
-) -> Map<Script, List<Candidate>> {
-  claim every thing: Size {
-    if is_offered(old first, thing) or is_offered(last, thing) { is_offered(result, thing) }
+fn things_in(words: [Candidate]) -> Set<Size> {
+  claim every thing: Size { result.has(thing) == is_shown(words, thing) }
+
+  var things = Set<Size>()
+  for candidate in words { things.extend(candidate.shows) }
+  things
+}
+
+fn by_script(take words: List<Candidate>, typeface: Font) -> Map<Script, List<Candidate>> {
+  claim every thing: Size { is_offered(result, thing) == is_shown(old words, thing) }
+  claim every _, offered in result {
+    every candidate in offered { (old words).has(candidate) }
   }
 
-  claim every candidate: Candidate {
-    if holds(result, candidate) { holds(old first, candidate) or holds(last, candidate) }
+  var offers = Map<Script, List<Candidate>>()
+  for candidate in take words {
+    offers.get_or_insert(scripts.of_word(candidate.word, typeface), []).push(candidate)
   }
 
-  for script, words in last { offer(edit first, script, words) }
-  first
+  offers
 }
 
 pub type Finder {

@@ -106,3 +106,27 @@ test "no kerning is shown across the end of a left-to-right run" {
   pair = Pair { first: "T", second: "public.kern2.round" }
   expect offers("/T/a", [:pair(pair), :kerning("a", :second)], typeface) == ""
 }
+
+test "a mixed word isn't offered for a pair, a point or a part that another word or form shows" {
+  pair = Pair { first: "T", second: "public.kern2.round" }
+  subjects: List<Subject> = [:pair(pair), :attachment("q", "top"), :glyph("acute")]
+  expect offers(each("дTo дq\u{301} To q\u{301}", "дTo дq\u{301} | To q\u{301}"), subjects)
+    == "latin: To[0] q\u{301}[1, 2]"
+  expect offers("дTo oT", subjects) == "cyrillic: дTo[0]"
+}
+
+test "only the first of the mixed words that show the same gap is offered, whatever their scripts" {
+  expect offers("a aд дx xaд τx", [:glyph("x"), :glyph("a")]) == "latin: a[1]; cyrillic: дx[0]"
+}
+
+test "a mixed form gives way to mixed words that are written" {
+  subjects: List<Subject> = [:glyph("a"), :glyph("x"), :glyph("T"), :glyph("f")]
+  expect offers("T aд xд | Taxд fд", subjects) == "latin: T[2] aд[0] xд[1] fд[3]"
+}
+
+test "a word with a broken glyph is better than a mixed one, and loses a tie if both are mixed" {
+  var typeface = sample_font()
+  typeface.glyphs["a"] = built("a", "a")
+  expect offers("xд ax", [:glyph("x")], typeface) == "latin: ax[0]"
+  expect offers("axд xд", [:glyph("x")], typeface) == "latin: xд[0]"
+}

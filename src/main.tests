@@ -3,6 +3,7 @@ import file_details
 import server/scenarios {
   CommandResult, HostProcess, read_file, remove_file, run_command, start_command, wait, write_file,
 }
+import unicode
 import ./fixtures {
   Section, anchor, between, built, drawn, example_font, sample_font, sections_of_page,
   sections_of_text, ufo_files,
@@ -779,7 +780,7 @@ fn with_proof(before: Font, after: Font, words: Str, command: Str, scene: fn()) 
     write_file("words.txt", words)
     for version in [before, after] {
       save(version)
-      expect run_command(command).exit_code == 0
+      expect run_command(command) is CommandResult { exit_code: 0, stderr: "", .. }
     }
 
     scene()
@@ -943,4 +944,65 @@ test "kerning that changed with a group has a string, and a removed glyph has no
     expect string_of("greek", "omicron: removed") == "no control string"
     expect pictures("greek") == []
   })
+}
+
+// Widens some glyphs of the example font, and expects the whole proof. Each of its lines is a
+// sheet's script, a heading, and what's under that.
+fn expect_proof(extras: Str, words: Str, names: [Str], command: Str, expected: [Text]) {
+  recorded = example_font(extras)
+  with_proof(recorded, widened(names, recorded), words, command, () => {
+    found = unicode.Script.all
+      .filter(script => read_file("proofs/0001/{script.name}.txt") is not none)
+      .sorted_by(script => script.name)
+      .flat_map(script => {
+        sheet(script.name).map(((heading, items)) => "{script.name} {heading} = {items.join("; ")}")
+      })
+
+    expect found == expected
+  })
+}
+
+// In these tests, н is Cyrillic, and so is \u{43e}, which looks like o.
+test "a mixed word is passed over, and makes no sheet" with scenarios {
+  expect_proof("", "нon no", ["n"], once, ["latin no = n: width changed"])
+}
+
+test "two words are chosen over a mixed one that shows as much" with scenarios {
+  with_proof(example_font(), widened(["T", "n"], example_font()), "T\u{43e}n Tc no", once, () => {
+    expect sheet("latin") == [("Tc", ["T: width changed"]), ("no", ["n: width changed"])]
+    expect proof_has("0001/latin.txt", "\n2 words for 2 consequences, and 0 with no sample word\n")
+  })
+}
+
+test "a word with digits, punctuation or named glyphs of other scripts is still chosen"
+    with scenarios {
+  (extras, word) = each(("one=1 comma=, \u{2bc} \u{661}", "n\u{2bc}o1,\u{661}"), ("", "/n/o-cy"))
+  expect_proof(extras, "{word} no", ["n"], once, ["latin {word} = n: width changed"])
+}
+
+test "Han with kana isn't mixed, but Han with Latin is" with scenarios {
+  expect_proof("日 の", "日n 日の 日", ["日"], once, ["han 日の = 日: width changed"])
+}
+
+test "a form is chosen over a mixed word, and over a mixed form" with scenarios {
+  words = each("нT ton", "t\u{43e}н ton")
+  expect_proof("", words, ["T"], filled, ["latin Ton (from ton) = T: width changed"])
+}
+
+test "a form is judged by its own letters" with scenarios {
+  // The micro sign has no script, but its capital is the Greek Mu.
+  expect_proof("N O \u{39c}", "\u{b5}n on", ["N"], filled, [
+    "latin ON (from on) = N: width changed",
+  ])
+}
+
+test "what only a mixed word or form shows isn't listed as having no sample word" with scenarios {
+  expect_proof("", "no нT", ["T"], each(once, filled), ["cyrillic нT = T: width changed"])
+  expect_proof("", "no tн", ["T"], filled, ["latin Tн (from tн) = T: width changed"])
+}
+
+test "a mixed word that's needed leaves no spare word on its sheet" with scenarios {
+  expect_proof("", "no nн", ["n", "en-cy"], once, [
+    "latin nн = en-cy (н): width changed; n: width changed",
+  ])
 }

@@ -135,8 +135,12 @@ table Cased | small: Str | capital: Str {
 
 const cased_glyphs = "aATßSдД"
 
+fn has_both_scripts(word: Str) -> Bool {
+  word.chars.any(c => c is 'д' | 'Д') and word.chars.any(c => c is not 'д' | 'Д')
+}
+
 // This reads the finished text, and knows a word's glyphs only by its characters.
-test "a form is only used for what no written word shows, and no word is spare" (
+test "a form or a mixed word is only used for what no better word shows, and no word is spare" (
   is_widened: [Bool; 7],
   spellings: List<List<(Cased, Bool)>>,
 ) {
@@ -162,7 +166,13 @@ test "a form is only used for what no written word shows, and no word is spare" 
   forms.retain(((form, _)) => form.chars.all(c => recorded.glyphs.has("{c}")))
   gaps = affected.filter(name => not usable.any(word => word.contains(name)))
 
-  var listed = List<Text>(), sampled = Set<Text>()
+  unmixed = usable.filter(word => not has_both_scripts(word))
+  unmixed_gaps = affected.filter(name => not unmixed.any(word => word.contains(name)))
+  rare = unmixed_gaps.filter(name => {
+    not forms.any(((form, _)) => form.contains(name) and not has_both_scripts(form))
+  })
+
+  var listed = List<Text>(), sampled = Set<Text>(), in_proof = List<Text>()
   for text in sheets_between(recorded, edited, written.join(" "), has_forms: true) {
     var chosen = List<Text>()
     for (heading, items) in sections_of_text(text) {
@@ -178,7 +188,11 @@ test "a form is only used for what no written word shows, and no word is spare" 
       chosen.push(word)
       if usable.has(heading) { continue }
 
-      expect gaps.any(name => word.contains(name))
+      expect unmixed_gaps.any(name => word.contains(name))
+      if has_both_scripts(word) {
+        expect rare.any(name => word.contains(name) and gaps.has(name))
+      }
+
       expect forms.first_where(((form, _)) => form == word) is some((_, origin))
         and heading == "{word} (from {origin})"
     }
@@ -188,6 +202,12 @@ test "a form is only used for what no written word shows, and no word is spare" 
         name => word.contains(name) and chosen.count(any_word => any_word.contains(name)) == 1
       )
     }
+
+    in_proof.append(chosen)
+  }
+
+  for word in in_proof.filter(one => has_both_scripts(one)) {
+    expect rare.any(name => word.contains(name) and in_proof.count(one => one.contains(name)) == 1)
   }
 
   expect listed.sorted()
