@@ -207,19 +207,18 @@ pub fn find(
     }
   }
 
-  var found = gather(words, written, subjects, before, after, are_mixed: false, known: Set())
-  if words.any(word => is_mixed(word)) {
-    known = things_in(found)
-    mixed = gather(words, written, subjects, before, after, are_mixed: true, known)
-    needed = Set.of(cover.needed(mixed, known))
-    found.append(mixed.filter(candidate => needed.has(candidate)))
-  }
+  (unmixed, has_mixed) =
+    gather(words, written, subjects, before, after, are_mixed: false, known: Set())
+  if not has_mixed { return by_script(unmixed, after.font) }
 
-  by_script(found, after.font)
+  known = things_in(unmixed)
+  (mixed, _) = gather(words, written, subjects, before, after, are_mixed: true, known)
+  needed = Set.of(cover.needed(mixed, known))
+  by_script(unmixed + mixed.filter(candidate => needed.has(candidate)), after.font)
 }
 
-// Goes through either the mixed words or the others. A form has to show something that isn't
-// `known`, and that no written word of its own kind shows.
+// Goes through either the mixed words or the others, and says whether it left any out. A form has
+// to show something that isn't `known`, and that no written word of its own kind shows.
 fn gather(
   words: [Text],
   written: Size,
@@ -228,31 +227,34 @@ fn gather(
   after: Version,
   are_mixed: Bool,
   known: Set<Size>,
-) -> List<Candidate> {
+) -> (List<Candidate>, Bool) {
   proved require has_each_glyph_once(subjects)
+  claim result.1 == any word in words { is_mixed(word) != are_mixed }
   claim every word in words {
     every thing in 0..subjects.size {
       if is_mixed(word) == are_mixed
           and is_spelled_with(Typesetter.new(after), word, subjects[thing]) {
-        known.has(thing) or is_shown(result, thing)
+        known.has(thing) or is_shown(result.0, thing)
       }
     }
   }
 
-  claim every candidate in result {
+  claim every candidate in result.0 {
     words.has(candidate.word)
       and is_mixed(candidate.word) == are_mixed
       and is_truthful(before, after, subjects, candidate)
   }
 
-  claim every candidate in result {
+  claim every candidate in result.0 {
     is_new(Typesetter.new(after), subjects, words, written, known, candidate)
   }
 
   var finder = Finder.new(subjects, before, after)
   var found = List<Candidate>(), flawed = List<Candidate>()
   var shown = copy known  // and what the written words show
+  var has_others = false
   for at, word in words {
+    invariant has_others == any done in 0..at { is_mixed(words[done]) != are_mixed }
     invariant every candidate in found + flawed {
       words.has(candidate.word)
         and is_mixed(candidate.word) == are_mixed
@@ -288,7 +290,10 @@ fn gather(
       }
     }
 
-    if is_mixed(word) != are_mixed { continue }
+    if is_mixed(word) != are_mixed {
+      has_others = true
+      continue
+    }
 
     names = finder.now.spell(word) else continue
     script = scripts.of_word(word, finder.now.version.font)
@@ -311,7 +316,7 @@ fn gather(
     }
   }
 
-  found + flawed
+  (found + flawed, has_others)
 }
 
 // The candidate is one of the first `written` words, or shows something that isn't known, and that

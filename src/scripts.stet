@@ -10,7 +10,7 @@ pub fn of_word(word: Str, typeface: Font) -> Script {
   found = if typesetter.glyph_names(word) is some(names) {
     names.filter_map(name => of_glyph(name, typeface)).first()
   } else {
-    first_script(word.char_list())
+    word.chars.first_where(has_script).map(unicode.script)
   }
 
   found else :common
@@ -86,17 +86,14 @@ pub fn namesakes(name: Str) -> [Str; 3] { [name, name.cut('.').0, name.cut('.').
 pub fn of_glyph(name: Str, typeface: Font) -> Script? {
   for source in namesakes(name) {
     drawn = typeface.glyphs.get(source) else continue
-    if first_script(drawn.characters) is some(script) { return script }
+    if drawn.characters.first_where(has_script) is some(character) {
+      return unicode.script(character)
+    }
   }
 
   none
 }
 
-fn first_script(characters: [Char]) -> Script? {
-  for character in characters {
-    script = unicode.script(character)
-    if script is not :common | :inherited | :unknown { return script }
-  }
-
-  none
+fn has_script(character: Char) -> Bool {
+  unicode.script(character) is not :common | :inherited | :unknown
 }
