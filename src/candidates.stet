@@ -107,6 +107,7 @@ spec fn is_truthful(
   subjects: [Subject],
   candidate: Candidate,
 ) -> Bool {
+  opaque
   (was, now) = (Typesetter.new(before), Typesetter.new(after))
   has_letters(before.font, now, subjects, candidate.word, candidate.shows)
     and has_places(now, subjects, candidate.word, candidate.shows)
@@ -213,8 +214,52 @@ pub fn find(
 
   known = things_in(unmixed)
   (mixed, _) = gather(words, written, subjects, before, after, are_mixed: true, known)
-  needed = Set.of(cover.needed(mixed, known))
-  by_script(unmixed + mixed.filter(candidate => needed.has(candidate)), after.font)
+  needed = last_resorts(mixed, known)
+  prove every word in words {
+    every thing in 0..subjects.size {
+      if not is_mixed(word) and is_spelled_with(Typesetter.new(after), word, subjects[thing]) {
+        known.has(thing)
+      }
+    }
+  }
+
+  prove every candidate in unmixed {
+    is_wanted(Typesetter.new(after), subjects, words, written, candidate)
+  }
+
+  prove every candidate in mixed {
+    is_wanted(Typesetter.new(after), subjects, words, written, candidate)
+  }
+
+  prove every candidate in needed {
+    has_rarity(Typesetter.new(after), subjects, words, candidate.shows)
+  }
+
+  prove every candidate in needed {
+    any thing in candidate.shows {
+      every other in unmixed + needed { other == candidate or not other.shows.has(thing) }
+    }
+  }
+
+  by_script(unmixed + needed, after.font)
+}
+
+// Keeps just enough of the words to show what isn't known, in their order.
+fn last_resorts(words: [Candidate], known: Set<Size>) -> List<Candidate> {
+  claim every thing: Size {
+    if is_shown(words, thing) { known.has(thing) or is_shown(result, thing) }
+  }
+
+  claim every candidate in result { words.has(candidate) }
+  claim every candidate in result {
+    any thing in candidate.shows {
+      not known.has(thing)
+        and every other in result { other == candidate or not other.shows.has(thing) }
+    }
+  }
+
+  needed = Set.of(cover.needed(words, known))
+  words.filter(candidate => needed.has(candidate))
 }
 
 // Goes through either the mixed words or the others, and says whether it left any out. A form has
@@ -258,9 +303,7 @@ fn gather(
     invariant every candidate in found + flawed {
       words.has(candidate.word)
         and is_mixed(candidate.word) == are_mixed
-        and has_letters(before.font, finder.now, subjects, candidate.word, candidate.shows)
-        and has_places(finder.now, subjects, candidate.word, candidate.shows)
-        and has_gaps(finder.was, finder.now, subjects, candidate.word, candidate.shows)
+        and is_truthful(before, after, subjects, candidate)
     }
 
     invariant every done in 0..at {
@@ -301,6 +344,11 @@ fn gather(
     prove has_letters(finder.was.version.font, finder.now, subjects, word, shows)
     prove has_places(finder.now, subjects, word, shows)
     prove has_gaps(finder.was, finder.now, subjects, word, shows)
+    prove is_truthful(before, after, subjects, Candidate { word, shows })
+    prove every thing in 0..subjects.size {
+      if is_spelled_with(finder.now, word, subjects[thing]) { shows.has(thing) }
+    }
+
     if shows.is_empty() { continue }
 
     if at < written {
@@ -309,6 +357,7 @@ fn gather(
       continue
     }
 
+    prove is_new(finder.now, subjects, words, written, known, Candidate { word, shows })
     if names.any(name => after.assembly.glyphs[name].is_incomplete) {
       flawed.push(Candidate { word, shows })
     } else {

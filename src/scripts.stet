@@ -26,7 +26,16 @@ pub fn is_mixed(word: Str) -> Bool {
   if typesetter.glyph_names(word) is not none { return false }
 
   var seen: Script? = none
+  spec var done = List<Char>()
   for character in word.chars {
+    invariant word.char_list() == done + _rest.chars.remaining()
+    invariant every earlier in done {
+      script_of_letter(earlier) is none or script_of_letter(earlier) == seen
+    }
+
+    invariant seen is none or any earlier in done { script_of_letter(earlier) == seen }
+
+    spec done = done + [character]
     script = script_of_letter(character) else continue
     if seen is some(earlier) and earlier != script { return true }
     seen = script

@@ -1,6 +1,6 @@
 // Plans a proof, which has a sheet for each script.
 import unicode { Script }
-import ./candidates { has_letters, has_places, is_offered, is_spelled_with }
+import ./candidates { has_letters, has_places, has_rarity, is_offered, is_spelled_with }
 import ./cover { Candidate, Sample, has_no_spare, is_drawn_from }
 import ./impact { Consequence, Version, has_each_glyph_once, subjects_of }
 import ./scripts
@@ -70,12 +70,30 @@ pub fn plan(
 
   claim every sheet in result { has_no_spare(sheet.samples) }
 
+  // A mixed word is never chosen if all that it shows is glyphs that unmixed words are spelled
+  // with.
+  claim every sheet in result {
+    every sample in sheet.samples {
+      if scripts.is_mixed(sample.word) {
+        has_rarity(Typesetter.new(after), subjects_of(consequences), words, sample.shows)
+      }
+    }
+  }
+
   // A sheet's files are named for its script, so a second one would overwrite the first.
   claim has_distinct_scripts(result)
 
   subjects = subjects_of(consequences)
   homes = subjects.map(subject => scripts.of_subject(subject, before.font, after.font))
-  divide(homes, candidates.find(words, written, subjects, before, after))
+  offers = candidates.find(words, written, subjects, before, after)
+  prove every _, offered in offers {
+    every candidate in offered {
+      has_letters(before.font, Typesetter.new(after), subjects, candidate.word, candidate.shows)
+        and has_places(Typesetter.new(after), subjects, candidate.word, candidate.shows)
+    }
+  }
+
+  divide(homes, offers)
 }
 
 spec fn has_sample(sheets: [Sheet], thing: Size) -> Bool {
