@@ -215,14 +215,6 @@ pub fn find(
   known = things_in(unmixed)
   (mixed, _) = gather(words, written, subjects, before, after, are_mixed: true, known)
   needed = last_resorts(mixed, known)
-  prove every word in words {
-    every thing in 0..subjects.size {
-      if not is_mixed(word) and is_spelled_with(Typesetter.new(after), word, subjects[thing]) {
-        known.has(thing)
-      }
-    }
-  }
-
   prove every candidate in unmixed {
     is_wanted(Typesetter.new(after), subjects, words, written, candidate)
   }
