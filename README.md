@@ -64,13 +64,28 @@ if it borrows more than 10,000 parts and points, counting each use at any depth.
 glyphs of a sheet whose words and control strings would borrow more than 20 million in all. Their
 parts are drawn over them, and cut no holes.
 
+## Words that mix scripts
+
+A word with letters of more than one script is mixed, such as `πεδίοpg`, or `сontrol` with a Cyrillic
+с. It's passed over when samples are chosen, and isn't reported.
+
+- Only letters count. Digits, marks and punctuation don't, even those that belong to a script. Nor
+  do letters that Unicode gives to no one script, such as ʼ (U+02BC) and µ (U+00B5).
+- Han, Hiragana, Katakana, Hangul and Bopomofo count as one script here, but keep their own sheets.
+- A word that names its glyphs is never mixed.
+- With `--fill`, a form is judged by its own letters, and an unmixed form comes before a mixed word.
+
+There's one exception. If only mixed words or forms show something, one of them is used, so that
+it isn't listed as having no sample word when it has one. That word goes on the sheet of its own
+script, even if it's alone there. To be rid of it, add an unmixed word that shows the same thing.
+
 ## Filling the gaps
 
 With `--fill`, each word that doesn't name its glyphs has two more forms: with its first letter in
-title case, and all in capitals. A form is only used if it shows something that none of your words
-does as written, and is headed like `Ton (from ton)`. The mappings are Unicode's for no particular
-language. So ß becomes SS, a Turkish i becomes I and not İ, the Dutch ijs becomes Ijs, and Greek
-capitals keep their accents. Write such words out in your lists.
+title case, and all in capitals. A form is only used if it shows something that none of your unmixed
+words does as written, and is headed like `Ton (from ton)`. The mappings are Unicode's for no
+particular language. So ß becomes SS, a Turkish i becomes I and not İ, the Dutch ijs becomes Ijs, and
+Greek capitals keep their accents. Write such words out in your lists.
 
 What still has no sample word stays listed and counted, and gets a control string, which the page
 draws as it is and as it was:
@@ -111,8 +126,15 @@ and its control strings. With `--fill`, the words there include their forms.
   word on that sheet was. There may still be a smaller set of words.
 - Each form is made from one of your words, and isn't itself in your lists. No word's form is left
   out, unless the word names its glyphs. The case mappings themselves are only tested.
-- A form is never chosen if all that it shows is glyphs that your written words are spelled with.
-  The same rule for pairs, points, kerning and parts inside a letter is only tested.
+- A word is taken for mixed just when it doesn't name its glyphs and has letters of two scripts, as
+  described above. So a word whose letters are all of one script never is. Which characters are
+  letters, and of which script, comes from the library's Unicode tables.
+- A mixed word or form is only chosen if it was found to show something that no other word on any
+  sheet was. It's never chosen if all that it shows is glyphs that unmixed words are spelled with.
+- A form is never chosen if all that it shows is glyphs that your unmixed written words are spelled
+  with. For a mixed form, your mixed words count too.
+- Those last two rules are only tested for pairs, points, kerning and parts inside a letter that
+  another word could have shown.
 - With `--fill`, each listed consequence has a control string or is said to have none. A string is
   spelled with its glyph, uses its pair or point (or did before that was removed), or is kerned
   differently beside its glyph. That's checked on every string before it's given, and rests on how a
@@ -156,6 +178,8 @@ and its control strings. With `--fill`, the words there include their forms.
 - Size with `--fill`: at those sizes, with a string for nearly every glyph, a run has taken from
   five to seven seconds, and made up to 350 MB of sheets. With 160 scripts, and 160,000 pairs whose
   groups were all renamed or emptied, it took 45 seconds and 1 GB of memory.
+- Size with mixed words: 65,535 edited glyphs and 500,000 words, nearly all mixed, took five seconds
+  with `--fill`.
 
 ## What's checked as it runs
 
