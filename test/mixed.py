@@ -11,8 +11,9 @@ han = [chr(code) for code in [*range(0x4E00, 0xA000), *range(0x20000, 0x2A6E0), 
 han = han[: 65_535 - len(others)]
 
 chance = random.Random(1)
-unmixed = ["nn"] + ["".join(chance.choices(han[:20_000], k=3)) for _ in range(19_999)]
-mixed = [chance.choice("nдπ") + "".join(chance.choices(han[:60_000], k=3)) for _ in range(480_000)]
+everyday, typed = han[:20_000], han[:60_000]
+unmixed = ["nn"] + ["".join(chance.choices(everyday, k=3)) for _ in range(19_999)]
+mixed = [chance.choice("nдπ") + "".join(chance.choices(typed, k=3)) for _ in range(480_000)]
 with open("words.txt", "w", encoding="utf-8") as file:
     file.write("\n".join(mixed + unmixed))
 
