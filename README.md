@@ -75,7 +75,7 @@ A word with letters of more than one script is mixed, such as `πεδίοpg`, or
 - A word that names its glyphs is never mixed.
 - With `--fill`, a form is judged by its own letters, and an unmixed form comes before a mixed word.
 
-There's one exception. If only mixed words or forms show something, one of them is used, so that
+There's one exception. If no unmixed word or form shows something, a mixed one is used, so that
 it isn't listed as having no sample word when it has one. That word goes on the sheet of its own
 script, even if it's alone there. To be rid of it, add an unmixed word that shows the same thing.
 
