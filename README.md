@@ -102,52 +102,70 @@ control string`. NOTES.md says how the glyphs are chosen.
 
 ## What's proved
 
-The proofs start from the font and the words as they were read, and end at the plan of the sheets
-and its control strings. With `--fill`, the words there include their forms.
+These rules are proved for the steps between reading the files and writing the sheets. With `--fill`,
+"your words" includes their forms, unless it says "written". Three things that they rest on are only
+tested, so a mistake in one could still give a wrong sheet:
+
+- How a word is set: whether it names its glyphs, which glyphs spell it, which are marks, which way
+  it runs, and which kerning and attachment points it uses. So a glyph can be listed as having no
+  sample word because your word was spelled with other glyphs, or skipped.
+- Finding the words that show a kerning pair, changed kerning, an attachment point, or a mark or a
+  part inside a letter. "Was found to show" below depends on that.
+- Handing the right fonts and words from each step to the next.
+
+What's affected:
 
 - A glyph that differs between two versions is affected. If its outline, parts, width, height or
   attachment points differ, so is every glyph that's built from it, however indirectly. A change of
   outline, parts or width also affects the whole of any spacing group that it reaches.
 - A glyph of the font is affected if it joined or left a group, or is on either side of an edited
-  kerning pair. The pair has to be shown too, and so does any attachment point of an affected glyph
+  kerning pair. The pair is a consequence too, and so is any attachment point of an affected glyph
   that moved, appeared or went. Where a borrowed point lies is only tested.
-- In the plan, each of those is either a reason for a chosen word or is listed as having no sample
-  word. It's only listed if no word was found to show it, and a glyph is never listed if one of your
-  words is spelled with it.
-- Each chosen word is one of yours, and is spelled with every glyph that it was chosen for, other
-  than a mark, if that glyph has a character, another width than before or a spacing group. It also
-  uses every kerning pair and attachment point that it was chosen for, unless that was removed.
-- A word that was chosen for the kerning before or after a glyph sets it against a neighbor on that
-  side, and the two have another amount of kerning than they had in that word before. If the old font
-  can't set the word, they have another amount than in that font.
-- Those two rules rest on how a word is set, which is only tested: which glyphs spell it, which are
-  marks, which are set against each other and by how much, and which pairs and points it uses.
+- Adding or removing a kerning pair of zero may not count as an edit, but every other change to a
+  pair does. That a zero counts just when it overrides other kerning is only tested.
+- Every missing part is among the font's problems, and no other part is called missing.
+
+Which words are chosen:
+
+- Each consequence is either a reason for a chosen word or is listed as having no sample word. It's
+  only listed if no word was found to show it, and a glyph is never listed if one of your words is
+  spelled with it.
+- Each chosen word is one of your words, and is spelled with every glyph that it was chosen for. The
+  exceptions may be inside another glyph: a mark, or a part with no character, no spacing group and
+  no change of width.
+- A word uses every kerning pair and attachment point that it was chosen for. For those that were
+  removed, that it used to is only tested.
+- A word that was chosen for the kerning before or after a glyph is kerned differently there than it
+  was. If the old font can't set the word, those two glyphs are kerned differently than in that font.
 - A script has at most one sheet, and each word there was found to show something that no other
   word on that sheet was. There may still be a smaller set of words.
-- Each form is made from one of your words, and isn't itself in your lists. No word's form is left
-  out, unless the word names its glyphs. The case mappings themselves are only tested.
+
+Mixed words, forms and control strings:
+
 - A word is taken for mixed just when it doesn't name its glyphs and has letters of two scripts, as
   described above. So a word whose letters are all of one script never is. Which characters are
   letters, and of which script, comes from the library's Unicode tables.
 - A mixed word or form is only chosen if it was found to show something that no other word on any
-  sheet was. It's never chosen if all that it shows is glyphs that unmixed words are spelled with.
-- A form is never chosen if all that it shows is glyphs that your unmixed written words are spelled
-  with. For a mixed form, your mixed words count too.
-- Those last two rules are only tested for pairs, points, kerning and parts inside a letter that
-  another word could have shown.
+  sheet was.
+- A mixed word or form is never chosen if all that it shows is glyphs that unmixed words are spelled
+  with. No form is chosen if all that it shows is glyphs that unmixed written words are spelled with,
+  and for a mixed form, mixed written words count too. The same should hold for pairs, points,
+  kerning and parts inside a letter, but that's only tested.
+- Each form is made from a written word, and isn't itself in your lists. No word's form is left
+  out, unless the word names its glyphs. The case mappings themselves are only tested.
 - With `--fill`, each listed consequence has a control string or is said to have none. A string is
   spelled with its glyph, uses its pair or point (or did before that was removed), or is kerned
-  differently beside its glyph. That's checked on every string before it's given, and rests on how a
-  word is set. That a string is found whenever a core exists is only tested.
-- Every missing part is among the font's problems, and no other part is called missing.
-- If a glyph, its groups or a kerning pair differs from the baseline's, reviewing the save makes a
+  differently beside its glyph. That's checked on every string before it's given. That a string is
+  found whenever a core exists is only tested.
+
+When a proof is made:
+
+- If a glyph, its groups or a kerning pair was edited since the baseline, comparing the two makes a
   proof or fails with an error. If the font reads the same as the baseline, it makes none.
-- The rules above may pass over a kerning pair of zero that was added or removed, and no other pair.
-  That they do so just when it overrides nothing is only tested.
-- When a proof is made, the font that was read becomes the baseline, which is saved before the
-  proof is given its name.
-- A reading of the font is only reviewed if a look for writes, made after it, found none. That the
-  look sees every write is only tested.
+- The font that was proofed becomes the baseline, which is saved before the proof gets its numbered
+  folder.
+- After reading the font, the watcher looks for new writes, and only uses what it read if it finds
+  none. That it sees every write is only tested.
 
 ## What's only tested
 
@@ -159,8 +177,7 @@ and its control strings. With `--fill`, the words there include their forms.
 - Splitting the lists into words, adding their forms after them, and which one wins a tie.
 - That a control string has the shortest and preferred core and the right control letters. That's
   compared with a slow model, which tries every core as a word on generated fonts and edits.
-- Finding the words that show a kerning pair, a glyph's changed kerning, an attachment point, or a
-  mark or a part inside a letter, and which script a word belongs to.
+- Which script a word belongs to, and so which sheet it goes on.
 - That the text and the page each have all of the plan's words, reasons, listed glyphs and control
   strings, and all the problems, and how the words are drawn, with their holes and their directions.
   The pages haven't been tried in a browser.
