@@ -80,3 +80,81 @@ These look deliberate, but could hurt.
 - **Groups named `@MMK_L_…` or `@MMK_R_…` count as spacing groups,** though in UFO 3 they're only
   leftovers from UFO 2. With o and c in an old `@MMK_R_round`, and o alone in `public.kern2.round`,
   widening o gives `c: spaced like o in @MMK_R_round`. Neither README.md nor NOTES.md says so.
+
+## 2027-01-09, second review, at 8009461
+
+The code is the same as above, so those four bugs still stand.
+
+### What was tried
+
+All of it was on the built program, and showed nothing wrong except as listed below.
+
+- Where parts, attachment points, marks and kerning meet, in sound fonts and broken ones, and other
+  ways of writing a shape or a word.
+- A running watcher on 60,000 glyphs, rewritten in place, removed, renamed over, and rewritten while
+  the watcher was paused. Each save got one proof within two seconds, and memory didn't pile up.
+- Lists, folders of lists and links to them, replaced under a watcher.
+- The baseline cut short or altered at each byte, low limits on file size and open files, a pipe in
+  place of a glyph, and one font inside another.
+
+There was no browser to use, so the pages are still only read as text.
+
+### Bugs, worst first
+
+**5. An accented letter whose base is missing is set as a combining mark,** if it has no character.
+
+- Input: add `oacute.sc` to the example font, 560 wide, with no character and the parts `o.sc` and
+  `acutecomb`. There's no `o.sc`. The only word is `/o/oacute.sc/n`. Record that, and change the pair
+  of o and oacute.sc from -10 to -40.
+- Right: the word shows the pair, as it does when `o.sc` exists. NOTES.md says that such a glyph "is
+  drawn without that part", and that words with it are still used.
+- Seen: the pair is under `NO SAMPLE WORD`. The page draws oacute.sc on top of the o, with no width
+  and no kerning, so the word is 1,120 units wide and not 1,640.
+- It also spoils the proof of unrelated glyphs. Move o's `top` instead, and that word is given for
+  `point top of o`, though it has no mark. With `--fill` and just the word `no`, the control string
+  is `/n/n/o/oacute.sc/n/n`, and not `/n/n/o/acutecomb/n/n`.
+- When a base is removed, even a letter with a character gains a point that it never had: removing o
+  lists `point _top of oacute (ó): marks attach differently`.
+
+**6. A mark that's built from another mark and something more doesn't borrow its `_top`.**
+
+- Input: add a glyph for U+0310 to the example font, with no width or points of its own, made of the
+  part `acutecomb` and a drawn dot. The only word is o, U+0310, n. Record that, and move o's `top`.
+- Right: the word shows `point top of o`. NOTES.md says "A glyph borrows the attachment points of
+  its parts unless it has its own", and names a mark's `_top` as one of them.
+- Seen: the point is under `NO SAMPLE WORD`. The mark isn't attached, and is drawn between the o and
+  the n in both versions. It's the same if the dot is a second part, but all is well with no dot.
+- Move acutecomb's `_top` instead, and the new mark's `_top` is neither shown nor listed. With no
+  dot, it's a reason for the word.
+
+**7. A Hangul syllable that's typed as three jamo can be missed.** This one is slight.
+
+- Input: the font has 뢨 (U+B8A8) and the jamo U+1105, U+116B and U+11BB, but no glyph for the
+  syllable of the first two. The only word is those three jamo, which is 뢨 in NFD. Widen 뢨.
+- Right: the word is the sample, as it is when typed as U+B8A8, or when the font has that shorter
+  syllable. As in bug 1, how a letter was typed shouldn't matter.
+- Seen: 뢨 is under `NO SAMPLE WORD`.
+
+### For the owner to decide
+
+These may be deliberate, but could hurt. None gives a warning.
+
+- **Two glyphs with one character.** If a copy of n called `backup` keeps U+006E, every word is set
+  with the copy, since its name sorts first. A widened n then has no sample word, despite `no`.
+- **A UFO 2 font is accepted, but its groups with plain names are ignored.** With T kerned against
+  `round`, adding n to that group gives `no real changes`. Should such a font be refused?
+- **Some kerning and points can never be shown,** even with `--fill`, and neither README.md nor
+  NOTES.md says so. They're a pair with a mark in it, such as T and acutecomb; a ligature's `top_1`;
+  and a point that only a spacing vowel sign uses, as in Tamil `கி`. Each is listed as having no
+  sample word, though a word has those glyphs side by side.
+- **Some rewrites of a shape make a proof:** writing out a quadratic curve's implied point, calling
+  a straight segment a `curve`, and saving a part's scale of 0.8333333 as 0.83333.
+- **Ordinary text can be misread.** `/ʃu/`, as in a list of pronunciations, is taken to name glyphs,
+  and skipped. Where two lists with byte order marks were joined, a comment at the start of the
+  second is used as words. If the hyphen's glyph also has U+00AD, a word with a soft hyphen can be
+  the hyphen's sample, though the text sheet shows no hyphen in it.
+- **A change of only the em is put off.** Going from 1000 to 2000 gives `no real changes`, and then
+  the next proof draws its previous version twice as large as the new one.
+- **The baseline can be wrong or lost.** One flipped bit in it gave `T: outline changed` for an
+  untouched font. If `--out` is removed under a watcher that's stopped before its next proof, the
+  next run only records the font, so edits made in between get no proof.
