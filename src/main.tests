@@ -1006,3 +1006,27 @@ test "a mixed word that's needed leaves no spare word on its sheet" with scenari
     "latin nн = en-cy (н): width changed; n: width changed",
   ])
 }
+
+test "a letter that NFC never gives is found in a word that has it in pieces" with scenarios {
+  word = "\u{92c}\u{921}\u{93c}\u{940}"
+  (nukta, name) = each(("\u{93c}", "\u{95c}"), ("", "\u{92c}"))
+  recorded = example_font("\u{92c} \u{921} \u{940} \u{95c} {nukta}")
+  with_proof(recorded, widened([name], recorded), word, once, () => {
+    expect sheet("devanagari") == [(copy word, ["{name}: width changed"])]
+    expect proof_has("0001/devanagari.txt", "\n1 word for 1 consequence, and 0 with no sample word")
+  })
+}
+
+test "a shin joins its dot past a vowel" with scenarios {
+  word = "\u{5e9}\u{5b8}\u{5c1}\u{5dd}"
+  expect_proof("\u{5e9} \u{5b8} \u{5c1} \u{5dd} \u{fb2a}", word, ["\u{fb2a}"], once, [
+    "hebrew {word} = \u{fb2a}: width changed",
+  ])
+}
+
+test "three jamo make a syllable, though the font has none for the first two" with scenarios {
+  word = "\u{1105}\u{116b}\u{11bb}"
+  expect_proof("\u{1105} \u{116b} \u{11bb} \u{b8a8}", word, ["\u{b8a8}"], once, [
+    "hangul {word} = \u{b8a8}: width changed",
+  ])
+}
