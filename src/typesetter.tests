@@ -1,3 +1,4 @@
+import random
 import ./fixtures { anchor, built, drawn, sample_font }
 import ./font { Font, Side }
 import ./scripts
@@ -76,6 +77,73 @@ test "however a letter is typed, it's spelled as that letter, in as few glyphs a
     found = spelled(typeface, typed).replace(" ", "")
     expect if possible.is_empty() { found == "?" } else { possible.has(found) }
     expect possible.all(way => found.char_count() <= way.char_count())
+  }
+}
+
+test "every character that Unicode takes apart is found from its pieces, and they from it" {
+  for code in 0..0x30000 {
+    whole = "{Char.of(u32(code)) else continue}"
+    pieces = unicode.nfd(whole)
+    if pieces == whole { continue }
+
+    expect spelled(font_for(whole), pieces) == whole
+    expect spelled(font_for(pieces), whole).replace(" ", "") == pieces
+    expect spelled(font_for(pieces + whole), pieces).char_count() == 1
+  }
+}
+
+// Each has characters that are made of the same few pieces. Between them they have every way that
+// Unicode has of joining pieces, and of putting one character for another.
+const families: List<Text> = [
+  "a\u{30a}\u{301}\u{323}\u{e1}\u{e5}\u{1ea1}\u{1fb}\u{341}",
+  "\u{3b9}\u{308}\u{301}\u{323}\u{344}\u{3af}\u{3ca}\u{390}\u{1fbe}\u{1fd3}",
+  "\u{5e9}\u{5b8}\u{5bc}\u{5c1}\u{5c2}\u{fb2a}\u{fb2b}\u{fb2c}\u{fb49}",
+  "\u{921}\u{928}\u{93c}\u{94d}\u{940}\u{929}\u{95c}",
+  "\u{c95}\u{cc6}\u{cc2}\u{cd5}\u{cc7}\u{cca}\u{ccb}",
+  "\u{dd9}\u{dcf}\u{dca}\u{334}\u{dda}\u{ddc}\u{ddd}",
+  "\u{fb2}\u{f71}\u{f72}\u{f74}\u{f80}\u{f73}\u{f75}\u{f76}\u{f81}",
+  "\u{1105}\u{116b}\u{11bb}\u{b894}\u{b8a8}",
+  "\u{16d63}\u{16d67}\u{16d68}\u{16d69}\u{16d6a}",
+]
+
+// Returns how few of the characters can mean the same as the word, by trying all that could begin
+// it, and so on.
+fn slow_fewest(characters: Str, word: Str) -> Int? {
+  meant = unicode.nfd(word)
+  var beginnings: List<Text> = [""], count = 0
+  while not beginnings.has(meant) {
+    if beginnings.is_empty() { return none }
+    longer =
+      beginnings.flat_map(begun => characters.chars.map(next => unicode.nfd("{begun}{next}")))
+    beginnings = Set.of(longer).keys().filter(begun => can_begin(begun, meant))
+    count += 1
+  }
+
+  count
+}
+
+fn can_begin(begun: Str, meant: Str) -> Bool {
+  var rest = meant.char_list()
+  for piece in begun.chars { _ = rest.remove(rest.find(piece) else return false) }
+  unicode.nfd(begun + rest.map(piece => "{piece}").join("")) == meant
+}
+
+test "however a word is typed, it takes the fewest glyphs that mean the same, or is skipped" (
+  seed: u64,
+) {
+  var chance = random.new(seed)
+  for family in families {
+    characters = family.chars.filter(_ => chance.below(3) > 0).map(kept => "{kept}").join("")
+    keys = (family + "\u{ad}\u{34f}").char_list()  // No font has these two, which are invisible.
+    typed = List.filled_by(chance.below(6) + 1, _ => "{keys[chance.below(keys.size)]}").join("")
+    visible = typed.replace("\u{ad}", "").replace("\u{34f}", "")
+    fewest = slow_fewest(characters, visible)
+    for word in [copy typed, unicode.nfd(typed), unicode.nfc(typed)] {
+      found = spelled(font_for(characters), word).replace(" ", "")
+      expect (characters, word, if found == "?" { none } else { some(found.char_count()) })
+        == (characters, word, fewest)
+      expect found == "?" or unicode.nfd(found) == unicode.nfd(visible)
+    }
   }
 }
 
