@@ -25,6 +25,7 @@
 10. A control string shows the consequence that it's given for, just as it would if it were one of
     my words.
 11. A word whose letters are all of one script is never taken for a mixed one.
+12. Equivalent spellings of a word take the same number of glyphs, or are all skipped.
 
 ## Other rules
 
@@ -53,8 +54,8 @@
   changed needs a word with a combining mark attached there.
 - A combining mark counts as shown inside a glyph that borrows it. So does any other glyph with no
   character, unless its width changed or it's now in a spacing group. A letter has to appear itself.
-- Without `--fill`, words are used as written, with no change of case. A word or a form with a
-  character that the font lacks is skipped. Ties go to the earlier word in the lists.
+- Without `--fill`, words are used as written, with no change of case. A word or a form that the font
+  can't spell is skipped. Ties go to the earlier word in the lists.
 - With `--fill`, a word that doesn't name its glyphs has two forms. One has its first letter in
   title case and the rest as written, so `«ton»` gives `«Ton»`, and the other is all in capitals. A
   form may be chosen only if it shows something that no unmixed written word of any script does, and
@@ -86,7 +87,11 @@
   begins with. Title-case letters, and signs such as Ⅷ that Unicode calls uppercase, count as
   capitals.
 - A glyph with a slash in its name can't be named in a word, so it's in no control string.
-- An accented letter is set in as few glyphs as the font allows, however it was typed.
+- A letter is set in as few glyphs as the font allows, counting every canonically equivalent
+  spelling, even one that NFC never gives. A tie goes to the spelling as typed, and then to one that
+  NFC's compositions give. The sheet prints the word as it was typed.
+- An invisible character that the font lacks, such as a soft hyphen, is left out, and doesn't keep a
+  letter from joining its mark.
 - Any of Unicode's spaces separates words, except that a no-break space is part of its word.
 - A word's script is that of its first letter. Each script shows all that its words can, so a comma
   may be on several sheets. What has no script and no word is listed on the sheet `common`.

@@ -174,6 +174,8 @@ When a proof is made:
 - That no glyph is affected needlessly, and that the cause given for each is true. These are
   compared with a slow model, on generated edits of glyphs, groups and kerning.
 - Finding the glyphs whose kerning changed with their group, which is also compared with a slow model.
+- That a word takes the fewest glyphs of any equivalent spelling. That's tried on every character
+  that Unicode takes apart, and compared with a slow model on generated fonts and words.
 - Splitting the lists into words, adding their forms after them, and which one wins a tie.
 - That a control string has the shortest and preferred core and the right control letters. That's
   compared with a slow model, which tries every core as a word on generated fonts and edits.

@@ -1,4 +1,6 @@
 // Sets a word in one version of a font: finds its glyphs, kerns them and attaches its marks.
+part equivalents
+
 import unicode { Script }
 import ./assembly { Assembled, Spot }
 import ./direction { Flow }
@@ -10,6 +12,8 @@ import ./scripts
 pub type Typesetter {
   pub readonly version: read Version,
   by_character: Map<Char, Text>,
+  recipes: Recipes,
+  joiners: Set<Text>,
   first_groups: Map<Text, Text>,
   second_groups: Map<Text, Text>,
   marks: Set<Text>,
@@ -34,9 +38,12 @@ pub fn Typesetter.new(version: Version) -> Typesetter {
     if is_mark(drawn, version.assembly.glyphs[name]) { marks.add(name) }
   }
 
+  recipes = recipes_for(by_character)
   Typesetter {
     version,
+    joiners: joiners_among(by_character, recipes),
     by_character,
+    recipes,
     first_groups: version.font.group_of_each(:first),
     second_groups: version.font.group_of_each(:second),
     marks,
@@ -69,16 +76,33 @@ pub fn Typesetter.spell(self, word: Str) -> List<Text>? {
   }
 
   // Like a text engine, this uses an accented glyph where the font has one, and otherwise a letter
-  // and a mark, however the word was typed. Most words have no mark, and need no search.
-  if @spell_as_typed(word) is some(names) and not names.any(name => @is_mark(name)) { return names }
+  // and a mark, however the word was typed. Most words have nothing to join, and need no search.
+  if @spell_as_typed(word) is some(names) and not @may_shorten(names) { return names }
 
+  by_letter = @spell_letters(word)
+  if not word.chars.any(typed => @is_skipped(typed)) { return by_letter }
+
+  // An invisible character, such as a soft hyphen, may have split a letter in two.
+  visible = text_of(word.chars.filter(typed => not @is_skipped(typed)))
+  shorter(by_letter, @spell_letters(visible))
+}
+
+fn Typesetter.may_shorten(self, names: [Text]) -> Bool { names.any(name => @joiners.has(name)) }
+
+fn Typesetter.spell_letters(self, word: Str) -> List<Text>? {
   var names = List<Text>()
-  for letter in unicode.graphemes(word) {
-    pieces = unicode.nfd(letter).chars.filter(piece => not @is_skipped(piece))
-    names.append(try shorter(@spell_as_typed(letter), @spell_joined(pieces)))
-  }
-
+  for letter in unicode.graphemes(word) { names.append(try @spell_letter(letter)) }
   names
+}
+
+// A tie goes to the spelling that was typed, and then to one that NFC's compositions give.
+fn Typesetter.spell_letter(self, letter: Str) -> List<Text>? {
+  typed = @spell_as_typed(letter)
+  if typed is some(names) and not @may_shorten(names) { return typed }
+
+  pieces = unicode.nfd(letter).chars.filter(piece => not @is_skipped(piece))
+  fewest = try @spell_fewest(decomposed(pieces).char_list())
+  if typed?.size == fewest.size { typed } else { shorter(@spell_joined(pieces), fewest) }
 }
 
 // Keeps the characters in their order, and only joins neighbors.
@@ -105,8 +129,8 @@ fn Typesetter.push_composed(self, edit characters: List<Char>, next: Char) {
   }
 }
 
-// Spells a letter and its marks in the fewest glyphs, by trying each mark that could join it. No
-// character has more than three marks in it, so this doesn't go deep.
+// Joins as many marks to a letter as NFC's compositions can, by trying each. No character has more
+// than three marks in it, so this doesn't go deep.
 fn Typesetter.spell_joined(self, pieces: [Char]) -> List<Text>? {
   var best = @glyphs_for(pieces)
   for at in 1..pieces.size {
@@ -121,7 +145,13 @@ fn Typesetter.spell_joined(self, pieces: [Char]) -> List<Text>? {
   best
 }
 
-fn decomposed(characters: [Char]) -> Text { unicode.nfd(characters.map(c => "{c}").join("")) }
+fn decomposed(characters: [Char]) -> Text { unicode.nfd(text_of(characters)) }
+
+fn text_of(characters: [Char]) -> Text {
+  var text = ""
+  for character in characters { text.push_char(character) }
+  text
+}
 
 // A tie goes to the first.
 fn shorter(take first: List<Text>?, take second: List<Text>?) -> List<Text>? {

@@ -147,6 +147,31 @@ test "however a word is typed, it takes the fewest glyphs that mean the same, or
   }
 }
 
+test "a Tibetan length mark joins the vowel sign that needs it, even past another" {
+  expect spelled(font_for("\u{f40}\u{f73}\u{f80}"), "\u{f40}\u{f71}\u{f80}\u{f72}")
+    == "\u{f40} \u{f80} \u{f73}"
+  expect spelled(font_for("\u{f40}\u{f72}\u{f73}\u{f75}"), "\u{f40}\u{f71}\u{f72}\u{f74}")
+    == "\u{f40} \u{f72} \u{f75}"
+}
+
+test "a tie goes to the spelling that was typed, then to NFC's, then to the lowest character" {
+  expect spelled(font_for("\u{3ac}\u{1f71}\u{301}"), "\u{1f71}\u{301}") == "\u{1f71} \u{301}"
+  expect spelled(font_for("\u{3b9}\u{344}\u{3ca}\u{301}"), "\u{3b9}\u{308}\u{301}")
+    == "\u{3ca} \u{301}"
+  expect spelled(font_for("\u{fa67}\u{fa25}"), "\u{9038}") == "\u{fa25}"
+}
+
+test "a letter that's respelled leaves the rest of its word as it was typed" {
+  expect spelled(font_for("\u{fb2a}ب\u{651}\u{64e}"), "\u{5e9}\u{5c1}ب\u{651}\u{64e}")
+    == "\u{fb2a} ب \u{651} \u{64e}"
+}
+
+test "a letter with thousands of marks needs no long search" {
+  marks = "\u{308}\u{301}\u{323}\u{f71}\u{f72}\u{5c1}"
+  found = spelled(font_for("\u{5e9}\u{fb2a}\u{344}\u{f73}{marks}"), "\u{5e9}{marks.repeat(1000)}")
+  expect found.words().count() == 4000
+}
+
 test "marks stay in the order that they were typed in" {
   var typeface = Font {}
   for (name, typed) in [("beh", "ب"), ("shadda", "\u{651}"), ("fatha", "\u{64e}")] {
