@@ -9,6 +9,7 @@ import ./fixtures {
   sections_of_text, ufo_files,
 }
 import ./font { Font, Pair }
+import ./glyph { Glyph }
 
 const watch = "f.ufo --words words.txt --out proofs"
 const once = "{watch} --once"
@@ -1029,4 +1030,58 @@ test "three jamo make a syllable, though the font has none for the first two" wi
   expect_proof("\u{1105} \u{116b} \u{11bb} \u{b8a8}", word, ["\u{b8a8}"], once, [
     "hangul {word} = \u{b8a8}: width changed",
   ])
+}
+
+// Records a font that has problems, and runs the scene after the first proof of an edit.
+fn with_flawed_proof(before: Font, after: Font, words: Str, command: Str, scene: fn(Str)) {
+  scenarios.run(main, autostart: false, () => {
+    write_file("words.txt", words)
+    save(before)
+    _ = run_command(command)
+    save(after)
+    result = run_command(command)
+    expect result.exit_code == 1
+    scene(result.stderr)
+  })
+}
+
+// The example font with an oacute.sc, but no o.sc.
+fn font_without_base() -> Font {
+  var made = example_font()
+  made.glyphs["oacute.sc"] = Glyph { ..built("", "o.sc acutecomb"), width: 560_000 }
+  made
+}
+
+test "a letter whose base is missing keeps its width and its kerning" with scenarios {
+  var recorded = font_without_base(), edited = font_without_base()
+  recorded.kerning[Pair { first: "o", second: "oacute.sc" }] = -10_000
+  edited.kerning[Pair { first: "o", second: "oacute.sc" }] = -40_000
+  with_flawed_proof(recorded, edited, "/o/oacute.sc/n", once, complaints => {
+    expect complaints == "missing part: oacute.sc borrows o.sc, which isn't in the font\n"
+    expect proof_has("0001/latin.txt", "\n1 word for 3 consequences, and 0 with no sample word\n")
+    expect proof_has("0001/latin.html", "class='word after' viewBox='0 -1050 1640 ")
+  })
+}
+
+test "a letter whose base is missing isn't the mark in a control string" with scenarios {
+  var edited = font_without_base()
+  edited.glyphs["o"].anchors[0].x += 10_000
+  with_flawed_proof(font_without_base(), edited, "no", filled, _ => {
+    expect proof_has(
+      "0001/latin.txt",
+      "point top of o: marks attach differently\n    /n/n/o/acutecomb/n/n\n",
+    )
+  })
+}
+
+test "a letter whose base is removed doesn't gain a mark's point" with scenarios {
+  var edited = example_font()
+  edited.glyphs.swap_remove("o")
+  with_flawed_proof(example_font(), edited, "no cón", once, _ => {
+    expect sheet("latin").any(((heading, items)) => {
+      heading == "NO SAMPLE WORD" and items.any(item => item.starts_with("point top of oacute"))
+    })
+
+    expect not unicode.Script.all.any(script => proof_has("0001/{script.name}.txt", "_top"))
+  })
 }
