@@ -1,6 +1,7 @@
 // Puts each glyph together from what it borrows. A part that's missing, or that leads back to the
 // glyph itself, is reported and left out, so every glyph can still be drawn and used in words.
 import graph
+import unicode
 import ./borrowers { is_built_from }
 import ./font { Font }
 import ./glyph { Glyph, Part, ratio, units }
@@ -67,7 +68,25 @@ spec fn lacks(typeface: Font, name: Str, base: Str) -> Bool {
   is_built_from(typeface, name, base) and not typeface.glyphs.has(base)
 }
 
+// A part that isn't ready has been left out, and only counts as a mark in a combining character.
+spec fn is_made_of_marks(drawn: Glyph, ready: Map<Text, Assembled>) -> Bool {
+  drawn.contours.is_empty() and every part in drawn.parts {
+    if ready.get(part.base) is some(base) {
+      base.can_attach()
+    } else {
+      any c in drawn.characters { unicode.category(c) is :nonspacing_mark | :enclosing_mark }
+    }
+  }
+}
+
 fn assemble_one(drawn: Glyph, typeface: Font, ready: Map<Text, Assembled>) -> Assembled {
+  // Only a glyph that's made wholly of marks borrows a point to attach by.
+  claim every name, _ in result.anchors {
+    if name.starts_with("_") {
+      is_made_of_marks(drawn, ready) or any own in drawn.anchors { own.name == name }
+    }
+  }
+
   var whole = Assembled {}, is_all_marks = drawn.contours.is_empty()
   for part in drawn.parts {
     base = ready.get(part.base) else {

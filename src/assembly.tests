@@ -66,6 +66,49 @@ test "the problems, and the parts that are left out, are just those that a slow 
   expect Set.of(whole.problems) == expected and whole.problems.size == expected.size
 }
 
+type Base = a | b | c | o | acute
+type Breakage = remove(Base) | borrow_back(Base, from: Base)
+
+test "however a font's parts are broken, no letter comes to attach as a mark" (
+  sketches: [(Bool, Base, Base); 3],  // whether it has a character, and its parts
+  breakages: List<Breakage>,
+) {
+  var typeface = sample_font()
+  for at, (is_typed, first, second) in sketches {
+    name = Base.all[at].name
+    typeface.glyphs[name] = built(if is_typed { name } else { "" }, "{first.name} {second.name}")
+  }
+
+  for breakage in breakages {
+    before = assemble(typeface).glyphs
+    match breakage {
+      :remove(base) => typeface.glyphs.swap_remove(base.name)
+      :borrow_back(base, user) => if edit typeface.glyphs.get(user.name) is some(drawn) {
+        if before.get(base.name)?.parts.any(part => part.base == user.name) == true {
+          drawn.parts.push(Part { base: base.name })
+        }
+      }
+    }
+
+    for name, whole in assemble(typeface).glyphs {
+      expect (name, whole.can_attach() and not before[name].can_attach()) == (name, false)
+    }
+  }
+}
+
+test "a part that's left out counts as a mark just if the glyph's own character is one" {
+  // These are a nonspacing and an enclosing mark, a vowel sign that takes up room, and a letter.
+  (typed, is_mark) =
+    each(("\u{310}", true), ("\u{20dd}", true), ("\u{94b}", false), ("ź", false), ("", false))
+  has_own_point = each(false, true)
+  var typeface = sample_font()
+  typeface.glyphs["broken"] = built(typed, "acute {each("nothing", "broken")}")
+  if has_own_point { typeface.glyphs["broken"].anchors = [anchor("_top", 1, 2)] }
+
+  points = assemble(typeface).glyphs["broken"].anchors
+  expect points.has("top") and points.has("_top") == (is_mark or has_own_point)
+}
+
 test "each of a glyph's missing parts is reported" {
   var typeface = sample_font()
   typeface.glyphs["o"] = built("o", "bowl c stem")
