@@ -26,6 +26,7 @@
     my words.
 11. A word whose letters are all of one script is never taken for a mixed one.
 12. Equivalent spellings of a word take the same number of glyphs, or are all skipped.
+13. A missing part never turns a letter into a mark.
 
 ## Other rules
 
@@ -52,6 +53,9 @@
 - A glyph borrows the attachment points of its parts unless it has its own. If several offer the same
   one, it takes the farthest from the baseline, or for a mark's own `_top` the nearest. A point that
   changed needs a word with a combining mark attached there.
+- Only a glyph that's made wholly of marks borrows a point such as `_top`. A part that's missing, or
+  left out for a circle, counts as plain, unless the glyph's own character is a combining mark. That
+  means a nonspacing or an enclosing one, and not a vowel sign that takes up room.
 - A combining mark counts as shown inside a glyph that borrows it. So does any other glyph with no
   character, unless its width changed or it's now in a spacing group. A letter has to appear itself.
 - Without `--fill`, words are used as written, with no change of case. A word or a form that the font

@@ -51,6 +51,10 @@ sheet. With `--once` the exit code is 1 if there are any. It's 2 if the program 
 Words are set with kerning and mark attachment, but with no OpenType features, so ligatures and
 Arabic joining forms only appear in words that name them, and in control strings.
 
+Only a glyph that's made wholly of marks borrows a point such as `_top` from its parts. So a mark
+with an outline or a plain part in it needs its own `_top`. A part that's missing, or left out for a
+circle, counts as plain, unless the glyph's own character is a combining mark.
+
 A word runs from right to left if its first letter's script does. Within it, a run of left-to-right
 letters and decimal digits (other than N'Ko's and Adlam's) is drawn from left to right, with its
 marks, and nothing is kerned across its ends. A single `.`, `,`, `:`, `/`, U+066B or U+066C between
@@ -124,6 +128,9 @@ What's affected:
 - Adding or removing a kerning pair of zero may not count as an edit, but every other change to a
   pair does. That a zero counts just when it overrides other kerning is only tested.
 - Every missing part is among the font's problems, and no other part is called missing.
+- A glyph only borrows a point such as `_top` if it has no outline and each of its parts has such a
+  point. A part that was left out only passes for one if the glyph's character is a combining mark.
+  That it does borrow the point then is only tested.
 
 Which words are chosen:
 

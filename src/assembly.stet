@@ -69,14 +69,13 @@ spec fn lacks(typeface: Font, name: Str, base: Str) -> Bool {
 }
 
 // A part that isn't ready has been left out, and only counts as a mark in a combining character.
+spec fn counts_as_mark(part: Part, drawn: Glyph, ready: Map<Text, Assembled>) -> Bool {
+  if ready.get(part.base) is some(base) { return base.can_attach() }
+  any c in drawn.characters { unicode.category(c) is :nonspacing_mark | :enclosing_mark }
+}
+
 spec fn is_made_of_marks(drawn: Glyph, ready: Map<Text, Assembled>) -> Bool {
-  drawn.contours.is_empty() and every part in drawn.parts {
-    if ready.get(part.base) is some(base) {
-      base.can_attach()
-    } else {
-      any c in drawn.characters { unicode.category(c) is :nonspacing_mark | :enclosing_mark }
-    }
-  }
+  drawn.contours.is_empty() and every part in drawn.parts { counts_as_mark(part, drawn, ready) }
 }
 
 fn assemble_one(drawn: Glyph, typeface: Font, ready: Map<Text, Assembled>) -> Assembled {
@@ -88,9 +87,15 @@ fn assemble_one(drawn: Glyph, typeface: Font, ready: Map<Text, Assembled>) -> As
   }
 
   var whole = Assembled {}, is_all_marks = drawn.contours.is_empty()
-  for part in drawn.parts {
+  for at, part in drawn.parts {
+    invariant if is_all_marks {
+      drawn.contours.is_empty()
+        and every done in 0..at { counts_as_mark(drawn.parts[done], drawn, ready) }
+    }
+
     base = ready.get(part.base) else {
       whole.is_incomplete = true
+      if not drawn.has_mark_character() { is_all_marks = false }
       continue
     }
 
@@ -108,6 +113,12 @@ fn assemble_one(drawn: Glyph, typeface: Font, ready: Map<Text, Assembled>) -> As
   // An accent's "_top" doesn't make the accented letter an accent.
   if not is_all_marks { whole.anchors.retain((name, _) => not is_mark_anchor(name)) }
   for own in drawn.anchors {
+    invariant every name, _ in whole.anchors {
+      if name.starts_with("_") {
+        is_all_marks or any other in drawn.anchors { other.name == name }
+      }
+    }
+
     whole.anchors[own.name] = Spot { x: units(own.x), y: units(own.y) }
   }
 

@@ -1,4 +1,5 @@
 // What a glyph looks like, with nothing of how its file was written.
+import unicode
 
 // A distance in thousandths of a font unit. Whole numbers make 10, 10.0 and 10.0000001 the same.
 pub type Length = Int
@@ -45,6 +46,11 @@ Anchor is Ordered
 fn Point.sort_key(self) -> (Length, Length, Int) { (@x, @y, Int(@kind)) }
 
 pub fn Glyph.borrows(self, base: Str) -> Bool { @parts.any(part => part.base == base) }
+
+// Whether it's typed as a combining mark. A vowel sign that takes up room isn't one.
+pub fn Glyph.has_mark_character(self) -> Bool {
+  @characters.any(c => unicode.category(c) is :nonspacing_mark | :enclosing_mark)
+}
 
 // Puts everything whose order doesn't show into one fixed order, so that `==` compares shapes.
 pub fn Glyph.normalize(edit self) {

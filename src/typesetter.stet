@@ -52,8 +52,7 @@ pub fn Typesetter.new(version: Version) -> Typesetter {
 
 // A spacing accent may have a "_top" too, so the character decides if there is one.
 fn is_mark(drawn: Glyph, whole: Assembled) -> Bool {
-  if drawn.characters.is_empty() { return whole.can_attach() }
-  drawn.characters.any(c => unicode.category(c) is :nonspacing_mark | :enclosing_mark)
+  if drawn.characters.is_empty() { whole.can_attach() } else { drawn.has_mark_character() }
 }
 
 pub fn Typesetter.is_mark(self, name: Str) -> Bool { @marks.has(name) }
