@@ -1085,3 +1085,34 @@ test "a letter whose base is removed doesn't gain a mark's point" with scenarios
     expect not unicode.Script.all.any(script => proof_has("0001/{script.name}.txt", "_top"))
   })
 }
+
+fn set_format(version: Str) {
+  write_file(
+    "f.ufo/metainfo.plist",
+    "<plist><dict><key>formatVersion</key>{version}</dict></plist>",
+  )
+}
+
+fn old_format(version: Int) -> Text {
+  "old format: the font is UFO {version}, so edits of its groups may be missed until it's saved as UFO 3"
+}
+
+test "a UFO 2 font is reported, and a change of only the version makes no proof" with scenarios {
+  scenarios.run(main, autostart: false, () => {
+    write_file("words.txt", "no")
+    save(example_font())
+    set_format("<integer>2</integer>")
+    expect run_command(once) == CommandResult {
+      exit_code: 1,
+      stdout: "recorded 10 glyphs to compare later saves with\n",
+      stderr: "{old_format(2)}\n",
+    }
+
+    save(widened(["n"], example_font()))
+    expect run_command(once).exit_code == 1
+    expect sheet("latin") == [("no", ["n: width changed"]), ("PROBLEMS", [old_format(2)])]
+
+    set_format("<integer>3</integer>")
+    expect run_command(once) == unchanged
+  })
+}
