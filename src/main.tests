@@ -1116,3 +1116,61 @@ test "a UFO 2 font is reported, and a change of only the version makes no proof"
     expect run_command(once) == unchanged
   })
 }
+
+// What metainfo.plist may have for its version, and the old format that is then reported.
+table Format | value: Str               | reported: Int? {
+  first      | "<integer>1</integer>"   | 1
+  second     | "<integer> 2 </integer>" | 2
+  real       | "<real>2.0</real>"       | 2
+  third      | "<integer>3</integer>"   | none
+  later      | "<integer>12</integer>"  | none
+  zero       | "<integer>0</integer>"   | none
+  text       | "<string>two</string>"   | none
+  cut_short  | "<integer>2</integ"      | none
+  missing    | ""                       | none
+}
+
+fn save_format(format: Format) {
+  set_format(format.value)
+  if format is :missing { remove_file("f.ufo/metainfo.plist") }
+}
+
+test "just the old formats are problems, and no format changes a proof or delays it" (
+  saves: [(Format, Bool); 4],  // each with whether x is widened too
+) with scenarios {
+  with_watcher(watching => {
+    var edited = sample_font(), made = 0, complaints = "", last: Int? = none
+    for (format, is_edited) in saves {
+      save_format(format)
+      if is_edited { edited = widened(["x"], edited) }
+      save_file(edited, "glyphs/x.glif")
+      wait(1s)
+
+      var expected: List<Section> = [("fox", ["x: width changed"])]
+      if format.reported is some(version) {
+        expected.push(("PROBLEMS", [old_format(version)]))
+        if last != version { complaints.add("{old_format(version)}\n") }
+      }
+
+      last = format.reported
+      if is_edited { made += 1 }
+      expect latin_sheets().size == made and watching.stderr() == complaints
+      if is_edited {
+        expect sections_of_text(latin_sheets()[made - 1]) == expected
+      }
+    }
+  })
+}
+
+test "with --once, just the old formats make the exit code 1" with scenarios {
+  format = each(Format.all)
+  with_baseline(() => {
+    save_format(format)
+    expect run_command(once)
+      == if format.reported is some(version) {
+        CommandResult { ..unchanged, exit_code: 1, stderr: "{old_format(version)}\n" }
+      } else {
+        unchanged
+      }
+  })
+}
