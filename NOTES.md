@@ -30,7 +30,9 @@
 
 ## Other rules
 
-- The font is the default layer of a UFO 3 font.
+- The font is the default layer of a UFO 3 font. A UFO 1 or 2 font is read the same way, so its
+  groups with plain names are ignored, and its format is the first of its problems. A change of only
+  the version makes no proof.
 - A change travels one step through spacing groups. A glyph whose outline or width changed, even
   through a part, affects the others in its groups, and the trail ends there.
 - An edit of kerning or of a group is a real change, though the shapes are the same.

@@ -48,6 +48,10 @@ your editor replaces its folder. A watcher refuses a path that it can't follow, 
 Circular borrowing, missing parts and unreadable files are reported on standard error and on each
 sheet. With `--once` the exit code is 1 if there are any. It's 2 if the program couldn't do its job.
 
+A font whose metainfo.plist says that it's UFO 1 or 2 is reported in the same way, since edits of
+its groups may be missed until it's saved as UFO 3. It's no problem if that file is missing or can't
+be read.
+
 Words are set with kerning and mark attachment, but with no OpenType features, so ligatures and
 Arabic joining forms only appear in words that name them, and in control strings.
 
@@ -191,6 +195,7 @@ When a proof is made:
   strings, and all the problems, and how the words are drawn, with their holes and their directions.
   The pages haven't been tried in a browser.
 - Finding circles, reporting them with missing parts and damaged files, and going on without them.
+- Reporting an old format.
 - Waiting out a save, whether the editor writes in place, or removes or replaces the folder, and
   whether inotify reports all, some or none of it. Where it doesn't, a write is noticed by the
   file's size, time or inode.

@@ -46,6 +46,13 @@ pub fn em(contents: [u8]) -> Length {
   usual_em
 }
 
+// Reads metainfo.plist, and returns the version of the format if it's 1 or 2.
+pub fn old_version(contents: [u8]) -> Int? {
+  (_, value) = try entries(top(contents)).first_where(entry => entry.0 == "formatVersion")
+  given = length(value)
+  [1, 2].first_where(version => given == version * per_unit)
+}
+
 fn top(contents: [u8]) -> Element {
   var root = element.parse(contents)
   if root.name == "plist" and root.children.size == 1 { return root.children.remove(0) }

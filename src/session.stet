@@ -62,9 +62,9 @@ pub fn Session.review(edit self, take reading: Reading) {
 
   claim if (old @proofs).last_font() == (old reading).font { Archive.publish never called }
 
-  Reading { font: saved, damage } = take reading
+  Reading { font: saved, damage, warnings } = take reading
   after = Version.of(saved)
-  @announce(damage + after.assembly.problems)
+  @announce(warnings + damage + after.assembly.problems)
 
   if @proofs.last_font() is some(last) {
     @make_proof(Version.of(last), after)

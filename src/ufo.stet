@@ -10,7 +10,8 @@ import ./problem { Problem }
 
 const glyph_list = "glyphs/contents.plist"
 
-pub data Reading { font: Font, damage: List<Problem> }
+// `warnings` are problems that, unlike damage, are no sign of an unfinished save.
+pub data Reading { font: Font, damage: List<Problem>, warnings: List<Problem> = [] }
 
 // Without its list of glyphs there's no font at all, as happens in the middle of a save.
 pub data NoFont { problem: Problem }
@@ -40,7 +41,13 @@ pub fn read(folder: Path, last: Font) -> Reading {
     read_optional(folder, "groups.plist", plist.spacing_groups, Map(), last.groups, edit damage)
   found.kerning =
     read_optional(folder, "kerning.plist", plist.kerning, Map(), last.kerning, edit damage)
-  Reading { font: found, damage }
+  Reading { font: found, damage, warnings: format_warnings(folder) }
+}
+
+// Nothing else depends on this file, so it's no problem if it's missing or can't be read.
+fn format_warnings(folder: Path) -> List<Problem> {
+  version = plist.old_version(contents(folder, "metainfo.plist")) catch _ { none }
+  [:old_format(version else return [])]
 }
 
 type Outcome = read(Glyph) | damaged(Problem)
