@@ -1174,3 +1174,18 @@ test "with --once, just the old formats make the exit code 1" with scenarios {
       }
   })
 }
+
+test "a busy log in the font doesn't hold up a proof, but a busy layer does" with scenarios {
+  (file, made_meanwhile) = each(("data/log", 1), ("glyphs.background/n.glif", 0))
+  with_watcher(watching => {
+    save_file(widened(["n"]), "glyphs/n.glif")
+    for count in 0..40 {
+      write_file("f.ufo/{file}", "\n".repeat(count))
+      wait(100ms)
+    }
+
+    expect proofs_made(watching) == made_meanwhile
+    wait(1s)
+    expect proofs_made(watching) == 1
+  })
+}
