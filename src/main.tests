@@ -1189,3 +1189,113 @@ test "a busy log in the font doesn't hold up a proof, but a busy layer does" wit
     expect proofs_made(watching) == 1
   })
 }
+
+// Files in the font that `lay_out_spots` makes.
+table Spot       | file: Str                  | is_part_of_save: Bool {
+  output         | "nohup.out"                | false
+  log            | "data/log"                 | false
+  history        | ".git/index"               | false
+  backup         | "lib.plist.tmp"            | false
+  inner_list     | "data/lib.plist"           | false
+  inner_features | "data/features.fea"        | false
+  inner_layer    | "data/glyphs/n.glif"       | false
+  inner_image    | "data/images/a.png"        | false
+  like_layer     | "glyphs.log"               | false
+  like_images    | "images.old/a.png"         | false
+  like_list      | "old.plist/log"            | false
+  unread_target  | "data/notes"               | false
+  beside_target  | "data/more/log"            | false
+  beside_words   | "lists/log"                | false
+  list           | "lib.plist"                | true
+  features       | "features.fea"             | true
+  image          | "images/a.png"             | true
+  deep_image     | "images/scans/a.png"       | true
+  glyph          | "glyphs/f.glif"            | true
+  unread         | "glyphs/notes.txt"         | true
+  layer          | "glyphs.background/n.glif" | true
+  deep_layer     | "glyphsold/kept/notes"     | true
+  linked_glyph   | "data/a"                   | true
+  linked_groups  | "data/groups"              | true
+  through_link   | "data/more/d.xml"          | true
+  linked_layer   | "data/sketches/n.glif"     | true
+  words          | "lists/latin.txt"          | true
+}
+
+fn lay_out_spots() {
+  for (file, spot) in [
+    ("glyphs/a.glif", Spot.linked_glyph),
+    ("glyphs/d.glif", Spot.through_link),
+    ("groups.plist", Spot.linked_groups),
+  ] {
+    write_file("f.ufo/{spot.file}", read_file("f.ufo/{file}") else "")
+    remove_file("f.ufo/{file}")
+  }
+
+  for spot in Spot.all {
+    write_file("f.ufo/{spot.file}", read_file("f.ufo/{spot.file}") else "")
+  }
+
+  link("glyphs/a.glif", to: "../data/a")
+  link("groups.plist", to: "data/groups")
+  link("glyphs/more", to: "../data/more")
+  link("glyphs/notes", to: "../data/notes")
+  link("glyphs.sketches", to: "data/sketches")
+  contents = read_file("f.ufo/glyphs/contents.plist") else ""
+  write_file("f.ufo/glyphs/contents.plist", contents.replace(">d.glif", ">more/d.xml"))
+}
+
+type Touch = write | write_remotely | replace
+
+// Adds a blank line to the file, which leaves its meaning as it was.
+fn touch(spot: Spot, how: Touch) {
+  path = "f.ufo/{spot.file}"
+  text = "{read_file(path) else ""}\n"
+  match how {
+    :write => write_file(path, text)
+    :write_remotely => scenarios.main_host().edit_disk((edit disk) => disk.files[path] = text.bytes)
+    :replace => {
+      remove_file(path)
+      write_file(path, text)
+    }
+  }
+}
+
+test "a busy file holds up a proof just if it's part of a save" with scenarios {
+  (spot, how, command) = (each(Spot.all), each(Touch.all), each(watch, once))
+  with_baseline(() => {
+    lay_out_spots()
+    save_file(widened(["x"]), "glyphs/x.glif")
+    running = start_command("{command} --words f.ufo/lists")
+    for _ in 0..4 {
+      wait(200ms)
+      touch(spot, how)
+    }
+
+    expect proofs_made(running) == if spot.is_part_of_save { 0 } else { 1 }
+    wait(1s)
+    expect proofs_made(running) == 1 and running.stderr() == ""
+    if command == watch { running.signal(:term) }
+  })
+}
+
+test "a write starts a comparison just if it's part of a save, and at once if inotify reports it" (
+  touches: [(Spot, Touch); 8],
+  has_inotify: Bool,
+) with scenarios {
+  with_baseline(() => {
+    lay_out_spots()
+    if not has_inotify { exhaust_watches() }
+    watching = start_command("{watch} --words f.ufo/lists")
+    wait(1s)
+    var comparisons = 1
+    for (spot, how) in touches {
+      touch(spot, how)
+      is_prompt = spot.is_part_of_save and has_inotify and how is not :write_remotely
+      wait(if is_prompt { 500ms } else { 2.5s })
+      if spot.is_part_of_save { comparisons += 1 }
+      expect watching.stdout() == unchanged.stdout.repeat(comparisons)
+    }
+
+    watching.signal(:term)
+  })
+}
