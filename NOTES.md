@@ -5,6 +5,8 @@
 - **What if only a mixed word shows something?** Passing over that word would list the thing as having
   no sample word, though one of my words shows it, which rule 2 forbids. It's taken that the rule
   wins, so the mixed word is used as a last resort, even if it's alone on its sheet.
+- **Is a word list part of a save?** A write to "a file that the program reads" counts, and the lists
+  are read too. It's taken to mean files in the font, so a list counts only if it's kept there.
 
 ## Rules that must always hold
 
@@ -27,6 +29,7 @@
 11. A word whose letters are all of one script is never taken for a mixed one.
 12. Equivalent spellings of a word take the same number of glyphs, or are all skipped.
 13. A missing part never turns a letter into a mark.
+14. A file that's no part of a save never holds up a proof.
 
 ## Other rules
 
@@ -107,11 +110,14 @@
   still used, but lose ties.
 - A file that can't be read is reported, and its last good version stands in for it. Without
   glyphs/contents.plist nothing is compared, and the watcher waits for it.
+- A link at the top of the font is part of a save if its name is, and then so is what it leads to.
+  The target of a link further down only counts if the font is read through it.
 - A save with newly unreadable files, or that has lost all its groups or kerning, may be unfinished,
   so it's given ten times `--settle` before it's believed.
 - The watcher prints a problem when it appears, and not at each save.
-- Writes that inotify doesn't report, as on a shared disk, are looked for every two seconds. One
-  that keeps a file's size, time and inode isn't noticed until the next save or start.
+- Writes that inotify doesn't report, as on a shared disk, are looked for every two seconds. So
+  are writes through a hard link whose own name is no part of a save. One that keeps a file's size,
+  time and inode isn't noticed until the next save or start.
 - The word lists are read again for each proof. One that can't be read is reported, and the proof is
   made from the rest. A pipe or a device can't be read again, so it's refused without `--once`.
 - The font, the lists and `--out` keep the full paths that they had at the start, even if the working

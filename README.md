@@ -42,6 +42,12 @@ run left`.
 - `--settle 300ms` is how long the font has to be left alone before a save counts as finished.
 - `--fill` shows what your words don't, as described below. Turning it on or off makes no proof.
 
+Only some of the font's files are part of a save: those that the program reads, however they're
+reached; any `.plist` or features.fea at the top; and anything in `images`, or in a top-level folder
+whose name begins with `glyphs`. Writing, creating, removing or replacing one of them counts, as does
+creating, removing or replacing the font's folder. Nothing else starts a comparison or delays one, so
+a log may be kept in the font.
+
 Paths keep naming the places that they named at the start, so the font may be given as `.` even if
 your editor replaces its folder. A watcher refuses a path that it can't follow, such as one in /proc.
 
@@ -199,6 +205,7 @@ When a proof is made:
 - Waiting out a save, whether the editor writes in place, or removes or replaces the folder, and
   whether inotify reports all, some or none of it. Where it doesn't, a write is noticed by the
   file's size, time or inode.
+- Which files are part of a save, and that no other starts a comparison or delays one.
 - That the font, the lists and the proofs keep their places when the working folder is replaced.
 - That a kill, a power cut, a failing disk or a second run leaves each change with one whole proof,
   and that a run which finishes an earlier one's proof says so.

@@ -64,7 +64,7 @@ fn run(options: Options) -> u8 {
   (font, out) = (locate(options.font, options), locate(options.out, options))
   lists = options.words.map(list => locate(list, options))
   var current = Session.start(archive.open(out), lists, options.fill)
-  var watching = Watcher.new(font.path, options.settle)
+  var watching = Watcher.new(font.path, lists, options.settle)
   if not options.once {
     watching.run(edit current)
     return 0

@@ -493,8 +493,9 @@ test "a save that's made while the font is being read isn't mixed with the one b
   with_baseline(() => {
     if not has_inotify { exhaust_watches() }
 
-    // The listings don't look in this folder, so stalling x there holds up only the reading.
+    // The listings may not look in this folder, so stalling x there holds up only the reading.
     write_file("f.ufo/glyphs/slow/x.glif", read_file("f.ufo/glyphs/x.glif") else "")
+    scenarios.main_host().run_function(() => file_details.chmod("f.ufo/glyphs/slow", 0o100))
     contents = read_file("f.ufo/glyphs/contents.plist") else ""
     write_file("f.ufo/glyphs/contents.plist", contents.replace(">x.glif", ">slow/x.glif"))
     watching = start_command(watch)
@@ -543,8 +544,9 @@ fn save_remotely(saved: Font, wanted: Str) {
 
 test "a write on this machine doesn't cut another machine's save in two" with scenarios {
   names: List<Str> = ["a", "d", "f", "n"]
+  file = each(".directory", "lib.plist")
   with_watcher(watching => {
-    write_file("f.ufo/.directory", "")
+    write_file("f.ufo/{file}", "")
     for name in names {
       wait(200ms)
       save_remotely(widened(names), "glyphs/{name}.glif")

@@ -50,6 +50,12 @@ fn format_warnings(folder: Path) -> List<Problem> {
   [:old_format(version else return [])]
 }
 
+// Returns the files of the layer that `read` would open, as far as that can be told.
+pub fn layer_files(folder: Path) -> List<Text> {
+  listed = plist.glyph_files(contents(folder, glyph_list)) catch _ { [] }
+  [copy glyph_list] + listed.map(((_, file)) => "glyphs/{file}")
+}
+
 type Outcome = read(Glyph) | damaged(Problem)
 
 fn read_glyph(folder: Path, file: Str) -> Outcome {

@@ -1,6 +1,7 @@
 // Waits for the editor to finish each save, and has it reviewed.
 import tasks
 import ./folder_watch { FolderWatch }
+import ./place { Place }
 import ./session { Session }
 import ./ufo { NoFont, Reading }
 
@@ -12,9 +13,9 @@ const patience = 10
 
 pub type Watcher { folder: Path, settle: Duration, watch: FolderWatch }
 
-// A save is taken to be over when nothing has been written for `settle`.
-pub fn Watcher.new(folder: Path, settle: Duration) -> Watcher {
-  Watcher { folder, settle, watch: FolderWatch.new(folder) }
+// A save is taken to be over when no part of it has been written for `settle`.
+pub fn Watcher.new(folder: Path, lists: [Place], settle: Duration) -> Watcher {
+  Watcher { folder, settle, watch: FolderWatch.new(folder, lists) }
 }
 
 pub fn Watcher.run(edit self, edit current: Session) {
