@@ -1301,3 +1301,30 @@ test "a write starts a comparison just if it's part of a save, and at once if in
     watching.signal(:term)
   })
 }
+
+const persian_ten = "\u{6f1}\u{6f0}"
+const distance_glyphs = "k m comma=, \u{6f1} \u{6f0}"
+
+test "a word that starts with Persian digits goes by its Latin letters" with scenarios {
+  words = "{persian_ten}km, km"
+  expect_proof(distance_glyphs, words, ["k"], once, ["latin {persian_ten}km, = k: width changed"])
+  recorded = example_font(distance_glyphs)
+  with_proof(recorded, widened(["k"], recorded), words, once, () => {
+    expect pictures("latin") == ["after 0 500 1000 1510 2010", "before 0 500 1000 1500 2000"]
+  })
+}
+
+test "a word that starts with Persian digits is kerned up to its comma" with scenarios {
+  var recorded = example_font(distance_glyphs), edited = example_font(distance_glyphs)
+  recorded.kerning[Pair { first: "m", second: "comma" }] = -10_000
+  edited.kerning[Pair { first: "m", second: "comma" }] = -40_000
+  with_proof(recorded, edited, "{persian_ten}km, km", once, () => {
+    expect proof_has("0001/latin.txt", "\n1 word for 3 consequences, and 0 with no sample word\n")
+  })
+}
+
+test "a word of only Persian digits is on the Arabic sheet" with scenarios {
+  expect_proof(distance_glyphs, persian_ten, ["\u{6f1}"], once, [
+    "arabic {persian_ten} = \u{6f1}: width changed",
+  ])
+}
