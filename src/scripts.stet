@@ -7,6 +7,12 @@ import ./typesetter
 
 // A word goes by the first of its characters that has a script.
 pub fn of_word(word: Str, typeface: Font) -> Script {
+  // Whatever comes before it, the first letter with a script of its own decides.
+  claim if typesetter.glyph_names(word) is none
+      and word.char_list().first_where(has_own_script) is some(letter) {
+    result == unicode.script(letter)
+  }
+
   found = if typesetter.glyph_names(word) is some(names) {
     names.filter_map(name => of_glyph(name, typeface)).first()
   } else {

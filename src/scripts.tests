@@ -7,6 +7,21 @@ test "a word's script is that of its first letter" {
   expect of_word("/acute/omicron", sample_font()) == :greek
 }
 
+// These are a Persian and a Devanagari digit, an Arabic percent sign, a Devanagari vowel sign, a
+// Hebrew hyphen, a Roman numeral and a letter of no one script.
+test "only a word with no letter of a script goes by its other characters" {
+  other = each('\u{6f1}', '\u{967}', '\u{66a}', '\u{93f}', '\u{5be}', 'Ⅷ', '\u{2bc}')
+  (word, script) = each(("km", Script.latin), ("век", Script.cyrillic), ("אב", Script.hebrew))
+  expect of_word("{other}{word}", Font {}) == script
+  expect of_word("1{other}\u{2bc}", Font {}) == unicode.script(other)
+}
+
+test "a word that names its glyphs goes by the first that has a script, even a digit" {
+  var typeface = sample_font()
+  typeface.glyphs["one-persian"] = drawn("\u{6f1}")
+  expect of_word("/one-persian/n", typeface) == :arabic
+}
+
 test "a glyph's script comes from its characters, or else from its name" {
   var after = sample_font()
   after.glyphs["f_t.alt"] = drawn("")
