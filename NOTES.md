@@ -102,8 +102,8 @@
 - An invisible character that the font lacks, such as a soft hyphen, is left out, and doesn't keep a
   letter from joining its mark.
 - Any of Unicode's spaces separates words, except that a no-break space is part of its word.
-- A word's script is that of its first letter. Each script shows all that its words can, so a comma
-  may be on several sheets. What has no script and no word is listed on the sheet `common`.
+- Each script shows all that its words can, so a comma may be on several sheets. What has no script
+  and no word is listed on the sheet `common`.
 - In a right-to-left word, a glyph with several characters runs as the lowest of them does, and one
   with none as the glyph that its name begins with, so `one.tf` is a digit.
 - A glyph on a circle, or with a missing part, is drawn without that part. Words that have it are

@@ -65,12 +65,17 @@ Only a glyph that's made wholly of marks borrows a point such as `_top` from its
 with an outline or a plain part in it needs its own `_top`. A part that's missing, or left out for a
 circle, counts as plain, unless the glyph's own character is a combining mark.
 
-A word runs from right to left if its first letter's script does. Within it, a run of left-to-right
-letters and decimal digits (other than N'Ko's and Adlam's) is drawn from left to right, with its
-marks, and nothing is kerned across its ends. A single `.`, `,`, `:`, `/`, U+066B or U+066C between
-two of them belongs to the run. That's the only rule, and not Unicode's whole algorithm. So a hyphen,
-a sign or a bracket ends a run, brackets aren't mirrored, direction marks have no effect, and Hebrew
-or Arabic inside a left-to-right word is drawn backward.
+A word's script decides its sheet and its direction, and is that of its first letter that has a
+script of its own. So `۱۰km` is Latin. A word with no such letter goes by its first character that
+has a script, so `۱۰` is Arabic. A word that names its glyphs goes by the first of them that has a
+script, even if that's a digit or a mark, and so does the direction of a control string.
+
+A word runs from right to left if its script does. Within it, a run of left-to-right letters and
+decimal digits (other than N'Ko's and Adlam's) is drawn from left to right, with its marks, and
+nothing is kerned across its ends. A single `.`, `,`, `:`, `/`, U+066B or U+066C between two of them
+belongs to the run. That's the only rule, and not Unicode's whole algorithm. So a hyphen, a sign or
+a bracket ends a run, brackets aren't mirrored, direction marks have no effect, and Hebrew or Arabic
+inside a left-to-right word is drawn backward.
 
 A glyph and its parts are filled together, by nonzero winding, so a part can cut a hole, whether or
 not it's mirrored. Neighbors and attached marks never cut each other. A glyph is too large for that
@@ -154,6 +159,8 @@ Which words are chosen:
   removed, that it used to is only tested.
 - A word that was chosen for the kerning before or after a glyph is kerned differently there than it
   was. If the old font can't set the word, those two glyphs are kerned differently than in that font.
+- A word that doesn't name its glyphs has the script of its first letter that has one of its own,
+  whatever comes before that.
 - A script has at most one sheet, and each word there was found to show something that no other
   word on that sheet was. There may still be a smaller set of words.
 
@@ -196,7 +203,8 @@ When a proof is made:
 - Splitting the lists into words, adding their forms after them, and which one wins a tie.
 - That a control string has the shortest and preferred core and the right control letters. That's
   compared with a slow model, which tries every core as a word on generated fonts and edits.
-- Which script a word belongs to, and so which sheet it goes on.
+- Which script a word has if it names its glyphs or has no letter of a script, and that a word goes
+  on its script's sheet.
 - That the text and the page each have all of the plan's words, reasons, listed glyphs and control
   strings, and all the problems, and how the words are drawn, with their holes and their directions.
   The pages haven't been tried in a browser.

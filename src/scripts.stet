@@ -1,11 +1,11 @@
-// Decides which script's proof a word or a glyph belongs in. Digits, punctuation and most accents
+// Decides which script's proof a word or a glyph belongs in. Most digits, punctuation and accents
 // have no script of their own, and are `common`.
 import unicode { Script }
 import ./font { Font }
 import ./impact { Subject }
 import ./typesetter
 
-// A word goes by the first of its characters that has a script.
+// A word goes by its first letter that has a script, or failing that by any character that has.
 pub fn of_word(word: Str, typeface: Font) -> Script {
   // Whatever comes before it, the first letter with a script of its own decides.
   claim if typesetter.glyph_names(word) is none
@@ -16,7 +16,8 @@ pub fn of_word(word: Str, typeface: Font) -> Script {
   found = if typesetter.glyph_names(word) is some(names) {
     names.filter_map(name => of_glyph(name, typeface)).first()
   } else {
-    word.chars.first_where(has_script).map(unicode.script)
+    first_letter = word.chars.first_where(character => script_of_letter(character) is not none)
+    (first_letter else word.chars.first_where(has_script)).map(unicode.script)
   }
 
   found else :common
