@@ -2,9 +2,6 @@
 
 ## Open questions about the spec
 
-- **What if only a mixed word shows something?** Passing over that word would list the thing as having
-  no sample word, though one of my words shows it, which rule 2 forbids. It's taken that the rule
-  wins, so the mixed word is used as a last resort, even if it's alone on its sheet.
 - **Is a word list part of a save?** A write to "a file that the program reads" counts, and the lists
   are read too. It's taken to mean files in the font, so a list counts only if it's kept there.
 
@@ -73,6 +70,8 @@
 - A mixed word or form is passed over, unless it shows something that no unmixed word or form of any
   script does. An unmixed word with a broken glyph still comes first. A mixed form also has to show
   something that no written word does, mixed or not.
+- If only a mixed word shows something, rule 2 wins: the word is used as a last resort, even if it's
+  alone on its sheet.
 - The mixed words that are needed are chosen for those things alone, and once for the whole proof, so
   each shows something that no other word on any sheet does. It then counts for all that it shows,
   and a word or a form on its sheet that it makes needless is left out.
