@@ -226,6 +226,8 @@ When a proof is made:
   groups were all renamed or emptied, it took 45 seconds and 1 GB of memory.
 - Size with mixed words: 65,535 edited glyphs and 500,000 words, nearly all mixed, took five seconds
   with `--fill`.
+- Size with letters typed in pieces: at those sizes, with every letter of every word in pieces that
+  have to be searched, a run took seven seconds.
 
 ## What's checked as it runs
 
