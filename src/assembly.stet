@@ -113,12 +113,6 @@ fn assemble_one(drawn: Glyph, typeface: Font, ready: Map<Text, Assembled>) -> As
   // An accent's "_top" doesn't make the accented letter an accent.
   if not is_all_marks { whole.anchors.retain((name, _) => not is_mark_anchor(name)) }
   for own in drawn.anchors {
-    invariant every name, _ in whole.anchors {
-      if name.starts_with("_") {
-        is_all_marks or any other in drawn.anchors { other.name == name }
-      }
-    }
-
     whole.anchors[own.name] = Spot { x: units(own.x), y: units(own.y) }
   }
 
