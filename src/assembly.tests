@@ -79,8 +79,12 @@ test "however a font's parts are broken, no letter comes to attach as a mark" (
     typeface.glyphs[name] = built(if is_typed { name } else { "" }, "{first.name} {second.name}")
   }
 
+  letters = typeface.glyphs.keys().filter(name => all_borrowed(typeface, name).has("o"))
   for breakage in breakages {
     before = assemble(typeface).glyphs
+
+    // Removing a glyph on a circle gives the others their parts back, which may all be marks.
+    mends = breakage is :remove(gone) and all_borrowed(typeface, gone.name).has(gone.name)
     match breakage {
       :remove(base) => typeface.glyphs.swap_remove(base.name)
       :borrow_back(base, user) => if edit typeface.glyphs.get(user.name) is some(drawn) {
@@ -91,9 +95,20 @@ test "however a font's parts are broken, no letter comes to attach as a mark" (
     }
 
     for name, whole in assemble(typeface).glyphs {
-      expect (name, whole.can_attach() and not before[name].can_attach()) == (name, false)
+      if not whole.can_attach() { continue }
+      expect not letters.has(name) and (before[name].can_attach() or mends)
     }
   }
+}
+
+test "a mark that was caught in a circle attaches again once that's opened" {
+  var typeface = sample_font()
+  typeface.glyphs["c"] = built("", "acute acute")
+  typeface.glyphs["a"] = built("", "acute c")
+  typeface.glyphs["acute"].parts = [Part { base: "a" }]
+  expect not assemble(typeface).glyphs["c"].can_attach()
+  typeface.glyphs.swap_remove("a")
+  expect assemble(typeface).glyphs["c"].can_attach()
 }
 
 test "a part that's left out counts as a mark just if the glyph's own character is one" {
