@@ -13,10 +13,11 @@ import ./glyph { Glyph }
 
 const watch = "f.ufo --words words.txt --out proofs"
 const once = "{watch} --once"
+const sample_words = "toe fat coe cód\nдом το\nfox\n"
 
 fn with_font(scene: fn()) {
   scenarios.run(main, autostart: false, () => {
-    write_file("words.txt", "toe fat coe cód\nдом το\nfox\n")
+    write_file("words.txt", sample_words)
     save(sample_font())
     scene()
   })
@@ -86,16 +87,12 @@ test "a pair of zero that overrides no kerning makes no proof, even for a glyph 
 }
 
 test "a pair of zero isn't said to have changed when its glyph joins a group" with scenarios {
-  var edited = sample_font()
-  edited.kerning[Pair { first: "T", second: "q" }] = 0
-  with_font(() => {
-    save(edited)
-    expect run_command(once).exit_code == 0
-    edited.groups["public.kern2.round"].push("q")
-    save(edited)
-    expect run_command(once).exit_code == 0
-    expect sections_of_text(read_file("proofs/0001/latin.txt") else "")
-      == [("NO SAMPLE WORD", ["q: joined public.kern2.round"])]
+  var recorded = sample_font()
+  recorded.kerning[Pair { first: "T", second: "q" }] = 0
+  var edited = copy recorded
+  edited.groups["public.kern2.round"].push("q")
+  with_proof(recorded, edited, sample_words, once, () => {
+    expect sheet("latin") == [("NO SAMPLE WORD", ["q: joined public.kern2.round"])]
   })
 }
 
@@ -167,8 +164,7 @@ test "both sheets have all of a word's reasons, all the listed glyphs and all th
         ],
       ),
     ]
-    expect sections_of_page(read_file("proofs/0001/latin.html") else "") == expected
-    expect sections_of_text(read_file("proofs/0001/latin.txt") else "") == expected
+    expect sheet("latin") == expected
   })
 }
 
@@ -199,7 +195,7 @@ test "a pair that was removed is shown by a word that it used to kern" with scen
     write_file("words.txt", "oT To")
     save(Font { ..sample_font(), kerning: Map() })
     expect run_command(once).exit_code == 0
-    sections = sections_of_text(read_file("proofs/0001/latin.txt") else "")
+    sections = sheet("latin")
     expect sections[0].0 == "To"
     expect sections[0].1.has("pair T public.kern2.round: kerning changed from -80 to none")
   })
@@ -221,27 +217,16 @@ test "a pair's new amount isn't shown by a word that an exception has just taken
   })
 }
 
-// Returns the Latin sheet that these words give for an edit of a recorded font.
-fn latin_proof(before: Font, after: Font, words: Str) -> List<Section> {
-  write_file("words.txt", words)
-  for version in [before, after] {
-    save(version)
-    expect run_command(once).exit_code == 0
-  }
-
-  sections_of_text(read_file("proofs/0001/latin.txt") else "")
-}
-
 test "a glyph that leaves its group needs a word where its kerning has changed" with scenarios {
   var edited = sample_font()
   edited.groups["public.kern2.round"] = ["e", "o"]
   (left, kerning) = ("c: left public.kern2.round", "kerning before c: changed with its group")
-  with_font(() => {
-    if each(true, false) {
-      expect latin_proof(sample_font(), edited, "con Tc") == [("Tc", [left, kerning])]
+  words = each("con Tc", "con")
+  with_proof(sample_font(), edited, words, once, () => {
+    if words == "con Tc" {
+      expect sheet("latin") == [("Tc", [left, kerning])]
     } else {
-      expect latin_proof(sample_font(), edited, "con")
-        == [("con", [left]), ("NO SAMPLE WORD", [kerning])]
+      expect sheet("latin") == [("con", [left]), ("NO SAMPLE WORD", [kerning])]
     }
   })
 }
@@ -253,8 +238,8 @@ test "renaming a group changes no glyph's kerning" with scenarios {
     kerning: Map.of_pairs([(Pair { first: "T", second: "public.kern2.o" }, -80_000)]),
   }
 
-  with_font(() => {
-    expect latin_proof(sample_font(), renamed, "con Tc") == [
+  with_proof(sample_font(), renamed, "con Tc", once, () => {
+    expect sheet("latin") == [
       (
         "Tc",
         [
@@ -280,20 +265,18 @@ test "a small capital has to appear itself for its width, but not for its outlin
   redrawn.glyphs["a.sc"] = drawn("", 410)
 
   accented: Section = ("/aacute.sc", ["aacute.sc: borrows a.sc (width changed)"])
-  with_font(() => match each(0..3) {
-    0 => {
-      expect latin_proof(recorded, wider, "/aacute.sc /a.sc")
-        == [accented, ("/a.sc", ["a.sc: width changed"])]
-    }
-    1 => {
-      expect latin_proof(recorded, wider, "/aacute.sc")
-        == [accented, ("NO SAMPLE WORD", ["a.sc: width changed"])]
-    }
-    else => {
-      expect latin_proof(recorded, redrawn, "/aacute.sc /a.sc")
+  match each(0..3) {
+    0 => with_proof(recorded, wider, "/aacute.sc /a.sc", once, () => {
+      expect sheet("latin") == [accented, ("/a.sc", ["a.sc: width changed"])]
+    })
+    1 => with_proof(recorded, wider, "/aacute.sc", once, () => {
+      expect sheet("latin") == [accented, ("NO SAMPLE WORD", ["a.sc: width changed"])]
+    })
+    else => with_proof(recorded, redrawn, "/aacute.sc /a.sc", once, () => {
+      expect sheet("latin")
         == [("/aacute.sc", ["a.sc: outline changed", "aacute.sc: borrows a.sc (outline changed)"])]
-    }
-  })
+    })
+  }
 }
 
 test "an edit that a damaged file hid is found once it's mended" with scenarios {
@@ -414,10 +397,30 @@ test "a save with any one file unwritten gets ten times --settle to go on" with 
   })
 }
 
-// Rewrites one file in place, which leaves its folder's own time as it was.
-fn save_file(saved: Font, wanted: Str) {
+type Write =
+  | in_place  // This leaves the folder's own time as it was.
+  | remotely  // Another machine writes on a shared disk, and inotify doesn't report it.
+  | replacing
+
+fn write_in_font(file: Str, text: Str, how: Write) {
+  path = "f.ufo/{file}"
+  match how {
+    :in_place => write_file(path, text)
+    :remotely => {
+      // The blank line changes the file's size, since the fake disk's time for it doesn't change.
+      scenarios.main_host().edit_disk((edit disk) => disk.files[path] = "{text}\n".bytes)
+    }
+    :replacing => {
+      remove_file(path)
+      write_file(path, text)
+    }
+  }
+}
+
+// Saves just one of the font's files.
+fn save_file(saved: Font, wanted: Str, how: Write = :in_place) {
   for (file, text) in ufo_files(saved) {
-    if file == wanted { write_file("f.ufo/{file}", text) }
+    if file == wanted { write_in_font(file, text, how) }
   }
 }
 
@@ -534,14 +537,6 @@ test "a run that starts during a save waits for its end, with or without inotify
   })
 }
 
-// Rewrites one file as another machine does on a shared disk, which inotify doesn't report.
-fn save_remotely(saved: Font, wanted: Str) {
-  for (file, text) in ufo_files(saved) {
-    if file != wanted { continue }
-    scenarios.main_host().edit_disk((edit disk) => disk.files["f.ufo/{file}"] = "{text}\n".bytes)
-  }
-}
-
 test "a write on this machine doesn't cut another machine's save in two" with scenarios {
   names: List<Str> = ["a", "d", "f", "n"]
   file = each(".directory", "lib.plist")
@@ -549,7 +544,7 @@ test "a write on this machine doesn't cut another machine's save in two" with sc
     write_file("f.ufo/{file}", "")
     for name in names {
       wait(200ms)
-      save_remotely(widened(names), "glyphs/{name}.glif")
+      save_file(widened(names), "glyphs/{name}.glif", :remotely)
     }
 
     wait(5s)
@@ -558,20 +553,19 @@ test "a write on this machine doesn't cut another machine's save in two" with sc
   })
 }
 
-type Gap = Int where 0 <= it <= 280  // in milliseconds, and always less than --settle
+type Lull = Int where 0 <= it <= 280  // in milliseconds, and always less than --settle
 
 test "a save gets one proof, whichever of its writes inotify reports" (
-  start: Gap,
-  writes: [(Bool, Gap); 7],
+  start: Lull,
+  writes: [(Bool, Lull); 7],
 ) with scenarios {
   names: List<Str> = ["a", "d", "f", "n", "q", "t", "x"]
   edited = widened(names)
   with_watcher(watching => {
     wait(Duration.from_ms(start) * 8)  // anywhere between two looks
-    for at, (is_reported, gap) in writes {
-      file = "glyphs/{names[at]}.glif"
-      if is_reported { save_file(edited, file) } else { save_remotely(edited, file) }
-      wait(Duration.from_ms(gap))
+    for at, (is_reported, lull) in writes {
+      save_file(edited, "glyphs/{names[at]}.glif", if is_reported { :in_place } else { :remotely })
+      wait(Duration.from_ms(lull))
     }
 
     wait(3s)
@@ -764,37 +758,51 @@ fn kill(running: HostProcess) {
   expect running.wait_for_exit(1s) is not none
 }
 
-// Returns the Latin text of each proof in turn, and expects its page to say the same.
+// Returns the Latin text of each proof in turn.
 fn latin_sheets() -> List<Text> {
   var sheets = List<Text>()
   loop {
-    file = "proofs/{(sheets.size + 1).zero_pad(4)}/latin"
-    text = read_file("{file}.txt") else return sheets
-    expect sections_of_page(read_file("{file}.html") else "") == sections_of_text(text)
-    sheets.push(text)
+    sheets.push(sheet_text("latin", sheets.size + 1) else return sheets)
   }
 }
 
 const filled = "{once} --fill"
 
-// Runs the scene after the first proof of an edit.
-fn with_proof(before: Font, after: Font, words: Str, command: Str, scene: fn()) {
+// Records a font, edits it, and runs the scene after the proof. `problems` are what that run has to
+// report. The first run may report the same, if the font had them already.
+fn with_proof(
+  before: Font,
+  after: Font,
+  words: Str,
+  command: Str,
+  problems: Str = "",
+  scene: fn(),
+) {
   scenarios.run(main, autostart: false, () => {
     write_file("words.txt", words)
-    for version in [before, after] {
-      save(version)
-      expect run_command(command) is CommandResult { exit_code: 0, stderr: "", .. }
-    }
+    save(before)
+    first = run_command(command)
+    save(after)
+    second = run_command(command)
 
+    exit_code = if problems == "" { 0 } else { 1 }
+    expect second.exit_code == exit_code and second.stderr == problems
+    expect (first.exit_code == 0 and first.stderr == "")
+      or (first.exit_code == exit_code and first.stderr == problems)
     scene()
   })
 }
 
-// Reads a sheet of the first proof, and expects its page to say the same.
-fn sheet(script: Str) -> List<Section> {
-  sections = sections_of_text(read_file("proofs/0001/{script}.txt") else "")
-  expect sections_of_page(read_file("proofs/0001/{script}.html") else "") == sections
-  sections
+// Reads a text sheet if there is one, and expects its page to say the same.
+fn sheet_text(script: Str, number: Int) -> Text? {
+  file = "proofs/{number.zero_pad(4)}/{script}"
+  text = try read_file("{file}.txt")
+  expect sections_of_page(read_file("{file}.html") else "") == sections_of_text(text)
+  text
+}
+
+fn sheet(script: Str, number: Int = 1) -> List<Section> {
+  sections_of_text(sheet_text(script, number) else panic("the sheet is missing"))
 }
 
 test "with --fill a form shows a capital, and the option itself makes no proof" with scenarios {
@@ -1034,19 +1042,6 @@ test "three jamo make a syllable, though the font has none for the first two" wi
   ])
 }
 
-// Records a font that has problems, and runs the scene after the first proof of an edit.
-fn with_flawed_proof(before: Font, after: Font, words: Str, command: Str, scene: fn(Str)) {
-  scenarios.run(main, autostart: false, () => {
-    write_file("words.txt", words)
-    save(before)
-    _ = run_command(command)
-    save(after)
-    result = run_command(command)
-    expect result.exit_code == 1
-    scene(result.stderr)
-  })
-}
-
 // The example font with an oacute.sc, but no o.sc.
 fn font_without_base() -> Font {
   var made = example_font()
@@ -1054,12 +1049,13 @@ fn font_without_base() -> Font {
   made
 }
 
+const missing_base = "missing part: oacute.sc borrows o.sc, which isn't in the font\n"
+
 test "a letter whose base is missing keeps its width and its kerning" with scenarios {
   var recorded = font_without_base(), edited = font_without_base()
   recorded.kerning[Pair { first: "o", second: "oacute.sc" }] = -10_000
   edited.kerning[Pair { first: "o", second: "oacute.sc" }] = -40_000
-  with_flawed_proof(recorded, edited, "/o/oacute.sc/n", once, complaints => {
-    expect complaints == "missing part: oacute.sc borrows o.sc, which isn't in the font\n"
+  with_proof(recorded, edited, "/o/oacute.sc/n", once, missing_base, () => {
     expect proof_has("0001/latin.txt", "\n1 word for 3 consequences, and 0 with no sample word\n")
     expect proof_has("0001/latin.html", "class='word after' viewBox='0 -1050 1640 ")
   })
@@ -1068,7 +1064,7 @@ test "a letter whose base is missing keeps its width and its kerning" with scena
 test "a letter whose base is missing isn't the mark in a control string" with scenarios {
   var edited = font_without_base()
   edited.glyphs["o"].anchors[0].x += 10_000
-  with_flawed_proof(font_without_base(), edited, "no", filled, _ => {
+  with_proof(font_without_base(), edited, "no", filled, missing_base, () => {
     expect proof_has(
       "0001/latin.txt",
       "point top of o: marks attach differently\n    /n/n/o/acutecomb/n/n\n",
@@ -1079,7 +1075,10 @@ test "a letter whose base is missing isn't the mark in a control string" with sc
 test "a letter whose base is removed doesn't gain a mark's point" with scenarios {
   var edited = example_font()
   edited.glyphs.swap_remove("o")
-  with_flawed_proof(example_font(), edited, "no cón", once, _ => {
+  problems = ["o-cy", "oacute", "omicron"].map(
+    name => "missing part: {name} borrows o, which isn't in the font\n"
+  )
+  with_proof(example_font(), edited, "no cón", once, problems.join(""), () => {
     expect sheet("latin").any(((heading, items)) => {
       heading == "NO SAMPLE WORD" and items.any(item => item.starts_with("point top of oacute"))
     })
@@ -1157,9 +1156,7 @@ test "just the old formats are problems, and no format changes a proof or delays
       last = format.reported
       if is_edited { made += 1 }
       expect latin_sheets().size == made and watching.stderr() == complaints
-      if is_edited {
-        expect sections_of_text(latin_sheets()[made - 1]) == expected
-      }
+      if is_edited { expect sheet("latin", made) == expected }
     }
   })
 }
@@ -1192,8 +1189,8 @@ test "a busy log in the font doesn't hold up a proof, but a busy layer does" wit
   })
 }
 
-// Files in the font that `lay_out_spots` makes.
-table Spot       | file: Str                  | is_part_of_save: Bool {
+// Files in the font that `lay_out_files` makes.
+table FontFile   | path: Str                  | is_part_of_save: Bool {
   output         | "nohup.out"                | false
   log            | "data/log"                 | false
   history        | ".git/index"               | false
@@ -1223,18 +1220,18 @@ table Spot       | file: Str                  | is_part_of_save: Bool {
   words          | "lists/latin.txt"          | true
 }
 
-fn lay_out_spots() {
-  for (file, spot) in [
-    ("glyphs/a.glif", Spot.linked_glyph),
-    ("glyphs/d.glif", Spot.through_link),
-    ("groups.plist", Spot.linked_groups),
+fn lay_out_files() {
+  for (file, target) in [
+    ("glyphs/a.glif", FontFile.linked_glyph),
+    ("glyphs/d.glif", FontFile.through_link),
+    ("groups.plist", FontFile.linked_groups),
   ] {
-    write_file("f.ufo/{spot.file}", read_file("f.ufo/{file}") else "")
+    write_file("f.ufo/{target.path}", read_file("f.ufo/{file}") else "")
     remove_file("f.ufo/{file}")
   }
 
-  for spot in Spot.all {
-    write_file("f.ufo/{spot.file}", read_file("f.ufo/{spot.file}") else "")
+  for file in FontFile.all {
+    write_file("f.ufo/{file.path}", read_file("f.ufo/{file.path}") else "")
   }
 
   link("glyphs/a.glif", to: "../data/a")
@@ -1246,34 +1243,21 @@ fn lay_out_spots() {
   write_file("f.ufo/glyphs/contents.plist", contents.replace(">d.glif", ">more/d.xml"))
 }
 
-type Touch = write | write_remotely | replace
-
-// Adds a blank line to the file, which leaves its meaning as it was.
-fn touch(spot: Spot, how: Touch) {
-  path = "f.ufo/{spot.file}"
-  text = "{read_file(path) else ""}\n"
-  match how {
-    :write => write_file(path, text)
-    :write_remotely => scenarios.main_host().edit_disk((edit disk) => disk.files[path] = text.bytes)
-    :replace => {
-      remove_file(path)
-      write_file(path, text)
-    }
-  }
-}
+// Returns the file's text and a blank line, which leaves its meaning as it was.
+fn FontFile.padded(self) -> Text { "{read_file("f.ufo/{@path}") else ""}\n" }
 
 test "a busy file holds up a proof just if it's part of a save" with scenarios {
-  (spot, how, command) = (each(Spot.all), each(Touch.all), each(watch, once))
+  (file, how, command) = (each(FontFile.all), each(Write.all), each(watch, once))
   with_baseline(() => {
-    lay_out_spots()
+    lay_out_files()
     save_file(widened(["x"]), "glyphs/x.glif")
     running = start_command("{command} --words f.ufo/lists")
     for _ in 0..4 {
       wait(200ms)
-      touch(spot, how)
+      write_in_font(file.path, file.padded(), how)
     }
 
-    expect proofs_made(running) == if spot.is_part_of_save { 0 } else { 1 }
+    expect proofs_made(running) == if file.is_part_of_save { 0 } else { 1 }
     wait(1s)
     expect proofs_made(running) == 1 and running.stderr() == ""
     if command == watch { running.signal(:term) }
@@ -1281,20 +1265,20 @@ test "a busy file holds up a proof just if it's part of a save" with scenarios {
 }
 
 test "a write starts a comparison just if it's part of a save, and at once if inotify reports it" (
-  touches: [(Spot, Touch); 8],
+  writes: [(FontFile, Write); 8],
   has_inotify: Bool,
 ) with scenarios {
   with_baseline(() => {
-    lay_out_spots()
+    lay_out_files()
     if not has_inotify { exhaust_watches() }
     watching = start_command("{watch} --words f.ufo/lists")
     wait(1s)
     var comparisons = 1
-    for (spot, how) in touches {
-      touch(spot, how)
-      is_prompt = spot.is_part_of_save and has_inotify and how is not :write_remotely
+    for (file, how) in writes {
+      write_in_font(file.path, file.padded(), how)
+      is_prompt = file.is_part_of_save and has_inotify and how is not :remotely
       wait(if is_prompt { 500ms } else { 2.5s })
-      if spot.is_part_of_save { comparisons += 1 }
+      if file.is_part_of_save { comparisons += 1 }
       expect watching.stdout() == unchanged.stdout.repeat(comparisons)
     }
 
