@@ -1,7 +1,9 @@
 // Only the files of a save start a comparison or delay one.
+import io
 import server/scenarios { read_file, remove_file, start_command, wait, write_file }
+import ../fixtures { example_font }
 import ./machine {
-  Write, exhaust_watches, link, once, proofs_made, save_file, unchanged, watch, widened,
+  Write, exhaust_watches, link, once, proofs_made, save_file, sheet, unchanged, watch, widened,
   with_baseline, with_watcher, write_in_font,
 }
 
@@ -17,6 +19,33 @@ test "a busy log in the font doesn't hold up a proof, but a busy layer does" wit
     expect proofs_made(watching) == made_meanwhile
     wait(1s)
     expect proofs_made(watching) == 1
+  })
+}
+
+test "a busy word list outside the font doesn't hold up a proof" with scenarios {
+  with_watcher(example_font(), "no", watching => {
+    save_file(widened(["n"], example_font()), "glyphs/n.glif")
+    for count in 1..=40 {
+      write_file("words.txt", "no" + "\nno".repeat(count))
+      wait(100ms)
+    }
+
+    expect proofs_made(watching) == 1 and sheet("latin") == [("no", ["n: width changed"])]
+  })
+}
+
+test "a temporary file only counts once it's renamed to a file of the save" with scenarios {
+  with_watcher(example_font(), "To", watching => {
+    kerning = read_file("f.ufo/kerning.plist") else panic("it was saved")
+    write_file("f.ufo/new.tmp", kerning.replace("-90", "-70"))
+    wait(3s)
+    expect watching.stdout() == unchanged.stdout  // This is from when it started.
+
+    scenarios.main_host().run_function(() => io.rename("f.ufo/new.tmp", "f.ufo/kerning.plist"))
+    wait(5s)
+    expect watching.stdout().lines()[1..]
+      == ["proofs/0001/latin.html: 1 word for 3 consequences, and 2 with no sample word"]
+    expect watching.stderr() == ""
   })
 }
 

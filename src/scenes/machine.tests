@@ -18,25 +18,31 @@ pub const filled = "{once} --fill"
 pub const unchanged = CommandResult { stdout: "no real changes\n" }
 pub const sample_words = "toe fat coe cód\nдом το\nfox\n"
 
-pub fn with_font(scene: fn()) {
+pub fn with_font(saved: Font = sample_font(), words: [u8] = sample_words, scene: fn()) {
   scenarios.run(main.main, autostart: false, () => {
-    write_file("words.txt", sample_words)
-    save(sample_font())
+    write_file("words.txt", words)
+    save(saved)
     scene()
   })
 }
 
 // Runs the scene after a first run has recorded the font.
-pub fn with_baseline(scene: fn()) {
-  with_font(() => {
-    expect run_command(once)
-      == CommandResult { stdout: "recorded 22 glyphs to compare later saves with\n" }
+pub fn with_baseline(saved: Font = sample_font(), words: [u8] = sample_words, scene: fn()) {
+  with_font(saved, words, () => {
+    expect run_command(once) == CommandResult {
+      stdout: "recorded {saved.glyphs.size} glyphs to compare later saves with\n",
+    }
+
     scene()
   })
 }
 
-pub fn with_watcher(scene: fn(HostProcess)) {
-  with_baseline(() => {
+pub fn with_watcher(
+  saved: Font = sample_font(),
+  words: [u8] = sample_words,
+  scene: fn(HostProcess),
+) {
+  with_baseline(saved, words, () => {
     watching = start_command(watch)
     wait(1s)
     scene(watching)
@@ -54,9 +60,7 @@ pub fn with_proof(
   problems: Str = "",
   scene: fn(),
 ) {
-  scenarios.run(main.main, autostart: false, () => {
-    write_file("words.txt", words)
-    save(before)
+  with_font(before, words, () => {
     first = run_command(command)
     save(after)
     second = run_command(command)

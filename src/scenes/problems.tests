@@ -4,10 +4,9 @@ import server/scenarios { CommandResult, remove_file, run_command, wait, write_f
 import ../fixtures { Section, built, example_font, sample_font }
 import ../font { Font, Pair }
 import ../glyph { Glyph }
-import ../main
 import ./machine {
   filled, latin_sheets, once, proof_has, proofs_made, save, save_file, sheet, unchanged, widened,
-  with_baseline, with_proof, with_watcher,
+  with_baseline, with_font, with_proof, with_watcher,
 }
 
 test "problems are reported, and unrelated glyphs get their proof" with scenarios {
@@ -171,9 +170,7 @@ fn old_format(version: Int) -> Text {
 }
 
 test "a UFO 2 font is reported, and a change of only the version makes no proof" with scenarios {
-  scenarios.run(main.main, autostart: false, () => {
-    write_file("words.txt", "no")
-    save(example_font())
+  with_font(example_font(), "no", () => {
     set_format("<integer>2</integer>")
     expect run_command(once) == CommandResult {
       exit_code: 1,
