@@ -8,7 +8,7 @@ import subprocess
 import threading
 import time
 from concurrent.futures import ThreadPoolExecutor
-from fonts import glif, read, save, wait_for
+from fonts import glif, read, save, wait_for, watching
 
 LOG = "f.ufo/nohup.out"
 
@@ -55,10 +55,8 @@ os.symlink("../words.txt", "f.ufo/features.fea")
 os.symlink(os.getcwd(), "f.ufo/images")
 
 # The watcher's own output goes into the font, as it does under nohup.
-command = [os.environ["PROGRAM"], ".", "--words", "../words.txt", "--out", "../proofs"]
-with open(LOG, "a") as log:
-    watcher = subprocess.Popen(command, cwd="f.ufo", stdout=log, stderr=log)
-try:
+arguments = [".", "--words", "../words.txt", "--out", "../proofs"]
+with watching(arguments, LOG, cwd="f.ufo", stderr=subprocess.STDOUT) as watcher:
     wait_for(lambda: "recorded" in read(LOG), LOG)
     time.sleep(5)
     assert read(LOG) == "recorded 2 glyphs to compare later saves with\n", read(LOG)
@@ -87,6 +85,3 @@ try:
         expect_proof(4)
         widen(550, "f.ufo/data/layer/n.glif")
         expect_proof(5)
-finally:
-    watcher.kill()
-    watcher.wait()

@@ -3,8 +3,7 @@
 import random
 import re
 import string
-import time
-from fonts import glif, proofs, read, save, start
+from fonts import glif, proofs, read, save, timed_run
 
 LEFT, RIGHT = "public.kern1.all", "public.kern2.all"
 letters = {f"{c}_" if c.isupper() else c: c for c in string.ascii_letters}
@@ -28,9 +27,7 @@ def glyphs(size):
 def strings_after(label, *font):
     """Returns the string of each listed consequence, by its name."""
     save("f.ufo", *font)
-    began = time.monotonic()
-    assert start("--once", "--fill").wait() == 0
-    print(f"{label}: {time.monotonic() - began:.1f} s")
+    timed_run(label, "--fill")
 
     found = {}
     for sheet in re.findall(rf"(proofs/{proofs()[-1]}/\w+)\.html", read("log")):
@@ -50,7 +47,7 @@ partner = alternates[half]
 kerning = {name: {"z": 1} for name in alternates} | {LEFT: {name: 0 for name in alternates[:half]}}
 kerning[LEFT][RIGHT] = -10
 save("f.ufo", glyphs(400), groups, kerning)
-assert start("--once").wait() == 0
+timed_run("first run")
 
 found = strings_after("every glyph and point edited", glyphs(401), groups, kerning)
 assert len(found) == 2 * (len(alternates) + len(marks)) + 2 * 16

@@ -1,8 +1,12 @@
 """Helpers for the scripts: they save UFO fonts, and run the built program."""
+import contextlib
 import os
 import plistlib
 import subprocess
 import time
+
+PROGRAM = os.environ["PROGRAM"]
+USUAL = ["f.ufo", "--words", "words.txt", "--out", "proofs"]
 
 
 def glif(character=None, size=400, parts=(), corners=3):
@@ -25,10 +29,24 @@ def save(folder, glyphs, groups={}, kerning={}):
             plistlib.dump(value, file)
 
 
-def start(*options):
-    command = [os.environ["PROGRAM"], "f.ufo", "--words", "words.txt", "--out", "proofs", *options]
+def timed_run(label, *options):
+    """Runs the program once, adds its output to the file `log`, and prints how long it took."""
+    began = time.monotonic()
     with open("log", "a") as log:
-        return subprocess.Popen(command, stdout=log)
+        subprocess.run([PROGRAM, *USUAL, "--once", *options], stdout=log, check=True)
+    print(f"{label}: {time.monotonic() - began:.1f} s")
+
+
+@contextlib.contextmanager
+def watching(arguments=USUAL, log="log", **options):
+    """Runs a watcher, whose output is added to `log`, and kills it at the end of the block."""
+    with open(log, "a") as output:
+        watcher = subprocess.Popen([PROGRAM, *arguments], stdout=output, **options)
+    try:
+        yield watcher
+    finally:
+        watcher.kill()
+        watcher.wait()
 
 
 def read(path):

@@ -2,8 +2,7 @@
 """Proofs a font of 65,535 glyphs, the most that OpenType allows, from 500,000 words."""
 import random
 import re
-import time
-from fonts import glif, proofs, read, save, start
+from fonts import glif, proofs, read, save, timed_run
 
 PARTS = 2_000
 codes = [*range(0x4E00, 0xA000), *range(0x20000, 0x2A6E0)][: 65_535 - PARTS]
@@ -20,17 +19,11 @@ with open("words.txt", "w", encoding="utf-8") as file:
 in_words = {f"u{ord(character):X}" for word in words for character in word}
 
 
-def run(label):
-    began = time.monotonic()
-    assert start("--once").wait() == 0
-    print(f"{label}: {time.monotonic() - began:.1f} s")
-
-
 def check_edit(edited, size):
     for name in edited:
         with open(f"f.ufo/glyphs/{name}.glif", "w") as file:
             file.write(glif(size=size, corners=100))
-    run(f"{len(edited)} parts edited")
+    timed_run(f"{len(edited)} parts edited")
 
     text, page = (read(f"proofs/{proofs()[-1]}/han.{kind}") for kind in ["txt", "html"])
     sampled, _, listed = text.partition("NO SAMPLE WORD")
@@ -43,8 +36,8 @@ def check_edit(edited, size):
     assert re.findall(r"<h2>([^<]*)</h2><svg", page) == chosen
 
 
-run("first run")
-run("no change")
+timed_run("first run")
+timed_run("no change")
 assert proofs() == []
 check_edit({"part7"}, 401)
 check_edit({f"part{n}" for n in range(PARTS)}, 402)

@@ -2,9 +2,7 @@
 """Gives the program its words in ways that a fake disk can't, such as through a pipe."""
 import os
 import subprocess
-from fonts import glif, read, save, wait_for
-
-PROGRAM = os.environ["PROGRAM"]
+from fonts import PROGRAM, glif, read, save, wait_for, watching
 
 
 def is_refused(words, stdin=None):
@@ -35,18 +33,13 @@ with open("folder/a.txt", "w") as file:
     file.write("oo")
 os.symlink("folder/a.txt", "shortcut")
 for at, words in enumerate(["folder", "folder/a.txt", "shortcut", "/dev/stdin"]):
-    command = [PROGRAM, "f.ufo", "--words", words, "--out", f"out{at}"]
-    with open("folder/a.txt") as stdin, open("log", "w") as log:
-        watcher = subprocess.Popen(command, stdin=stdin, stdout=log)
-    try:
-        wait_for(lambda: "recorded" in read("log"))
+    arguments, log = ["f.ufo", "--words", words, "--out", f"out{at}"], f"log{at}"
+    with open("folder/a.txt") as stdin, watching(arguments, log, stdin=stdin):
+        wait_for(lambda: "recorded" in read(log), log)
         for number in [1, 2]:
             save("f.ufo", {"o": glif("o", number)})
-            wait_for(lambda: f"{number:04}/latin.html" in read("log"))
+            wait_for(lambda: f"{number:04}/latin.html" in read(log), log)
             assert "oo\n  o: outline changed" in read(f"out{at}/{number:04}/latin.txt"), words
-    finally:
-        watcher.kill()
-        watcher.wait()
 
 # A single proof reads it only once.
 for size in [1, 2]:

@@ -3,8 +3,7 @@
 import collections
 import random
 import re
-import time
-from fonts import glif, read, save, start
+from fonts import glif, read, save, timed_run
 
 others = "nNдДπΠ"
 han = [chr(code) for code in [*range(0x4E00, 0xA000), *range(0x20000, 0x2A6E0), *range(0x30000, 0x3134B)]]
@@ -17,11 +16,9 @@ mixed = [chance.choice("nдπ") + "".join(chance.choices(typed, k=3)) for _ in r
 with open("words.txt", "w", encoding="utf-8") as file:
     file.write("\n".join(mixed + unmixed))
 
-for size in [400, 401]:
+for size, label in [(400, "first run"), (401, "every glyph edited")]:
     save("f.ufo", {f"u{ord(letter):X}": glif(letter, size) for letter in [*others, *han]})
-    began = time.monotonic()
-    assert start("--once", "--fill").wait() == 0
-print(f"every glyph edited: {time.monotonic() - began:.1f} s")
+    timed_run(label, "--fill")
 
 chosen, listed = [], set()
 for sheet in re.findall(r"(proofs/0001/\w+)\.html", read("log")):

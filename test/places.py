@@ -6,7 +6,7 @@ import shutil
 import subprocess
 import tempfile
 from concurrent.futures import ThreadPoolExecutor
-from fonts import glif, read, save, wait_for
+from fonts import PROGRAM, glif, read, save, wait_for, watching
 
 # The folder that the watcher starts in, and its names for the font, the list and the proofs.
 NAMINGS = [
@@ -48,19 +48,13 @@ def check(naming, replaced, discard):
     write_work(f"{top}/copy", 510, "nn")
     os.mkdir(f"{top}/work/f.ufo/images")
     inside, font, words, out = (part.format(work=f"{top}/work") for part in naming.split())
-    command = [os.environ["PROGRAM"], font, "--words", words, "--out", out]
     log = f"{top}/log"
-    with open(log, "w") as file:
-        watcher = subprocess.Popen(command, cwd=f"{top}/{inside}", stdout=file)
-    try:
+    with watching([font, "--words", words, "--out", out], log, cwd=f"{top}/{inside}"):
         wait_for(lambda: "recorded" in read(log), log)
         discard(os.path.normpath(f"{top}/work/{replaced}"))
         os.rename(*(os.path.normpath(f"{top}/{side}/{replaced}") for side in ["copy", "work"]))
         wait_for(lambda: "0001/latin.html" in read(log), log)
         assert "nn\n  n: width changed" in read(f"{top}/work/out/0001/latin.txt"), naming
-    finally:
-        watcher.kill()
-        watcher.wait()
 
 
 cases = itertools.product(NAMINGS, ["f.ufo", "."], [keep, move_away, shutil.rmtree])
@@ -78,7 +72,7 @@ for font, words in [
     (f"/dev/fd/{opened}", "words.txt"),
     (".", "/proc/self/cwd/words.txt"),
 ]:
-    command = [os.environ["PROGRAM"], font, "--words", words, "--out", "../out"]
+    command = [PROGRAM, font, "--words", words, "--out", "../out"]
     refusal = subprocess.run(command, **options)
     assert refusal.returncode == 2 and "name it by the full path" in refusal.stderr, refusal
     assert not os.path.exists("plain/out")

@@ -2,9 +2,8 @@
 """Proofs a font of 65,535 glyphs from 500,000 words whose letters are all typed in pieces."""
 import random
 import re
-import time
 import unicodedata
-from fonts import glif, read, save, start
+from fonts import glif, read, save, timed_run
 
 # Each of these is one glyph, which NFC wouldn't find or which is typed as three jamo.
 whole = {
@@ -23,11 +22,9 @@ words = {unicodedata.normalize("NFD", word): word for word in typed}
 with open("words.txt", "w", encoding="utf-8") as file:
     file.write(unicodedata.normalize("NFD", "\n".join(typed)))
 
-for size in [400, 401]:
+for size, label in [(400, "first run"), (401, "every glyph edited")]:
     save("f.ufo", {f"u{ord(character):X}": glif(character, size) for character in characters})
-    began = time.monotonic()
-    assert start("--once").wait() == 0
-print(f"every glyph edited: {time.monotonic() - began:.1f} s")
+    timed_run(label)
 
 for script, kin in whole.items():
     sampled = read(f"proofs/0001/{script}.txt").partition("NO SAMPLE WORD")[0]

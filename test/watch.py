@@ -5,7 +5,7 @@ import glob
 import os
 import shutil
 import time
-from fonts import glif, proofs, read, save, start, wait_for
+from fonts import glif, proofs, read, save, wait_for, watching
 
 
 def font(size):
@@ -38,7 +38,7 @@ def reviews():
     return len(read("log").splitlines())
 
 
-def is_watched(folder):
+def is_watched(watcher, folder):
     watches = ""
     for path in glob.glob(f"/proc/{watcher.pid}/fdinfo/*"):
         with contextlib.suppress(FileNotFoundError):  # It has just been closed.
@@ -50,8 +50,7 @@ with open("words.txt", "w", encoding="utf-8") as file:
     file.write("no\nnó\n")
 size = 400
 save("f.ufo", font(size))
-watcher = start()
-try:
+with watching():
     wait_for(lambda: "recorded 3 glyphs" in read("log"))
     for way in [in_place, remove_and_write, rename_over, replace_layer, in_place]:
         made, seen = proofs(), reviews()
@@ -65,11 +64,9 @@ try:
         text = read(f"proofs/{proofs()[-1]}/latin.txt")
         assert "o: outline changed" in text and "oacute (ó): borrows o" in text, text
 
-    # An edit that's made while the watcher is dead is found when it starts again.
-    watcher.kill()
-    watcher.wait()
-    in_place(font(1))
-    watcher = start()
+# An edit that's made while the watcher is dead is found when it starts again.
+in_place(font(1))
+with watching() as watcher:
     wait_for(lambda: "0006/latin.html" in read("log"))
 
     # Clearing out the proofs loses neither the baseline nor the count.
@@ -96,17 +93,12 @@ try:
         os.symlink(folder, "link")
         os.rename("link", "f.ufo")
         wait_for(lambda: f"{number:04}/latin.html" in read("log"))
-        wait_for(lambda: is_watched(f"{folder}/glyphs"))
+        wait_for(lambda: is_watched(watcher, f"{folder}/glyphs"))
 
-    # A watcher that starts on a link goes on following the link, and not what it first led to.
-    watcher.kill()
-    watcher.wait()
-    seen = reviews()
-    watcher = start()
+# A watcher that starts on a link goes on following the link, and not what it first led to.
+seen = reviews()
+with watching():
     wait_for(lambda: reviews() > seen)
     os.symlink("one.ufo", "link")
     os.rename("link", "f.ufo")
     wait_for(lambda: "0011/latin.html" in read("log"))
-finally:
-    watcher.kill()
-    watcher.wait()
