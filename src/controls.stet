@@ -1,6 +1,6 @@
 // Makes up a control string for each consequence that has no sample word.
 import unicode { Script }
-import ./candidates { is_gone, would_show }
+import ./finder { is_gone, would_show }
 import ./font { Side }
 import ./impact { Consequence, Subject, Version, subjects_of }
 import ./partners { Partners }

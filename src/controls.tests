@@ -1,3 +1,4 @@
+import ./candidates
 import ./fixtures { anchor, built, drawn, example_font }
 import ./font { Font, Pair }
 import ./glyph { Glyph }

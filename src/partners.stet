@@ -3,7 +3,7 @@
 // Whether two glyphs are kerned at all depends on their manners, since a mark isn't, and nothing is
 // across the end of a run. So the best partner of each manner is tried, and no other.
 import unicode { Script }
-import ./candidates { is_gone }
+import ./finder { is_gone }
 import ./font { Pair, Side }
 import ./impact { Subject }
 import ./regrouping { Role, Search }

@@ -1,7 +1,8 @@
 // Plans a proof, which has a sheet for each script.
 import unicode { Script }
-import ./candidates { has_letters, has_places, has_rarity, is_offered, is_spelled_with }
+import ./candidates { has_rarity, is_offered }
 import ./cover { Candidate, Sample, has_no_spare, is_drawn_from }
+import ./finder { has_letters, has_places, is_spelled_with }
 import ./impact { Consequence, Version, has_each_glyph_once, subjects_of }
 import ./scripts
 import ./typesetter { Typesetter }

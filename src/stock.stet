@@ -1,6 +1,6 @@
 // The glyphs that control strings are made of, and which of them a sheet prefers.
 import unicode { Script }
-import ./candidates { Finder }
+import ./finder { Finder }
 import ./direction { Flow }
 import ./impact { Subject, Version }
 import ./scripts
