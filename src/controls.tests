@@ -1,16 +1,15 @@
 import ./candidates
-import ./fixtures { anchor, built, drawn, example_font }
+import ./fixtures { anchor, built, drawn, example_font, plan_of }
 import ./font { Font, Pair }
 import ./glyph { Glyph }
+import ./planning { Plan }
 
 // Returns the string of each consequence of the edit, when there are no words at all.
 fn strings(recorded: Font, change: fn(edit Font)) -> List<Text> {
   var edited = copy recorded
   change(edit edited)
-  (before, after) = (Version.of(recorded), Version.of(edited))
-  consequences = impact.consequences(before, after)
-  found = strings_for(sheets.plan(consequences, [], 0, before, after), consequences, before, after)
-  List.filled_by(consequences.size, thing => found[thing] else "none")
+  plan = plan_of(recorded, edited, "", fills_gaps: true)
+  List.filled_by(plan.consequences.size, thing => plan.strings[thing] else "none")
 }
 
 fn widening(name: Str, extras: Str) -> Text {
@@ -293,8 +292,13 @@ fn Name.is_mark(self) -> Bool { self is :acute | :grave }
 
 fn spelled(core: [Name]) -> Text { core.map(name => "/{name.name}").join("") }
 
-// Works out the ticket's rules by trying every core as a word.
-type Model { before: Version, after: Version, consequences: List<Consequence> }
+// Follows the rules for control strings in NOTES.md, by trying every core as a word.
+type Model { before: read Version, after: read Version, consequences: [Consequence] }
+
+// It gets the plan's fonts and consequences, and none of its strings.
+fn Model.of(plan: Plan) -> Model {
+  Model { before: plan.before, after: plan.after, consequences: plan.consequences }
+}
 
 // No core is longer than three glyphs, except for a letter with three marks.
 fn Model.every_core(self) -> List<List<Name>> {
@@ -391,8 +395,8 @@ test "each string is the one that a slow model finds, and would show its consequ
 ) {
   var edited = world.font()
   for step in edits.first_items(6) { edited.apply(step) }
-  (before, after) = (Version.of(world.font()), Version.of(edited))
-  model = Model { before, after, consequences: impact.consequences(before, after) }
+  plan = plan_of(world.font(), edited, "", fills_gaps: true)
+  model = Model.of(plan)
 
   cores = model.every_core()
   shown = model.shown_by(cores.map(core => spelled(core)))
@@ -403,10 +407,9 @@ test "each string is the one that a slow model finds, and would show its consequ
     }
   }
 
-  planned = sheets.plan(model.consequences, [], 0, before, after)
-  found = strings_for(planned, model.consequences, before, after)
+  found = plan.strings
   expect found.size == model.consequences.size
-  for sheet in planned {
+  for sheet in plan.sheets {
     for thing in sheet.unsampled {
       subject = model.consequences[thing].subject
       best = model.best(model.choices(thing, cores, showing), subject, sheet.script)
@@ -431,12 +434,11 @@ test "whatever characters change too, what any core shows has a string that show
     found.characters = (like?.typed else "").char_list()
   }
 
-  (before, after) = (Version.of(recorded), Version.of(edited))
-  model = Model { before, after, consequences: impact.consequences(before, after) }
+  plan = plan_of(recorded, edited, "", fills_gaps: true)
+  model = Model.of(plan)
   shown = model.shown_by(model.every_core().map(core => spelled(core)))
   showable = Set.of(shown.values().flat_map(things => things))
-  planned = sheets.plan(model.consequences, [], 0, before, after)
-  for thing, string in strings_for(planned, model.consequences, before, after) {
+  for thing, string in plan.strings {
     expect if string is some(word) { model.shows(word, thing) } else { not showable.has(thing) }
   }
 }

@@ -1,8 +1,11 @@
-// Small fonts for the tests, and a font editor's way of saving them.
+// Small fonts for the tests, a font editor's way of saving them, and ways to plan and read a proof.
 import ./font { Font, Pair }
 import ./glif
 import ./glyph { Anchor, Glyph, Part, Point }
+import ./impact { Version }
+import ./planning { Plan }
 import ./plist
+import ./report { Report }
 
 // A triangle, whose `size` tells its versions apart. Its characters are those of `typed`.
 pub fn drawn(typed: Str, size: Int = 400) -> Glyph {
@@ -153,6 +156,17 @@ fn place(x: Int, y: Int, is_ornate: Bool) -> Text {
 
 fn joined(items: [Text], is_ornate: Bool) -> Text {
   if is_ornate { items.reversed().join("\n  ") } else { items.join("") }
+}
+
+// Plans the proof of an edit. Spaces separate the words.
+pub fn plan_of(recorded: Font, edited: Font, words: Str, fills_gaps: Bool = false) -> Plan {
+  (before, after) = (Version.of(recorded), Version.of(edited))
+  consequences = impact.consequences(before, after)
+  Plan.new(before, after, consequences, words.words().map(word => copy word), fills_gaps)
+}
+
+pub fn report_of(plan: Plan) -> Report {
+  Report { number: 7, plan, problems: plan.after.assembly.problems }
 }
 
 // A heading on a sheet, with the items under it.

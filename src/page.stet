@@ -18,8 +18,9 @@ const max_merged_per_glyph = 10_000
 const max_merged_per_page = 20_000_000
 
 pub fn draw(whole: Report, sheet: Sheet) -> Html {
-  affected = Set.of(whole.consequences.map(consequence => consequence.subject))
-  var now = Pen.new(:after, whole.after), was = Pen.new(:before, whole.before)
+  plan = whole.plan
+  affected = Set.of(plan.consequences.map(consequence => consequence.subject))
+  var now = Pen.new(:after, plan.after), was = Pen.new(:before, plan.before)
   var sections = List<Html>()
   for sample in sheet.samples {
     pictures = Html.join([
@@ -31,11 +32,11 @@ pub fn draw(whole: Report, sheet: Sheet) -> Html {
   }
 
   entries = sheet.unsampled.map(thing => {
-    string = whole.strings.get(thing) else return item(whole.reason(thing))
+    string = plan.strings.get(thing) else return item(whole.reason(thing))
     word = string else return item(whole.reason(thing), "<div>{report.no_string}</div>")
 
     // It runs the way that it would as a word, which needn't be the sheet's way.
-    script = scripts.of_word(word, whole.after.font)
+    script = scripts.of_word(word, plan.after.font)
     pictures = Html.join([now.draw(word, script, affected), was.draw(word, script, affected)])
     item(whole.reason(thing), "<div>{word}</div>{pictures}")
   })

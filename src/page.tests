@@ -1,5 +1,6 @@
 import ./fixtures {
-  Section, anchor, between, built, drawn, sample_font, sections_of_page, sections_of_text,
+  Section, anchor, between, built, drawn, plan_of, report_of, sample_font, sections_of_page,
+  sections_of_text,
 }
 import ./font { Font }
 import ./glyph { Contour, Glyph, Point }
@@ -13,12 +14,8 @@ fn page_for(word: Str, change: fn(edit Font)) -> Text {
 
 // Returns the last sheet's page.
 fn page_between(recorded: Font, edited: Font, word: Str) -> Text {
-  (before, after) = (Version.of(recorded), Version.of(edited))
-  consequences = impact.consequences(before, after)
-  (problems, origins, strings) = (after.assembly.problems, Map<Text, Text>(), Map<Size, Text?>())
-  whole = Report { number: 1, before, after, consequences, problems, origins, strings }
-  planned = sheets.plan(consequences, [word], 1, before, after)
-  draw(whole, planned[planned.size - 1]).into_text()
+  plan = plan_of(recorded, edited, word)
+  draw(report_of(plan), plan.sheets[plan.sheets.size - 1]).into_text()
 }
 
 test "a word is drawn as it is and as it was, with the affected glyphs marked" {
@@ -135,12 +132,10 @@ test "the page and the text have every word, reason, listed glyph and problem of
     edited.glyphs[letter.glyph].parts.push(Part { base: base?.glyph else "gone" })
   }
 
-  (before, after) = (Version.of(sample_font()), Version.of(edited))
-  consequences = impact.consequences(before, after)
-  (problems, origins, strings) = (after.assembly.problems, Map<Text, Text>(), Map<Size, Text?>())
-  whole = Report { number: 1, before, after, consequences, problems, origins, strings }
   words = spellings.map(word => word.map(letter => letter.typed).join(""))
-  for sheet in sheets.plan(consequences, words, words.size, before, after) {
+  plan = plan_of(sample_font(), edited, words.join(" "))
+  whole = report_of(plan)
+  for sheet in plan.sheets {
     var expected = List<Section>()
     for sample in sheet.samples {
       expected.push((sample.word, sample.reasons.map(thing => whole.reason(thing))))

@@ -2,20 +2,13 @@
 import unicode { Script }
 import ./changes { Edit }
 import ./glyph { Length, units }
-import ./impact { Cause, Consequence, Subject, Version }
+import ./impact { Cause, Consequence, Subject }
+import ./planning { Plan }
 import ./problem { Problem }
 import ./sheets { Sheet }
 
 // What all the sheets of one proof share.
-pub data Report {
-  number: Int,
-  before: read Version,
-  after: read Version,
-  consequences: [Consequence],
-  problems: [Problem],
-  origins: read Map<Text, Text>,   // the written word that each form comes from
-  strings: read Map<Size, Text?>,  // the control strings, if they were asked for
-}
+pub data Report { number: Int, plan: read Plan, problems: [Problem] }
 
 pub fn Report.title(self, script: Script) -> Text {
   name = if script is :common { "shared by all scripts" } else { script.name.replace("_", " ") }
@@ -29,7 +22,7 @@ pub fn tally(sheet: Sheet) -> Text {
 }
 
 pub fn Report.heading(self, word: Str) -> Text {
-  if @origins.get(word) is some(written) { "{word} (from {written})" } else { word }
+  if @plan.origins.get(word) is some(written) { "{word} (from {written})" } else { word }
 }
 
 pub fn Report.text(self, sheet: Sheet) -> Text {
@@ -46,7 +39,7 @@ pub fn Report.text(self, sheet: Sheet) -> Text {
 pub const no_string = "no control string"
 
 fn Report.entry(self, thing: Size) -> Text {
-  string = @strings.get(thing) else return @reason(thing)
+  string = @plan.strings.get(thing) else return @reason(thing)
   "{@reason(thing)}\n    {string else no_string}"
 }
 
@@ -58,7 +51,7 @@ fn add_section(edit lines: List<Text>, heading: Str, items: [Text]) {
 
 // Says what one of the consequences is, and how it came about.
 pub fn Report.reason(self, thing: Size) -> Text {
-  Consequence { subject, cause } = @consequences[thing]
+  Consequence { subject, cause } = @plan.consequences[thing]
   "{@name_of(subject)}: {@explain(cause)}"
 }
 
@@ -74,7 +67,7 @@ fn Report.name_of(self, subject: Subject) -> Text {
 
 // A glyph's name, with its character if that adds something and can stand alone.
 fn Report.label(self, name: Str) -> Text {
-  character = @after.font.glyphs.get(name)?.characters.first() else return name
+  character = @plan.after.font.glyphs.get(name)?.characters.first() else return name
   stands_alone = unicode.is_letter(character) or unicode.is_punctuation_or_symbol(character)
   if stands_alone and "{character}" != name { "{name} ({character})" } else { name }
 }
@@ -84,7 +77,8 @@ fn Report.explain(self, cause: Cause) -> Text {
     :edited(edits) => list_edits(edits)
     :borrows(through, origin) => {
       path = if through == origin { origin } else { "{through}, which is built from {origin}" }
-      "borrows {path} ({list_edits(changes.edits_of(origin, @before.font, @after.font))})"
+      edits = changes.edits_of(origin, @plan.before.font, @plan.after.font)
+      "borrows {path} ({list_edits(edits)})"
     }
     :joined(group) => "joined {group}"
     :left(group) => "left {group}"

@@ -1,5 +1,4 @@
-import ./capitals
-import ./fixtures { anchor, built, drawn, sample_font, sections_of_text }
+import ./fixtures { anchor, built, drawn, plan_of, report_of, sample_font, sections_of_text }
 import ./font { Font, Pair, Side }
 
 fn sheets_for(words: Str, change: fn(edit Font)) -> List<Text> {
@@ -8,15 +7,14 @@ fn sheets_for(words: Str, change: fn(edit Font)) -> List<Text> {
   sheets_between(sample_font(), edited, words)
 }
 
-fn sheets_between(recorded: Font, edited: Font, words: Str, has_forms: Bool = false) -> List<Text> {
-  (before, after) = (Version.of(recorded), Version.of(edited))
-  consequences = impact.consequences(before, after)
-  written = words.words().map(word => copy word)
-  origins = if has_forms { capitals.forms_of(written) } else { Map<Text, Text>() }
-  (problems, strings) = (after.assembly.problems, Map<Size, Text?>())
-  report = Report { number: 7, before, after, consequences, problems, origins, strings }
-  planned = sheets.plan(consequences, written + origins.keys(), written.size, before, after)
-  planned.map(sheet => report.text(sheet))
+fn sheets_between(
+  recorded: Font,
+  edited: Font,
+  words: Str,
+  fills_gaps: Bool = false,
+) -> List<Text> {
+  plan = plan_of(recorded, edited, words, fills_gaps)
+  plan.sheets.map(sheet => report_of(plan).text(sheet))
 }
 
 test "each word says why it was chosen" {
@@ -173,12 +171,12 @@ test "a form or a mixed word is only used for what no better word shows, and no 
   })
 
   var listed = List<Text>(), sampled = Set<Text>(), in_proof = List<Text>()
-  for text in sheets_between(recorded, edited, written.join(" "), has_forms: true) {
+  for text in sheets_between(recorded, edited, written.join(" "), fills_gaps: true) {
     var chosen = List<Text>()
     for (heading, items) in sections_of_text(text) {
       names = items.map(item => copy item.cut(':').0)
       if heading == "NO SAMPLE WORD" {
-        listed.append(names)
+        listed.append(names.chunks(2).map(entry => copy entry[0]))  // Each has a control string.
         continue
       }
 

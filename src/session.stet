@@ -2,16 +2,14 @@
 import io
 import printf
 import ./archive { Archive }
-import ./capitals
 import ./changes { is_rekerned }
-import ./controls
 import ./font { Font, Pair }
 import ./impact { Version, is_regrouped }
 import ./page
 import ./place { Place }
+import ./planning { Plan }
 import ./problem { Problem }
 import ./report { Report }
-import ./sheets
 import ./ufo { Reading }
 import ./word_lists
 
@@ -82,9 +80,9 @@ spec fn differs(before: Font, after: Font) -> Bool {
     or any pair: Pair { is_rekerned(before, after, pair) }
 }
 
-fn Session.make_proof(edit self, before: Version, after: Version) {
-  claim if before.font == after.font { Archive.publish never called }
-  claim if succeeds and differs(before.font, after.font) { Archive.publish returned _ }
+fn Session.make_proof(edit self, take before: Version, take after: Version) {
+  claim if (old before).font == (old after).font { Archive.publish never called }
+  claim if succeeds and differs((old before).font, (old after).font) { Archive.publish returned _ }
 
   consequences = impact.consequences(before, after)
   if consequences.is_empty() { return say("no real changes") }
@@ -92,23 +90,16 @@ fn Session.make_proof(edit self, before: Version, after: Version) {
   // The lists are read each time, so the designers can add words without a restart.
   words = word_lists.read(@lists)
   report_new(edit @list_problems, words.problems)
-  origins = if @fills_gaps { capitals.forms_of(words.all) } else { Map<Text, Text>() }
-  written = words.all.size
-  planned = sheets.plan(consequences, words.all + origins.keys(), written, before, after)
-  strings = if @fills_gaps {
-    controls.strings_for(planned, consequences, before, after)
-  } else {
-    Map<Size, Text?>()
-  }
+  plan = Plan.new(before, after, consequences, words.all, @fills_gaps)
 
   problems = @problems()
-  folder = @proofs.publish(after.font, number => {
-    whole = Report { number, before, after, consequences, problems, origins, strings }
-    planned.map(sheet => ("{sheet.script.name}.txt", whole.text(sheet)))
-      + planned.map(sheet => ("{sheet.script.name}.html", page.draw(whole, sheet).into_text()))
+  folder = @proofs.publish(plan.after.font, number => {
+    whole = Report { number, plan, problems }
+    plan.sheets.map(sheet => ("{sheet.script.name}.txt", whole.text(sheet)))
+      + plan.sheets.map(sheet => ("{sheet.script.name}.html", page.draw(whole, sheet).into_text()))
   })
 
-  for sheet in planned {
+  for sheet in plan.sheets {
     say("{folder.display()}/{sheet.script.name}.html: {report.tally(sheet)}")
   }
 }

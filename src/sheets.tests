@@ -1,16 +1,14 @@
-import ./fixtures { drawn, sample_font }
+import ./fixtures { plan_of, sample_font }
 
 // Plans the proof of an edit to these glyphs, and lists each sheet's words and what it has none
 // for.
 fn outline(edited: [Str], words: Str) -> Text {
   var typeface = sample_font()
   for name in edited { typeface.glyphs[name].width += 1 }
-  (before, after) = (Version.of(sample_font()), Version.of(typeface))
-  all = impact.consequences(before, after)
-  written = words.words().map(word => copy word)
-  plan(all, written, written.size, before, after)
+  planned = plan_of(sample_font(), typeface, words)
+  planned.sheets
     .map(sheet => {
-      lacking = sheet.unsampled.map(thing => "{all[thing].subject}")
+      lacking = sheet.unsampled.map(thing => "{planned.consequences[thing].subject}")
       "{sheet.script.name}: {(sheet.samples.map(sample => copy sample.word) + lacking).join(" ")}"
     })
     .join("; ")
