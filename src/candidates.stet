@@ -1,44 +1,46 @@
 // Decides which of the designers' words may be samples, and in what order.
+//
+// There are four ranks: unmixed written words, unmixed forms, mixed written words and mixed forms.
+// A word is only offered if it shows something that no word of an earlier rank does.
 import unicode { Script }
 import ./cover { Candidate, is_shown }
-import ./finder { Finder, has_gaps, has_letters, has_places, is_spelled_with, is_truthful }
+import ./finder { Finder, is_spelled_with, is_truthful }
 import ./font { Font }
 import ./impact { Subject, Version, has_each_glyph_once }
 import ./scripts { is_mixed }
 import ./typesetter { Typesetter }
+import ./vocabulary { Vocabulary }
 
 pub spec fn is_offered(offers: Map<Script, List<Candidate>>, thing: Size) -> Bool {
   any _, words in offers { is_shown(words, thing) }
 }
 
-// The candidate is one of the first `written` words, or shows something that they aren't spelled
-// with. Only a mixed form has to give way to a mixed word.
-spec fn is_wanted(
+// The candidate shows something other than the glyphs that written words are spelled with. Mixed
+// ones only count against a candidate that's mixed too.
+spec fn adds_to_written_words(
   setter: Typesetter,
   subjects: [Subject],
-  words: [Text],
-  written: Size,
+  words: Vocabulary,
   candidate: Candidate,
 ) -> Bool {
-  (any at in 0..min(written, words.size) { words[at] == candidate.word })
-    or any thing in candidate.shows {
-      every at in 0..min(written, words.size) {
-        if subjects.get(thing) is some(subject) and is_spelled_with(setter, words[at], subject) {
-          is_mixed(words[at]) and not is_mixed(candidate.word)
-        }
+  any thing in candidate.shows {
+    every word in words.written {
+      if subjects.get(thing) is some(subject) and is_spelled_with(setter, word, subject) {
+        is_mixed(word) and not is_mixed(candidate.word)
       }
     }
+  }
 }
 
-// One of these things isn't a glyph that an unmixed word is spelled with.
-pub spec fn has_rarity(
+// One of these things isn't a glyph that an unmixed word or form is spelled with.
+pub spec fn adds_to_unmixed_words(
   setter: Typesetter,
   subjects: [Subject],
-  words: [Text],
+  words: Vocabulary,
   things: [Size],
 ) -> Bool {
   any thing in things {
-    every word in words {
+    every word in words.all() {
       if subjects.get(thing) is some(subject) and is_spelled_with(setter, word, subject) {
         is_mixed(word)
       }
@@ -47,7 +49,7 @@ pub spec fn has_rarity(
 }
 
 // The candidate shows something that no other does, in any script.
-spec fn is_vital(offers: Map<Script, List<Candidate>>, candidate: Candidate) -> Bool {
+spec fn adds_to_other_offers(offers: Map<Script, List<Candidate>>, candidate: Candidate) -> Bool {
   any thing in candidate.shows {
     every _, others in offers {
       every other in others { other == candidate or not other.shows.has(thing) }
@@ -55,18 +57,11 @@ spec fn is_vital(offers: Map<Script, List<Candidate>>, candidate: Candidate) -> 
   }
 }
 
-// Returns, for each script, the words that show any of the subjects, which are numbered by their
-// positions. Words keep their order, except that those with an incomplete glyph come last. Those
-// still count, or one broken letter could deprive its neighbors of their only sample.
-//
-// The first `written` words are from the lists, and the rest are their forms. A form is only
-// offered if it shows something that no unmixed written word does.
-//
-// Mixed words are passed over, except for a few at the very end that show what no other word does.
-// Without them, that would be listed as having no sample word though it has one.
+// Returns, for each script, the words that may be samples of the subjects, in the order that wins
+// ties. The mixed ones come last, and there are just enough of them that nothing which has a sample
+// word is listed as having none.
 pub fn find(
-  words: [Text],
-  written: Size,
+  words: Vocabulary,
   subjects: [Subject],
   before: Version,
   after: Version,
@@ -74,7 +69,7 @@ pub fn find(
   proved require has_each_glyph_once(subjects)
 
   // No word that's spelled with one of the glyphs is overlooked.
-  claim every word in words {
+  claim every word in words.all() {
     every thing in 0..subjects.size {
       if is_spelled_with(Typesetter.new(after), word, subjects[thing]) { is_offered(result, thing) }
     }
@@ -84,14 +79,16 @@ pub fn find(
   // it's said to show.
   claim every _, offered in result {
     every candidate in offered {
-      words.has(candidate.word) and is_truthful(before, after, subjects, candidate)
+      words.all().has(candidate.word)
+        and is_truthful(Typesetter.new(before), Typesetter.new(after), subjects, candidate)
     }
   }
 
-  // A form has something to show other than the glyphs that unmixed written words are spelled with.
+  // A form gives way to written words.
   claim every _, offered in result {
     every candidate in offered {
-      is_wanted(Typesetter.new(after), subjects, words, written, candidate)
+      words.written.has(candidate.word)
+        or adds_to_written_words(Typesetter.new(after), subjects, words, candidate)
     }
   }
 
@@ -99,38 +96,57 @@ pub fn find(
   claim every _, offered in result {
     every candidate in offered {
       if is_mixed(candidate.word) {
-        is_vital(result, candidate)
-          and has_rarity(Typesetter.new(after), subjects, words, candidate.shows)
+        adds_to_other_offers(result, candidate)
+          and adds_to_unmixed_words(Typesetter.new(after), subjects, words, candidate.shows)
       }
     }
   }
 
-  (unmixed, has_mixed) =
-    gather(words, written, subjects, before, after, are_mixed: false, known: Set())
-  if not has_mixed { return by_script(unmixed, after.font) }
+  var finder = Finder.new(subjects, before, after)
+  all_forms = words.forms.keys()
+  (written, forms) = (ByMixing.of(words.written), ByMixing.of(all_forms))
+  unmixed = gather(edit finder, written.unmixed, forms.unmixed, Set())
+  if written.mixed.is_empty() and forms.mixed.is_empty() { return by_script(unmixed, after.font) }
 
   known = things_in(unmixed)
-  (mixed, _) = gather(words, written, subjects, before, after, are_mixed: true, known)
-  needed = last_resorts(mixed, known)
-  prove every candidate in unmixed {
-    is_wanted(Typesetter.new(after), subjects, words, written, candidate)
+  mixed = gather(edit finder, written.mixed, forms.mixed, known)
+  by_script(unmixed + last_resorts(mixed, known), after.font)
+}
+
+data ByMixing { unmixed: List<Str> = [], mixed: List<Str> = [] }
+
+fn ByMixing.of(words: [Text]) -> ByMixing {
+  claim every word: Text {
+    result.mixed.has(word) == (words.has(word) and is_mixed(word))
   }
 
-  prove every candidate in mixed {
-    is_wanted(Typesetter.new(after), subjects, words, written, candidate)
+  claim every word: Text {
+    result.unmixed.has(word) == (words.has(word) and not is_mixed(word))
   }
 
-  prove every candidate in needed {
-    has_rarity(Typesetter.new(after), subjects, words, candidate.shows)
+  var made = ByMixing {}
+  for word in words {
+    if is_mixed(word) { made.mixed.push(word) } else { made.unmixed.push(word) }
   }
 
-  prove every candidate in needed {
-    any thing in candidate.shows {
-      every other in unmixed + needed { other == candidate or not other.shows.has(thing) }
-    }
-  }
+  made
+}
 
-  by_script(unmixed + needed, after.font)
+// Returns the written words that show something that isn't `known`, and the forms that add to
+// those. They keep their order, except that any with a broken glyph come last. Those still count,
+// or one broken letter could deprive its neighbors of their only sample.
+fn gather(edit finder: Finder, written: [Str], forms: [Str], known: Set<Size>) -> List<Candidate> {
+  var found = showing_more(edit finder, written, known)
+  found.append(showing_more(edit finder, forms, known.union(things_in(found))))
+  found.sort_by(candidate => candidate.has_broken_glyph)
+  found
+}
+
+// Returns the words of one rank that show something that isn't `known`.
+fn showing_more(edit finder: Finder, words: [Str], known: Set<Size>) -> List<Candidate> {
+  var found = List<Candidate>()
+  for word in words { found.push(finder.candidate(word, known) else continue) }
+  found
 }
 
 // Keeps just enough of the words to show what isn't known, in their order.
@@ -149,132 +165,6 @@ fn last_resorts(words: [Candidate], known: Set<Size>) -> List<Candidate> {
 
   needed = Set.of(cover.needed(words, known))
   words.filter(candidate => needed.has(candidate))
-}
-
-// Goes through either the mixed words or the others, and says whether it left any out. A form has
-// to show something that isn't `known`, and that no written word of its own kind shows.
-fn gather(
-  words: [Text],
-  written: Size,
-  subjects: [Subject],
-  before: Version,
-  after: Version,
-  are_mixed: Bool,
-  known: Set<Size>,
-) -> (List<Candidate>, Bool) {
-  proved require has_each_glyph_once(subjects)
-  claim result.1 == any word in words { is_mixed(word) != are_mixed }
-  claim every word in words {
-    every thing in 0..subjects.size {
-      if is_mixed(word) == are_mixed
-          and is_spelled_with(Typesetter.new(after), word, subjects[thing]) {
-        known.has(thing) or is_shown(result.0, thing)
-      }
-    }
-  }
-
-  claim every candidate in result.0 {
-    words.has(candidate.word)
-      and is_mixed(candidate.word) == are_mixed
-      and is_truthful(before, after, subjects, candidate)
-  }
-
-  claim every candidate in result.0 {
-    is_new(Typesetter.new(after), subjects, words, written, known, candidate)
-  }
-
-  var finder = Finder.new(subjects, before, after)
-  var found = List<Candidate>(), flawed = List<Candidate>()
-  var shown = copy known  // and what the written words show
-  var has_others = false
-  for at, word in words {
-    invariant has_others == any done in 0..at { is_mixed(words[done]) != are_mixed }
-    invariant every candidate in found + flawed {
-      words.has(candidate.word)
-        and is_mixed(candidate.word) == are_mixed
-        and is_truthful(before, after, subjects, candidate)
-    }
-
-    invariant every done in 0..at {
-      every thing in 0..subjects.size {
-        if is_mixed(words[done]) == are_mixed
-            and is_spelled_with(finder.now, words[done], subjects[thing]) {
-          known.has(thing) or is_shown(found, thing) or is_shown(flawed, thing)
-        }
-      }
-    }
-
-    invariant every candidate in found + flawed {
-      is_new(finder.now, subjects, words, written, known, candidate)
-    }
-
-    invariant every thing in known { shown.has(thing) }
-    invariant every thing in shown {
-      known.has(thing) or is_shown(found, thing) or is_shown(flawed, thing)
-    }
-
-    invariant every done in 0..min(at, written) {
-      every thing in 0..subjects.size {
-        if is_mixed(words[done]) == are_mixed
-            and is_spelled_with(finder.now, words[done], subjects[thing]) {
-          shown.has(thing)
-        }
-      }
-    }
-
-    if is_mixed(word) != are_mixed {
-      has_others = true
-      continue
-    }
-
-    names = finder.now.spell(word) else continue
-    script = scripts.of_word(word, finder.now.version.font)
-    shows = finder.shown_by(word, names, script)
-    prove has_letters(finder.was.version.font, finder.now, subjects, word, shows)
-    prove has_places(finder.now, subjects, word, shows)
-    prove has_gaps(finder.was, finder.now, subjects, word, shows)
-    prove is_truthful(before, after, subjects, Candidate { word, shows })
-    prove every thing in 0..subjects.size {
-      if is_spelled_with(finder.now, word, subjects[thing]) { shows.has(thing) }
-    }
-
-    if shows.is_empty() { continue }
-
-    if at < written {
-      shown.extend(shows)
-    } else if shows.all(thing => shown.has(thing)) {
-      continue
-    }
-
-    prove is_new(finder.now, subjects, words, written, known, Candidate { word, shows })
-    if names.any(name => after.assembly.glyphs[name].is_incomplete) {
-      flawed.push(Candidate { word, shows })
-    } else {
-      found.push(Candidate { word, shows })
-    }
-  }
-
-  (found + flawed, has_others)
-}
-
-// The candidate is one of the first `written` words, or shows something that isn't known, and that
-// those of its own kind aren't spelled with.
-spec fn is_new(
-  setter: Typesetter,
-  subjects: [Subject],
-  words: [Text],
-  written: Size,
-  known: Set<Size>,
-  candidate: Candidate,
-) -> Bool {
-  (any at in 0..min(written, words.size) { words[at] == candidate.word })
-    or any thing in candidate.shows {
-      not known.has(thing) and every at in 0..min(written, words.size) {
-        if subjects.get(thing) is some(subject) and is_spelled_with(setter, words[at], subject) {
-          is_mixed(words[at]) != is_mixed(candidate.word)
-        }
-      }
-    }
 }
 
 fn things_in(words: [Candidate]) -> Set<Size> {

@@ -4,9 +4,13 @@ import ./font { Font, Pair }
 // Lists each script's words, with the numbers of the subjects that they show. Any after a bar are
 // forms.
 fn offers(words: Str, subjects: [Subject], after: Font = sample_font()) -> Text {
-  all_words = words.replace("|", "").words().map(word => copy word)
-  written = words.cut('|').0.words().count()
-  found = find(all_words, written, subjects, Version.of(sample_font()), Version.of(after))
+  (written, forms) = words.cut('|')
+  usable = Vocabulary {
+    written: written.words().map(word => copy word),
+    forms: Map.of((forms else "").words().list(), form => (copy form, form.lower_ascii())),
+  }
+
+  found = find(usable, subjects, Version.of(sample_font()), Version.of(after))
   found
     .map((script, all) => "{script.name}: {all.map(one => "{one.word}{one.shows}").join(" ")}")
     .join("; ")
@@ -47,7 +51,8 @@ test "an attachment point that was removed is shown by a word that used to use i
 test "an attachment point isn't shown by a word whose letter and mark have become one glyph" {
   var before = sample_font()
   before.glyphs.swap_remove("oacute")
-  found = find(["ó"], 1, [:attachment("o", "top")], Version.of(before), Version.of(sample_font()))
+  words = Vocabulary { written: ["ó"] }
+  found = find(words, [:attachment("o", "top")], Version.of(before), Version.of(sample_font()))
   expect found.is_empty()
 }
 

@@ -3,6 +3,7 @@ import ./fixtures { anchor, built, drawn, example_font, plan_of }
 import ./font { Font, Pair }
 import ./glyph { Glyph }
 import ./planning { Plan }
+import ./vocabulary { Vocabulary }
 
 // Returns the string of each consequence of the edit, when there are no words at all.
 fn strings(recorded: Font, change: fn(edit Font)) -> List<Text> {
@@ -316,7 +317,8 @@ fn Model.every_core(self) -> List<List<Name>> {
 
 // Returns the numbers of the consequences that each word would show if it were in the lists.
 fn Model.shown_by(self, words: [Text]) -> Map<Text, List<Size>> {
-  offers = candidates.find(words, words.size, subjects_of(@consequences), @before, @after)
+  offers =
+    candidates.find(Vocabulary { written: words }, subjects_of(@consequences), @before, @after)
   Map.of(offers.values().flat_map(all => all), found => (copy found.word, copy found.shows))
 }
 

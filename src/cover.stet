@@ -1,7 +1,8 @@
 // Picks a few words that between them show everything that any word can show. The things to show
 // are numbered.
 
-pub data Candidate { word: Text, shows: List<Size> }
+// A broken glyph is one that's drawn without a part.
+pub data Candidate { word: Text, shows: List<Size>, has_broken_glyph: Bool = false }
 
 // `reasons` are the things that this word is the first of the chosen ones to show.
 pub data Sample { word: Text, shows: List<Size>, reasons: List<Size> }
@@ -174,7 +175,7 @@ fn with_reasons(chosen: [Candidate]) -> List<Sample> {
 
   first = first_showings(chosen)
   List.filled_by(chosen.size, at => {
-    Candidate { word, shows } = chosen[at]
+    Candidate { word, shows, .. } = chosen[at]
     Sample { word, shows, reasons: shows.filter(thing => first[thing] == at) }
   })
 }

@@ -80,7 +80,7 @@ spec fn has_gap(was: Typesetter, old_line: Line?, line: Line, subject: Subject) 
 }
 
 // The word is kerned differently wherever one of these things is the kerning beside a glyph.
-pub spec fn has_gaps(
+spec fn has_gaps(
   was: Typesetter,
   now: Typesetter,
   subjects: [Subject],
@@ -98,14 +98,13 @@ pub spec fn has_gaps(
 
 // The word has the letters, pairs, points and changed kerning that it's said to show.
 pub spec fn is_truthful(
-  before: Version,
-  after: Version,
+  was: Typesetter,
+  now: Typesetter,
   subjects: [Subject],
   candidate: Candidate,
 ) -> Bool {
   opaque
-  (was, now) = (Typesetter.new(before), Typesetter.new(after))
-  has_letters(before.font, now, subjects, candidate.word, candidate.shows)
+  has_letters(was.version.font, now, subjects, candidate.word, candidate.shows)
     and has_places(now, subjects, candidate.word, candidate.shows)
     and has_gaps(was, now, subjects, candidate.word, candidate.shows)
 }
@@ -195,7 +194,18 @@ pub fn Finder.shows(self, word: Str, subject: Subject) -> Bool {
   @places_shown_by(word, names, scripts.of_word(word, @now.version.font)).has(subject)
 }
 
-pub fn Finder.shown_by(edit self, word: Str, names: [Text], script: Script) -> List<Size> {
+// Returns the word with all that it shows, or none if the font can't spell it or all that is
+// `known`.
+pub fn Finder.candidate(edit self, word: Str, known: Set<Size>) -> Candidate? {
+  names = try @now.spell(word)
+  shows = @shown_by(word, names, scripts.of_word(word, @now.version.font))
+  if shows.all(thing => known.has(thing)) { return none }
+
+  has_broken_glyph = names.any(name => @now.version.assembly.glyphs[name].is_incomplete)
+  Candidate { word, shows, has_broken_glyph }
+}
+
+fn Finder.shown_by(edit self, word: Str, names: [Text], script: Script) -> List<Size> {
   claim every name in names { has_own_number(@numbers, name, result) }
   claim every thing in result {
     (any name in names { may_show(@was.version.font, @now, @numbers, name, thing) })

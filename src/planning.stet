@@ -3,12 +3,13 @@ import ./capitals
 import ./controls
 import ./impact { Consequence, Version, has_each_glyph_once, subjects_of }
 import ./sheets { Sheet }
+import ./vocabulary { Vocabulary }
 
 pub data Plan {
   before: Version,
   after: Version,
   consequences: List<Consequence>,
-  origins: Map<Text, Text>,  // the written word that each form comes from
+  words: Vocabulary,
   sheets: List<Sheet>,
   strings: Map<Size, Text?>,  // the control strings, if they were asked for
 }
@@ -23,13 +24,14 @@ pub fn Plan.new(
   proved require has_each_glyph_once(subjects_of(consequences))
   claim identical(result.after, old after)
 
-  origins = if fills_gaps { capitals.forms_of(written) } else { Map<Text, Text>() }
-  planned = sheets.plan(consequences, written + origins.keys(), written.size, before, after)
+  forms = if fills_gaps { capitals.forms_of(written) } else { Map<Text, Text>() }
+  words = Vocabulary { written, forms }
+  planned = sheets.plan(consequences, words, before, after)
   strings = if fills_gaps {
     controls.strings_for(planned, consequences, before, after)
   } else {
     Map<Size, Text?>()
   }
 
-  Plan { before, after, consequences, origins, sheets: planned, strings }
+  Plan { before, after, consequences, words, sheets: planned, strings }
 }

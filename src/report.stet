@@ -22,7 +22,7 @@ pub fn tally(sheet: Sheet) -> Text {
 }
 
 pub fn Report.heading(self, word: Str) -> Text {
-  if @plan.origins.get(word) is some(written) { "{word} (from {written})" } else { word }
+  if @plan.words.forms.get(word) is some(written) { "{word} (from {written})" } else { word }
 }
 
 pub fn Report.text(self, sheet: Sheet) -> Text {

@@ -1,21 +1,20 @@
 // Plans a proof, which has a sheet for each script.
 import unicode { Script }
-import ./candidates { has_rarity, is_offered }
+import ./candidates { adds_to_unmixed_words, is_offered }
 import ./cover { Candidate, Sample, has_no_spare, is_drawn_from }
 import ./finder { has_letters, has_places, is_spelled_with }
 import ./impact { Consequence, Version, has_each_glyph_once, subjects_of }
 import ./scripts
 import ./typesetter { Typesetter }
+import ./vocabulary { Vocabulary }
 
 // The numbers in a sheet are positions in the list of consequences. `unsampled` has those of this
 // script that no word of any script shows.
 pub data Sheet { script: Script, samples: List<Sample>, unsampled: List<Size> }
 
-// The first `written` words are from the lists, and the rest are their forms.
 pub fn plan(
   consequences: [Consequence],
-  words: [Text],
-  written: Size,
+  words: Vocabulary,
   before: Version,
   after: Version,
 ) -> List<Sheet> {
@@ -26,16 +25,13 @@ pub fn plan(
 
   // Only what no word was found for is listed.
   claim every thing: Size {
-    if is_offered(
-      candidates.find(words, written, subjects_of(consequences), before, after),
-      thing,
-    ) {
+    if is_offered(candidates.find(words, subjects_of(consequences), before, after), thing) {
       has_sample(result, thing) and not is_listed(result, thing)
     }
   }
 
   // So a glyph isn't listed if any of the words is spelled with it.
-  claim every word in words {
+  claim every word in words.all() {
     every thing in 0..consequences.size {
       if is_spelled_with(Typesetter.new(after), word, consequences[thing].subject) {
         has_sample(result, thing) and not is_listed(result, thing)
@@ -45,13 +41,13 @@ pub fn plan(
 
   // What `find` claims of its candidates, such as their changed kerning, holds of the samples.
   claim every sheet in result {
-    is_picked_from(sheet, candidates.find(words, written, subjects_of(consequences), before, after))
+    is_picked_from(sheet, candidates.find(words, subjects_of(consequences), before, after))
   }
 
   // Each chosen word is one of those, and has the letters that it was chosen for.
   claim every sheet in result {
     every sample in sheet.samples {
-      words.has(sample.word)
+      words.all().has(sample.word)
         and has_letters(
           before.font,
           Typesetter.new(after),
@@ -76,7 +72,7 @@ pub fn plan(
   claim every sheet in result {
     every sample in sheet.samples {
       if scripts.is_mixed(sample.word) {
-        has_rarity(Typesetter.new(after), subjects_of(consequences), words, sample.shows)
+        adds_to_unmixed_words(Typesetter.new(after), subjects_of(consequences), words, sample.shows)
       }
     }
   }
@@ -86,7 +82,7 @@ pub fn plan(
 
   subjects = subjects_of(consequences)
   homes = subjects.map(subject => scripts.of_subject(subject, before.font, after.font))
-  offers = candidates.find(words, written, subjects, before, after)
+  offers = candidates.find(words, subjects, before, after)
   prove every _, offered in offers {
     every candidate in offered {
       has_letters(before.font, Typesetter.new(after), subjects, candidate.word, candidate.shows)
