@@ -1,7 +1,7 @@
 // Makes the forms of the designers' words that have capitals, by Unicode's mappings for no
 // particular language.
 import unicode
-import ./typesetter
+import ./naming { glyph_names }
 
 // Returns each form with the first word that has it, in the order that wins ties. One that's also
 // written in the lists is left out, since it counts as a written word.
@@ -9,13 +9,13 @@ pub fn forms_of(words: [Text]) -> Map<Text, Text> {
   claim every form, word in result {
     words.has(word)
       and not words.has(form)
-      and typesetter.glyph_names(word) is none
+      and glyph_names(word) is none
       and (form == with_title_case(word) or form == unicode.upper(word))
   }
 
   // No form is overlooked.
   claim every word in words {
-    if typesetter.glyph_names(word) is none {
+    if glyph_names(word) is none {
       (words.has(with_title_case(word)) or result.has(with_title_case(word)))
         and (words.has(unicode.upper(word)) or result.has(unicode.upper(word)))
     }
@@ -24,7 +24,7 @@ pub fn forms_of(words: [Text]) -> Map<Text, Text> {
   written = Set.of(words)
   var forms = Map<Text, Text>()
   for word in words {
-    if typesetter.glyph_names(word) is not none { continue }
+    if glyph_names(word) is not none { continue }
 
     for form in [with_title_case(word), unicode.upper(word)] {
       if not written.has(form) and not forms.has(form) { forms[form] = word }

@@ -3,12 +3,13 @@ import unicode { Script }
 import ./finder { is_gone, would_show }
 import ./font { Side }
 import ./impact { Consequence, Subject, Version, subjects_of }
+import ./naming { word_naming }
 import ./partners { Partners }
 import ./regrouping { Search }
 import ./sheets { Sheet }
 import ./stacks { Stacks }
 import ./stock { Core, Stock }
-import ./typesetter { Typesetter, word_naming }
+import ./typesetter { Typesetter }
 
 // Returns a string for each consequence that the sheets list, or none where no core can show it.
 pub fn strings_for(

@@ -6,9 +6,10 @@ import unicode { Script }
 import ./finder { is_gone }
 import ./font { Pair, Side }
 import ./impact { Subject }
+import ./naming { word_naming }
 import ./regrouping { Role, Search }
 import ./stock { Core, Shelves, Stock }
-import ./typesetter { Typesetter, word_naming }
+import ./typesetter { Typesetter }
 
 // The choices of one sheet. A key is the name of a glyph or a group, as a pair has it.
 pub type Partners {

@@ -3,17 +3,17 @@
 import unicode { Script }
 import ./font { Font }
 import ./impact { Subject }
-import ./typesetter
+import ./naming { glyph_names, namesakes }
 
 // A word goes by its first letter that has a script, or failing that by any character that has.
 pub fn of_word(word: Str, typeface: Font) -> Script {
   // Whatever comes before it, the first letter with a script of its own decides.
-  claim if typesetter.glyph_names(word) is none
+  claim if glyph_names(word) is none
       and word.char_list().first_where(has_own_script) is some(letter) {
     result == unicode.script(letter)
   }
 
-  found = if typesetter.glyph_names(word) is some(names) {
+  found = if glyph_names(word) is some(names) {
     names.filter_map(name => of_glyph(name, typeface)).first()
   } else {
     first_letter = word.chars.first_where(character => script_of_letter(character) is not none)
@@ -26,11 +26,11 @@ pub fn of_word(word: Str, typeface: Font) -> Script {
 // Whether the word has letters of more than one script. One that names its glyphs never does.
 pub fn is_mixed(word: Str) -> Bool {
   claim result
-    == (typesetter.glyph_names(word) is none and any a in word.char_list() {
+    == (glyph_names(word) is none and any a in word.char_list() {
       any b in word.char_list() { are_foreign(a, b) }
     })
 
-  if typesetter.glyph_names(word) is not none { return false }
+  if glyph_names(word) is not none { return false }
 
   var seen: Script? = none
   spec var done = List<Char>()
@@ -94,10 +94,6 @@ fn of_side(side: Str, typeface: Font) -> Script? {
   members = typeface.groups.get(side) else return of_glyph(side, typeface)
   members.filter_map(name => of_glyph(name, typeface)).first()
 }
-
-// An alternate such as a.sc, or a ligature such as f_i, goes by the glyph that its name begins
-// with. Returns the names to try, starting with its own.
-pub fn namesakes(name: Str) -> [Str; 3] { [name, name.cut('.').0, name.cut('.').0.cut('_').0] }
 
 pub fn of_glyph(name: Str, typeface: Font) -> Script? {
   for source in namesakes(name) {

@@ -7,7 +7,7 @@ import ./direction { Flow }
 import ./font { Pair }
 import ./glyph { Glyph, Length, units }
 import ./impact { Subject, Version }
-import ./scripts
+import ./naming { glyph_names, namesakes }
 
 pub type Typesetter {
   pub readonly version: read Version,
@@ -56,14 +56,6 @@ fn is_mark(drawn: Glyph, whole: Assembled) -> Bool {
 }
 
 pub fn Typesetter.is_mark(self, name: Str) -> Bool { @marks.has(name) }
-
-// A word such as /T/a.sc/b.sc names its glyphs, as in a font editor.
-pub fn glyph_names(word: Str) -> List<Str>? {
-  names = try word.strip_prefix("/")
-  if names.is_empty() { none } else { names.split('/').list() }
-}
-
-pub fn word_naming(names: [Text]) -> Text { "/{names.join("/")}" }
 
 pub fn Typesetter.glyph_for(self, character: Char) -> Str? { @by_character.get(character) }
 
@@ -208,7 +200,7 @@ pub fn Typesetter.flow_of(self, name: Str) -> Flow {
 
 // A glyph goes by its first character, or if it has none, by that of the glyph it's named for.
 pub fn Typesetter.character_of(self, name: Str) -> Char? {
-  for source in scripts.namesakes(name) {
+  for source in namesakes(name) {
     if @version.font.glyphs.get(source)?.characters.first() is some(character) { return character }
   }
 
