@@ -6,6 +6,7 @@ import ./impact { Version }
 import ./planning { Plan }
 import ./plist
 import ./report { Report }
+import ./typesetter { Typesetter }
 
 // A triangle, whose `size` tells its versions apart. Its characters are those of `typed`.
 pub fn drawn(typed: Str, size: Int = 400) -> Glyph {
@@ -44,6 +45,11 @@ pub fn sample_font() -> Font {
   result.groups["public.kern2.round"] = ["c", "e", "o"]
   result.kerning[Pair { first: "T", second: "public.kern2.round" }] = -80_000
   result
+}
+
+// Each glyph is named for its character.
+pub fn font_for(characters: Str) -> Font {
+  Font { glyphs: Map.of(characters.char_list(), c => ("{c}", drawn("{c}"))) }
 }
 
 const example_files = embed "../example/Round.ufo/"
@@ -156,6 +162,12 @@ fn place(x: Int, y: Int, is_ornate: Bool) -> Text {
 
 fn joined(items: [Text], is_ornate: Bool) -> Text {
   if is_ornate { items.reversed().join("\n  ") } else { items.join("") }
+}
+
+// Returns the names of the word's glyphs, or "?" if the font can't spell it.
+pub fn spelled(typeface: Font, word: Str) -> Text {
+  version = Version.of(typeface)
+  (Typesetter.new(version).spell(word) else ["?"]).join(" ")
 }
 
 // Plans the proof of an edit. Spaces separate the words.

@@ -1,6 +1,4 @@
 // Sets a word in one version of a font: finds its glyphs, kerns them and attaches its marks.
-part equivalents
-
 import unicode { Script }
 import ./assembly { Assembled, Spot }
 import ./direction { Flow }
@@ -8,12 +6,11 @@ import ./font { Pair }
 import ./glyph { Glyph, Length, units }
 import ./impact { Subject, Version }
 import ./naming { glyph_names, namesakes }
+import ./spelling { Speller }
 
 pub type Typesetter {
   pub readonly version: read Version,
-  by_character: Map<Char, Text>,
-  recipes: Recipes,
-  joiners: Set<Text>,
+  speller: Speller,
   first_groups: Map<Text, Text>,
   second_groups: Map<Text, Text>,
   marks: Set<Text>,
@@ -32,18 +29,14 @@ pub data Line {
 }
 
 pub fn Typesetter.new(version: Version) -> Typesetter {
-  var by_character = Map<Char, Text>(), marks = Set<Text>()
+  var marks = Set<Text>()
   for name, drawn in version.font.glyphs {
-    for character in drawn.characters { _ = by_character.get_or_insert(character, name) }
     if is_mark(drawn, version.assembly.glyphs[name]) { marks.add(name) }
   }
 
-  recipes = recipes_for(by_character)
   Typesetter {
     version,
-    joiners: joiners_among(by_character, recipes),
-    by_character,
-    recipes,
+    speller: Speller.new(version.font),
     first_groups: version.font.group_of_each(:first),
     second_groups: version.font.group_of_each(:second),
     marks,
@@ -57,7 +50,7 @@ fn is_mark(drawn: Glyph, whole: Assembled) -> Bool {
 
 pub fn Typesetter.is_mark(self, name: Str) -> Bool { @marks.has(name) }
 
-pub fn Typesetter.glyph_for(self, character: Char) -> Str? { @by_character.get(character) }
+pub fn Typesetter.glyph_for(self, character: Char) -> Str? { @speller.glyph_for(character) }
 
 // Returns the word's glyphs, or none if the font lacks any of them.
 pub fn Typesetter.spell(self, word: Str) -> List<Text>? {
@@ -66,101 +59,7 @@ pub fn Typesetter.spell(self, word: Str) -> List<Text>? {
     return names.map(name => copy name)
   }
 
-  // Like a text engine, this uses an accented glyph where the font has one, and otherwise a letter
-  // and a mark, however the word was typed. Most words have nothing to join, and need no search.
-  if @spell_as_typed(word) is some(names) and not @may_shorten(names) { return names }
-
-  by_letter = @spell_letters(word)
-  if not word.chars.any(typed => @is_skipped(typed)) { return by_letter }
-
-  // An invisible character, such as a soft hyphen, may have split a letter in two.
-  visible = text_of(word.chars.filter(typed => not @is_skipped(typed)))
-  shorter(by_letter, @spell_letters(visible))
-}
-
-fn Typesetter.may_shorten(self, names: [Text]) -> Bool { names.any(name => @joiners.has(name)) }
-
-fn Typesetter.spell_letters(self, word: Str) -> List<Text>? {
-  var names = List<Text>()
-  for letter in unicode.graphemes(word) { names.append(try @spell_letter(letter)) }
-  names
-}
-
-// A tie goes to the spelling that was typed, and then to one that NFC's compositions give.
-fn Typesetter.spell_letter(self, letter: Str) -> List<Text>? {
-  typed = @spell_as_typed(letter)
-  if typed is some(names) and not @may_shorten(names) { return typed }
-
-  pieces = unicode.nfd(letter).chars.filter(piece => not @is_skipped(piece))
-  fewest = try @spell_fewest(decomposed(pieces).char_list())
-  if typed?.size == fewest.size { typed } else { shorter(@spell_joined(pieces), fewest) }
-}
-
-// Keeps the characters in their order, and only joins neighbors.
-fn Typesetter.spell_as_typed(self, word: Str) -> List<Text>? {
-  var characters = List<Char>()
-  for typed in word.chars {
-    if @by_character.has(typed) {
-      @push_composed(edit characters, typed)
-    } else if not @is_skipped(typed) {
-      for piece in unicode.nfd("{typed}").chars { @push_composed(edit characters, piece) }
-    }
-  }
-
-  @glyphs_for(characters)
-}
-
-fn Typesetter.push_composed(self, edit characters: List<Char>, next: Char) {
-  if characters.last() is some(last)
-      and unicode.compose_chars(last, next) is some(both)
-      and @by_character.has(both) {
-    characters[characters.size - 1] = both
-  } else {
-    characters.push(next)
-  }
-}
-
-// Joins as many marks to a letter as NFC's compositions can, by trying each. No character has more
-// than three marks in it, so this doesn't go deep.
-fn Typesetter.spell_joined(self, pieces: [Char]) -> List<Text>? {
-  var best = @glyphs_for(pieces)
-  for at in 1..pieces.size {
-    accented = unicode.compose_chars(pieces[0], pieces[at]) else continue
-    if pieces[1..at].has(pieces[at]) { continue }
-
-    // A mark can't go ahead of another on the same side of the letter.
-    joined = [accented] + pieces[1..at] + pieces[at + 1..]
-    if decomposed(joined) == decomposed(pieces) { best = shorter(best, @spell_joined(joined)) }
-  }
-
-  best
-}
-
-fn decomposed(characters: [Char]) -> Text { unicode.nfd(text_of(characters)) }
-
-fn text_of(characters: [Char]) -> Text {
-  var text = ""
-  for character in characters { text.push_char(character) }
-  text
-}
-
-// A tie goes to the first.
-fn shorter(take first: List<Text>?, take second: List<Text>?) -> List<Text>? {
-  if first is some(a) and second is some(b) and b.size < a.size {
-    second
-  } else {
-    first else second
-  }
-}
-
-fn Typesetter.is_skipped(self, character: Char) -> Bool {
-  unicode.is_default_ignorable(character) and not @by_character.has(character)
-}
-
-fn Typesetter.glyphs_for(self, characters: [Char]) -> List<Text>? {
-  var names = List<Text>()
-  for character in characters { names.push(try @by_character.get(character)) }
-  names
+  @speller.spell(word)
 }
 
 // Returns none if the font lacks any of the word's glyphs.
