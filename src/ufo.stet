@@ -19,12 +19,10 @@ pub data NoFont { problem: Problem }
 // A file that can't be read is reported, and `last` stands in for it. So a half-written file is
 // never taken for an edit, and an edit that it hides is found once it can be read.
 pub fn read(folder: Path, last: Font) -> Reading {
-  files = plist.glyph_files(contents(folder, glyph_list)) catch e {
-    fail NoFont { problem: :unreadable(glyph_list, e.why) }
-  }
+  files = glyph_files(folder) catch e { fail NoFont { problem: :unreadable(glyph_list, e.why) } }
 
   var found = Font {}, damage = List<Problem>()
-  outcomes = cores.map(files, ((_, file)) => read_glyph(folder, "glyphs/{file}"))
+  outcomes = cores.map(files, ((_, file)) => read_glyph(folder, file))
   for at, outcome in take outcomes {
     name = files[at].0
     match take outcome {
@@ -50,10 +48,17 @@ fn format_warnings(folder: Path) -> List<Problem> {
   [:old_format(version else return [])]
 }
 
+// Returns each glyph's name, and its file's path from the top of the font.
+fn glyph_files(folder: Path) -> List<(Text, Text)> {
+  var files = plist.glyph_files(contents(folder, glyph_list))
+  for edit entry in files { entry.1 = "glyphs/{entry.1}" }
+  files
+}
+
 // Returns the files of the layer that `read` would open, as far as that can be told.
 pub fn layer_files(folder: Path) -> List<Text> {
-  listed = plist.glyph_files(contents(folder, glyph_list)) catch _ { [] }
-  [copy glyph_list] + listed.map(((_, file)) => "glyphs/{file}")
+  listed = glyph_files(folder) catch _ { [] }
+  [copy glyph_list] + listed.map(((_, file)) => copy file)
 }
 
 type Outcome = read(Glyph) | damaged(Problem)

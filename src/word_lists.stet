@@ -18,15 +18,20 @@ pub fn read(places: [Place]) -> Words {
 }
 
 fn Words.add_place(edit self, list: Place) {
-  if io.stat(list.path)?.kind != :folder { return @add_file(list) }
-
-  names = lists_in(list)
-  if names.is_empty() { @report(list, "it has no .txt files") }
-  for name in names { @add_file(list.child(name)) }
+  files = files_of(list)
+  if files.is_empty() { @report(list, "it has no .txt files") }
+  for file in files { @add_file(file.place) }
 }
 
-fn lists_in(folder: Place) -> List<Text> {
-  io.list_names(folder.path).filter(name => name.ends_with(".txt") and not name.starts_with("."))
+// `suffix` is what the file's path adds to the one that was given, such as "/latin.txt" or nothing.
+data ListFile { place: Place, suffix: Text }
+
+fn files_of(list: Place) -> List<ListFile> {
+  if io.stat(list.path)?.kind != :folder { return [ListFile { place: list, suffix: "" }] }
+
+  io.list_names(list.path)
+    .filter(name => name.ends_with(".txt") and not name.starts_with("."))
+    .map(name => ListFile { place: list.child(name), suffix: "/{name}" })
 }
 
 // Returns the files that `read` would open for this place, if it's inside the folder. They're named
@@ -35,9 +40,8 @@ pub fn files_within(list: Place, folder: Path) -> List<Text> {
   if not io.is_within(list.path, folder) { return [] }
 
   (top, full) = (io.real_path(folder), io.real_path(list.path))
-  is_folder = io.stat(list.path)?.kind == :folder
-  files: List<Text> = if is_folder { lists_in(list).map(name => "{full}/{name}") } else { [full] }
-  files.filter_map(file => copy try file.strip_prefix("{top}/"))
+  paths = files_of(list).map(file => "{full}{file.suffix}")
+  paths.filter_map(path => copy try path.strip_prefix("{top}/"))
 }
 
 fn Words.add_file(edit self, file: Place) {
