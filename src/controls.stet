@@ -1,6 +1,6 @@
 // Makes up a control string for each consequence that has no sample word.
 import unicode { Script }
-import ./finder { is_gone, would_show }
+import ./finder { Finder, is_gone, would_show }
 import ./font { Side }
 import ./impact { Consequence, Subject, Version, subjects_of }
 import ./naming { word_naming }
@@ -29,16 +29,18 @@ pub fn strings_for(
     }
   }
 
-  glyphs = Stock.new(subjects_of(consequences), before, after)
+  subjects = subjects_of(consequences)
+  finder = Finder.new(subjects, before, after)
+  stock = Stock.new(finder.was, finder.now)
   searches = Side.all.map(side => Search.new(before.font, after.font, side))
   var strings = Map<Size, Text?>()
   for sheet in planned {
     if sheet.unsampled.is_empty() { continue }
 
-    var chooser = Chooser.new(glyphs, searches, sheet.script)
+    var chooser = Chooser.new(finder, stock, searches, sheet.script)
     for thing in sheet.unsampled {
       core = chooser.core_of(consequences[thing])
-      strings[thing] = string_around(glyphs, core, consequences[thing].subject, sheet.script)
+      strings[thing] = string_around(finder, stock, core, subjects[thing], sheet.script)
     }
   }
 
@@ -47,37 +49,38 @@ pub fn strings_for(
 
 // Chooses the cores of one sheet.
 type Chooser {
-  glyphs: read Stock,
+  now: read Typesetter,
+  stock: read Stock,
   script: Script,
   partners: Partners,
   stacks: Stacks,
   old_stacks: Stacks,
 }
 
-fn Chooser.new(glyphs: Stock, searches: [Search], script: Script) -> Chooser {
-  stacks = Stacks.new(glyphs, glyphs.finder.now, script)
-  extras = glyphs.best_of_each_manner(script).map(name => stacks.core_of(name))
+fn Chooser.new(finder: Finder, stock: Stock, searches: [Search], script: Script) -> Chooser {
+  stacks = Stacks.new(stock, finder.now, finder.now, script)
+  extras = stock.best_of_each_manner(script).map(name => stacks.core_of(name))
   Chooser {
-    glyphs,
+    now: finder.now,
+    stock,
     script,
-    partners: Partners.new(glyphs, searches, script, extras),
+    partners: Partners.new(finder, stock, searches, script, extras),
     stacks,
-    old_stacks: Stacks.new(glyphs, glyphs.finder.was, script),
+    old_stacks: Stacks.new(stock, finder.now, finder.was, script),
   }
 }
 
 fn Chooser.core_of(edit self, consequence: Consequence) -> Core? {
   subject = consequence.subject
-  now = @glyphs.finder.now
   match subject {
-    :glyph(name) | :attachment(name, _) | :kerning(name, _) if not @glyphs.has(name) => none
-    :glyph(name) if consequence.cause is :kerned(pair) and not now.is_mark(name) => {
+    :glyph(name) | :attachment(name, _) | :kerning(name, _) if not @stock.has(name) => none
+    :glyph(name) if consequence.cause is :kerned(pair) and not @now.is_mark(name) => {
       @partners.core_with(name, pair) else [name]
     }
     :glyph(name) => @stacks.core_of(name)
     :attachment(name, point) => {
-      stacks = if is_gone(subject, now.version) { @old_stacks } else { @stacks }
-      stacks.cores_of_point(name, point).min_by(core => @glyphs.rank_core(core, @script))
+      stacks = if is_gone(subject, @now.version) { @old_stacks } else { @stacks }
+      stacks.cores_of_point(name, point).min_by(core => @stock.rank_core(core, @script))
     }
     :pair(pair) => @partners.core_of_pair(pair)
     :kerning(name, side) => @partners.core_beside(name, side)
@@ -86,29 +89,32 @@ fn Chooser.core_of(edit self, consequence: Consequence) -> Core? {
 
 // A control letter that's new would hide a removed pair or point, as the old font couldn't set the
 // string. Then it's as if the font lacked the letter.
-fn string_around(glyphs: Stock, core: Core?, subject: Subject, script: Script) -> Text? {
-  claim if result is some(word) {
-    would_show(glyphs.finder.was, glyphs.finder.now, word, subject)
-  }
+fn string_around(
+  finder: Finder,
+  stock: Stock,
+  core: Core?,
+  subject: Subject,
+  script: Script,
+) -> Text? {
+  claim if result is some(word) { would_show(finder.was, finder.now, word, subject) }
 
   some(middle) = core else return none
-  [framed(glyphs, middle, script), some(middle + middle)]
+  [framed(finder.now, stock, middle, script), some(middle + middle)]
     .filter_map(names => word_naming(try names))
-    .first_where(word => glyphs.finder.shows(word, subject))
+    .first_where(word => finder.shows(word, subject))
 }
 
 // Returns none if the sheet has no control letters, or the font lacks one that's needed.
-fn framed(glyphs: Stock, core: [Text], script: Script) -> List<Text>? {
-  letters = core.filter(name => not glyphs.finder.now.is_mark(name))
-  left = try control_beside(glyphs, letters.first(), script)
-  right = try control_beside(glyphs, letters.last(), script)
+fn framed(setter: Typesetter, stock: Stock, core: [Text], script: Script) -> List<Text>? {
+  letters = core.filter(name => not setter.is_mark(name))
+  left = try control_beside(setter, stock, letters.first(), script)
+  right = try control_beside(setter, stock, letters.last(), script)
   [left, left] + core + [right, right]
 }
 
-fn control_beside(glyphs: Stock, neighbor: Str?, script: Script) -> Text? {
-  setter = glyphs.finder.now
+fn control_beside(setter: Typesetter, stock: Stock, neighbor: Str?, script: Script) -> Text? {
   name = try setter.glyph_for(try control_letter(script, kind_of(setter, neighbor)))
-  if glyphs.has(name) { name } else { none }
+  if stock.has(name) { name } else { none }
 }
 
 type Kind = capital | digit | other

@@ -3,7 +3,7 @@
 // Whether two glyphs are kerned at all depends on their manners, since a mark isn't, and nothing is
 // across the end of a run. So the best partner of each manner is tried, and no other.
 import unicode { Script }
-import ./finder { is_gone }
+import ./finder { Finder, is_gone }
 import ./font { Pair, Side }
 import ./impact { Subject }
 import ./naming { word_naming }
@@ -13,7 +13,8 @@ import ./typesetter { Typesetter }
 
 // The choices of one sheet. A key is the name of a glyph or a group, as a pair has it.
 pub type Partners {
-  glyphs: read Stock,
+  finder: read Finder,
+  stock: read Stock,
   searches: [Search],  // by side
   script: Script,
   by_key: Map<Text, Shelves> = Map(),  // the glyphs that a key stands for, or stood for
@@ -26,12 +27,13 @@ pub type Partners {
 }
 
 pub fn Partners.new(
-  glyphs: Stock,
+  finder: Finder,
+  stock: Stock,
   searches: [Search],
   script: Script,
   take extras: List<Core>,
 ) -> Partners {
-  Partners { glyphs, searches, script, extras }
+  Partners { finder, stock, searches, script, extras }
 }
 
 pub fn Partners.core_of_pair(edit self, pair: Pair) -> Core? {
@@ -55,8 +57,8 @@ fn Partners.prepare(edit self, pair: Pair) {
 
     key = pair.on(side)
     if not @by_key.has(key) {
-      names = [copy key] + members(@glyphs.finder.was, key) + members(@glyphs.finder.now, key)
-      @by_key[key] = @glyphs.shelve(names, @script)
+      names = [copy key] + members(@finder.was, key) + members(@finder.now, key)
+      @by_key[key] = @stock.shelve(names, @script)
     }
 
     setter = @setter_of(pair)
@@ -72,8 +74,7 @@ fn members(setter: Typesetter, key: Str) -> List<Text> {
 
 // A pair that was removed is shown by glyphs that it applied to.
 fn Partners.setter_of(self, pair: Pair) -> read Typesetter {
-  finder = @glyphs.finder
-  if is_gone(:pair(pair), finder.now.version) { finder.was } else { finder.now }
+  if is_gone(:pair(pair), @finder.now.version) { @finder.was } else { @finder.now }
 }
 
 // An exception can take a glyph from the pair whatever its partner is. Those at the start of a
@@ -110,13 +111,12 @@ pub fn Partners.core_beside(edit self, name: Str, side: Side) -> Core? {
   by_name = if role.name is none { Shelves() } else { @neighbors_of(role, side) }
 
   // The glyph's own pairs may hide what has changed for its groups.
-  finder = @glyphs.finder
   var couples = List<Core>()
   for shelves in [@by_groups[(side, plain)][..], by_name[..]] {
     for shelf in shelves {
       for neighbor in shelf {
         two = Pair { first: neighbor, second: neighbor }.replacing(side, name)
-        if finder.was.kerning_between(two) != finder.now.kerning_between(two) {
+        if @finder.was.kerning_between(two) != @finder.now.kerning_between(two) {
           couples.push([two.first, two.second])
           break
         }
@@ -132,14 +132,14 @@ fn Partners.neighbors_of(edit self, role: Role, side: Side) -> Shelves {
   var names = List<Text>()
   for neighbor in search.respaced_neighbors(role) {
     if not @stand_ins.has((side, neighbor)) {
-      shelves = @glyphs.shelve(search.glyphs[neighbor], @script)
+      shelves = @stock.shelve(search.glyphs[neighbor], @script)
       @stand_ins[(side, neighbor)] = shelves.map(shelf => copy shelf[0])
     }
 
     names.extend(@stand_ins[(side, neighbor)])
   }
 
-  @glyphs.shelve(names, @script)
+  @stock.shelve(names, @script)
 }
 
 // If the end of a run comes between every two, a third glyph can make the word run the other way,
@@ -153,6 +153,6 @@ fn Partners.shortest_from(self, couples: [Core], subject: Subject) -> Core? {
 
 fn Partners.best_showing(self, cores: [Core], subject: Subject) -> Core? {
   cores
-    .sorted_by(core => @glyphs.rank_core(core, @script))
-    .first_where(core => @glyphs.finder.shows(word_naming(core), subject))
+    .sorted_by(core => @stock.rank_core(core, @script))
+    .first_where(core => @finder.shows(word_naming(core), subject))
 }

@@ -10,7 +10,8 @@ data Fitting { is_mark: Bool, points: List<Text>, current_points: List<Text> }
 
 // The choices of one sheet. A stack is a letter and then any marks, each on the glyph before it.
 pub type Stacks {
-  glyphs: read Stock,
+  stock: read Stock,
+  now: read Typesetter,
   setter: read Typesetter,                 // the version that has the points to show
   any_letter: Core = [],                   // what goes before a mark that has nothing to attach to
   leads: Map<Fitting, Core> = Map(),       // what goes before any other
@@ -20,9 +21,9 @@ pub type Stacks {
 
 // `setter` is the old version's for points that were removed, which are shown by glyphs that used
 // them.
-pub fn Stacks.new(glyphs: Stock, setter: Typesetter, script: Script) -> Stacks {
-  var made = Stacks { glyphs, setter }, preferred = Map<Fitting, Text>()
-  for name in glyphs.in_order(script) {
+pub fn Stacks.new(stock: Stock, now: Typesetter, setter: Typesetter, script: Script) -> Stacks {
+  var made = Stacks { stock, now, setter }, preferred = Map<Fitting, Text>()
+  for name in stock.in_order(script) {
     if setter.version.font.glyphs.has(name) {
       _ = preferred.get_or_insert(made.fitting(name), name)
     }
@@ -41,7 +42,7 @@ fn Stacks.fitting(self, name: Str) -> Fitting {
   Fitting {
     is_mark: @setter.is_mark(name),
     points: points_of(@setter, name),
-    current_points: points_of(@glyphs.finder.now, name),
+    current_points: points_of(@now, name),
   }
 }
 
@@ -63,19 +64,18 @@ fn marks_by_point(setter: Typesetter, marks: [Text]) -> Map<Text, List<Text>> {
 // Returns a stack that ends in each of the glyphs, best first. It goes up a mark at a time, so each
 // mark is put on the best stack that it attaches to now.
 fn Stacks.build(edit self, names: [Text], script: Script) -> List<Core> {
-  now = @glyphs.finder.now
   marks = names.filter(name => @setter.is_mark(name))
   var level: List<Core> = names.filter(name => not @setter.is_mark(name)).map(name => [copy name])
   @any_letter = level.first() else return []
 
-  offered = Set.of(names.flat_map(name => points_of(now, name)))
-  var waiting = marks_by_point(now, marks), stacks = List<Core>()
+  offered = Set.of(names.flat_map(name => points_of(@now, name)))
+  var waiting = marks_by_point(@now, marks), stacks = List<Core>()
   var next = marks
-    .filter(mark => not marks_by_point(now, [mark]).any((point, _) => offered.has(point)))
+    .filter(mark => not marks_by_point(@now, [mark]).any((point, _) => offered.has(point)))
     .map(mark => @stack_to(mark))
   while not level.is_empty() {
     for stack in level {
-      for point in points_of(now, stack[stack.size - 1]) {
+      for point in points_of(@now, stack[stack.size - 1]) {
         for mark in waiting.swap_remove(point) else [] {
           if @leads.has(@fitting(mark)) { continue }
           @leads[@fitting(mark)] = stack
@@ -85,7 +85,7 @@ fn Stacks.build(edit self, names: [Text], script: Script) -> List<Core> {
     }
 
     stacks.append(level)
-    level = replace(edit next, []).sorted_by(stack => @glyphs.rank_core(stack, script))
+    level = replace(edit next, []).sorted_by(stack => @stock.rank_core(stack, script))
   }
 
   // The rest are marks that only attach to each other.

@@ -1,8 +1,6 @@
 // The glyphs that control strings are made of, and which of them a sheet prefers.
 import unicode { Script }
-import ./finder { Finder }
 import ./direction { Flow }
-import ./impact { Subject, Version }
 import ./scripts
 import ./typesetter { Typesetter }
 
@@ -13,38 +11,39 @@ pub type Core = List<Text>
 pub type Shelves = List<List<Text>>
 
 pub type Stock {
-  pub readonly finder: Finder,
   entries: Map<Text, Entry>,  // in order of name
 }
 
 // `home` is the sheet that the glyph would be listed on.
 data Entry { home: Script, manner: Manner }
 
-// All that decides whether a glyph is set against its neighbor in a word, in each version. The
-// flows come with whether it's a mark.
-data Manner { is_right_to_left: Bool?, now: (Flow, Bool), was: (Flow, Bool)? }
+// All that decides whether a glyph is set against its neighbor in a word.
+data Manner { is_right_to_left: Bool?, now: Behavior, was: Behavior? }
+
+// How one version sets a glyph. A vowel sign that takes up room flows as a mark, but isn't one.
+data Behavior { flow: Flow, is_mark: Bool }
 
 // It has the font's glyphs, other than any that a word can't name.
-pub fn Stock.new(subjects: [Subject], before: Version, after: Version) -> Stock {
-  claim identical(result.finder.was, Typesetter.new(before))
-  claim identical(result.finder.now, Typesetter.new(after))
-
-  finder = Finder.new(subjects, before, after)
-  names = after.font.glyphs.keys().filter(name => not name.contains("/")).sorted()
+pub fn Stock.new(was: Typesetter, now: Typesetter) -> Stock {
+  names = now.version.font.glyphs.keys().filter(name => not name.contains("/")).sorted()
   entries = Map.of(names, name => {
-    home = scripts.of_subject(:glyph(name), before.font, after.font)
-    (copy name, Entry { home, manner: manner_of(finder.was, finder.now, name) })
+    home = scripts.of_subject(:glyph(name), was.version.font, now.version.font)
+    (copy name, Entry { home, manner: manner_of(was, now, name) })
   })
 
-  Stock { finder, entries }
+  Stock { entries }
 }
 
 fn manner_of(was: Typesetter, now: Typesetter, name: Str) -> Manner {
   Manner {
     is_right_to_left: scripts.of_glyph(name, now.version.font).map(direction.is_right_to_left),
-    now: (now.flow_of(name), now.is_mark(name)),
-    was: was.version.font.glyphs.get(name).map(_ => (was.flow_of(name), was.is_mark(name))),
+    now: behavior_of(now, name),
+    was: was.version.font.glyphs.get(name).map(_ => behavior_of(was, name)),
   }
+}
+
+fn behavior_of(setter: Typesetter, name: Str) -> Behavior {
+  Behavior { flow: setter.flow_of(name), is_mark: setter.is_mark(name) }
 }
 
 pub fn Stock.has(self, name: Str) -> Bool { @entries.has(name) }
