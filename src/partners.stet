@@ -7,7 +7,7 @@ import ./finder { Finder, is_gone }
 import ./font { Pair, Side }
 import ./impact { Subject }
 import ./naming { word_naming }
-import ./regrouping { Role, Search }
+import ./regrouping { Groups, Search }
 import ./stock { Core, Shelves, Stock }
 import ./typesetter { Typesetter }
 
@@ -21,7 +21,7 @@ pub type Partners {
   // How many glyphs at the start of each shelf the pair can't apply to.
   ousted: Map<(Pair, Side), List<Size>> = Map(),
   // The neighbors that a glyph's groups are kerned differently against.
-  by_groups: Map<(Side, Role), Shelves> = Map(),
+  by_groups: Map<(Side, Groups), Shelves> = Map(),
   stand_ins: Map<(Side, Size), List<Text>> = Map(),  // each neighbor's best glyph of each manner
   extras: List<Core>,  // the best glyph of each manner, with a base if it's a mark
 }
@@ -105,14 +105,18 @@ fn first_couple(setter: Typesetter, pair: Pair, firsts: [Text], seconds: [Text])
 
 // Returns the core for the kerning on one side of a glyph, which has changed with its group.
 pub fn Partners.core_beside(edit self, name: Str, side: Side) -> Core? {
-  role = @searches[Int(side)].roles[name]
-  plain = Role { ..role, name: none }
-  if not @by_groups.has((side, plain)) { @by_groups[(side, plain)] = @neighbors_of(plain, side) }
-  by_name = if role.name is none { Shelves() } else { @neighbors_of(role, side) }
+  search = @searches[Int(side)]
+  role = search.roles[name]
+  key = (side, copy role.groups)
+  if not @by_groups.has(key) {
+    @by_groups[key] = @shelve_neighbors(search.respaced_by_groups(role.groups), side)
+  }
+
+  by_name = @shelve_neighbors(search.respaced_by_own_pairs(role), side)
 
   // The glyph's own pairs may hide what has changed for its groups.
   var couples = List<Core>()
-  for shelves in [@by_groups[(side, plain)][..], by_name[..]] {
+  for shelves in [@by_groups[key][..], by_name[..]] {
     for shelf in shelves {
       for neighbor in shelf {
         two = Pair { first: neighbor, second: neighbor }.replacing(side, name)
@@ -127,10 +131,10 @@ pub fn Partners.core_beside(edit self, name: Str, side: Side) -> Core? {
   @shortest_from(couples, :kerning(name, side))
 }
 
-fn Partners.neighbors_of(edit self, role: Role, side: Side) -> Shelves {
+fn Partners.shelve_neighbors(edit self, neighbors: [Size], side: Side) -> Shelves {
   search = @searches[Int(side)]
   var names = List<Text>()
-  for neighbor in search.respaced_neighbors(role) {
+  for neighbor in neighbors {
     if not @stand_ins.has((side, neighbor)) {
       shelves = @stock.shelve(search.glyphs[neighbor], @script)
       @stand_ins[(side, neighbor)] = shelves.map(shelf => copy shelf[0])

@@ -16,15 +16,16 @@ pub fn respaced_glyphs(before: Font, after: Font, side: Side) -> List<Text> {
   if moved.is_empty() { return [] }
 
   search = Search.new(before, after, side)
-  var by_groups = Map<Role, List<Size>>(), found = List<Text>()
+  var by_groups = Map<Groups, List<Size>>(), found = List<Text>()
   for name, role in search.roles {
     if not moved.has(name) { continue }
 
     // Where none of the glyph's own pairs applies, it's kerned as its groups are.
-    plain = Role { ..role, name: none }
-    if not by_groups.has(plain) { by_groups[plain] = search.respaced_neighbors(plain) }
+    if not by_groups.has(role.groups) {
+      by_groups[role.groups] = search.respaced_by_groups(role.groups)
+    }
 
-    if by_groups[plain].any(neighbor => search.differs(role, neighbor))
+    if by_groups[role.groups].any(neighbor => search.differs(role, neighbor))
         or search.neighbors_by([role.name]).any(neighbor => search.differs(role, neighbor)) {
       found.push(name)
     }
@@ -33,9 +34,11 @@ pub fn respaced_glyphs(before: Font, after: Font, side: Side) -> List<Text> {
   found
 }
 
-// All that decides a glyph's kerning on one side: its name, if any pair has it there, and its old
-// and new groups.
-pub data Role { name: Text?, was_in: Text?, is_in: Text? }
+// A glyph's old and new groups on one side.
+pub data Groups { was_in: Text?, is_in: Text? }
+
+// All that decides a glyph's kerning on one side. It only has the name if some pair does there.
+pub data Role { name: Text?, groups: Groups }
 
 // Returns the role of each glyph that's in both versions.
 fn roles(before: Font, after: Font, side: Side) -> Map<Text, Role> {
@@ -43,10 +46,10 @@ fn roles(before: Font, after: Font, side: Side) -> Map<Text, Role> {
   for pair, _ in before.kerning { paired.add(pair.on(side)) }
   for pair, _ in after.kerning { paired.add(pair.on(side)) }
 
-  (old_groups, groups) = (before.group_of_each(side), after.group_of_each(side))
+  (was, now) = (before.group_of_each(side), after.group_of_each(side))
   Map.of(after.glyphs.keys().filter(name => before.glyphs.has(name)), name => {
     own: Text? = if paired.has(name) { name } else { none }
-    (copy name, Role { name: own, was_in: old_groups.get(name), is_in: groups.get(name) })
+    (copy name, Role { name: own, groups: Groups { was_in: was.get(name), is_in: now.get(name) } })
   })
 }
 
@@ -71,7 +74,7 @@ pub fn Search.new(before: Font, after: Font, side: Side) -> Search {
   neighbors = by_role.keys()
   var meant_by = Map<Text, List<Size>>(), partners = Map<Text, Set<Text>>()
   for at, role in neighbors {
-    for key in [role.name, role.was_in, role.is_in] {
+    for key in [role.name, role.groups.was_in, role.groups.is_in] {
       if key is some(name) { meant_by.get_or_insert(name, []).push(at) }
     }
   }
@@ -84,11 +87,17 @@ pub fn Search.new(before: Font, after: Font, side: Side) -> Search {
   Search { before, after, side, roles: own, neighbors, glyphs, meant_by, partners }
 }
 
-// Returns the neighbors that this role has another amount of kerning against. If it has a name,
-// that's just among those that its own pairs lead to.
-pub fn Search.respaced_neighbors(self, role: Role) -> List<Size> {
-  keys = if role.name is none { [role.was_in, role.is_in] } else { [role.name, none] }
-  @neighbors_by(keys).filter(neighbor => @differs(role, neighbor))
+// Returns the neighbors that a glyph of these groups has another amount of kerning against, if it
+// has no pairs of its own.
+pub fn Search.respaced_by_groups(self, groups: Groups) -> List<Size> {
+  role = Role { name: none, groups }
+  @neighbors_by([groups.was_in, groups.is_in]).filter(neighbor => @differs(role, neighbor))
+}
+
+// Returns the neighbors that a glyph has another amount of kerning against, among those that its
+// own pairs lead to.
+pub fn Search.respaced_by_own_pairs(self, role: Role) -> List<Size> {
+  @neighbors_by([role.name]).filter(neighbor => @differs(role, neighbor))
 }
 
 // Returns the neighbors that any of these keys is kerned against, in either version.
@@ -105,6 +114,6 @@ fn Search.neighbors_by(self, keys: [Text?]) -> List<Size> {
 fn Search.differs(self, role: Role, neighbor: Size) -> Bool {
   first = if @side is :first { role } else { @neighbors[neighbor] }
   second = if @side is :first { @neighbors[neighbor] } else { role }
-  @before.amount_for([first.name, first.was_in], [second.name, second.was_in])
-    != @after.amount_for([first.name, first.is_in], [second.name, second.is_in])
+  @before.amount_for([first.name, first.groups.was_in], [second.name, second.groups.was_in])
+    != @after.amount_for([first.name, first.groups.is_in], [second.name, second.groups.is_in])
 }

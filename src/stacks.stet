@@ -93,13 +93,17 @@ fn Stacks.build(edit self, names: [Text], script: Script) -> List<Core> {
   stacks + marks.filter(mark => not reached.has(mark)).map(mark => @stack_to(mark))
 }
 
-fn Stacks.stack_to(self, name: Str) -> Core {
+// Returns the glyph, after what it attaches to if it's a mark.
+pub fn Stacks.core_of(self, name: Str) -> Core {
   if not @setter.is_mark(name) { return [name] }
-  (@leads.get(@fitting(name)) else @any_letter) + [name]
+  (@leads.get(@fitting(name)) else []) + [name]
 }
 
-// Returns the glyph, after what it attaches to if it's a mark.
-pub fn Stacks.core_of(self, name: Str) -> Core { (@leads.get(@fitting(name)) else []) + [name] }
+// A mark that attaches to nothing is its own core, but it takes a letter before it to hold another.
+fn Stacks.stack_to(self, name: Str) -> Core {
+  core = @core_of(name)
+  if @setter.is_mark(core[0]) { @any_letter + core } else { core }
+}
 
 // Returns the best cores in which the point holds a mark, and in which it's a mark's own. A mark
 // with several points uses the first that fits, so not every glyph that has the point will do.
