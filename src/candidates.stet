@@ -4,7 +4,7 @@
 // A word is only offered if it shows something that no word of an earlier rank does.
 import unicode { Script }
 import ./cover { Candidate, is_shown }
-import ./finder { Finder, is_spelled_with, is_truthful }
+import ./finder { Finder, adds_to, is_spelled_with, is_truthful }
 import ./font { Font }
 import ./impact { Subject, Version, has_each_glyph_once }
 import ./scripts { is_mixed }
@@ -79,8 +79,7 @@ pub fn find(
   // it's said to show.
   claim every _, offered in result {
     every candidate in offered {
-      words.all().has(candidate.word)
-        and is_truthful(Typesetter.new(before), Typesetter.new(after), subjects, candidate)
+      words.all().has(candidate.word) and is_truthful(before, after, subjects, candidate)
     }
   }
 
@@ -110,7 +109,28 @@ pub fn find(
 
   known = things_in(unmixed)
   mixed = gather(edit finder, written.mixed, forms.mixed, known)
-  by_script(unmixed + last_resorts(mixed, known), after.font)
+  needed = last_resorts(mixed, known)
+  prove every candidate in unmixed {
+    words.written.has(candidate.word)
+      or adds_to_written_words(Typesetter.new(after), subjects, words, candidate)
+  }
+
+  prove every candidate in mixed {
+    words.written.has(candidate.word)
+      or adds_to_written_words(Typesetter.new(after), subjects, words, candidate)
+  }
+
+  prove every candidate in needed {
+    adds_to_unmixed_words(Typesetter.new(after), subjects, words, candidate.shows)
+  }
+
+  prove every candidate in needed {
+    any thing in candidate.shows {
+      every other in unmixed + needed { other == candidate or not other.shows.has(thing) }
+    }
+  }
+
+  by_script(unmixed + needed, after.font)
 }
 
 data ByMixing { unmixed: List<Str> = [], mixed: List<Str> = [] }
@@ -132,10 +152,39 @@ fn ByMixing.of(words: [Text]) -> ByMixing {
   made
 }
 
+// Each glyph that one of the words is spelled with is `known`, or is shown by a word that was
+// found.
+spec fn covers(finder: Finder, words: [Str], known: Set<Size>, found: [Candidate]) -> Bool {
+  every word in words {
+    every thing in 0..finder.subjects.size {
+      if is_spelled_with(finder.now, word, finder.subjects[thing]) {
+        known.has(thing) or is_shown(found, thing)
+      }
+    }
+  }
+}
+
 // Returns the written words that show something that isn't `known`, and the forms that add to
 // those. They keep their order, except that any with a broken glyph come last. Those still count,
 // or one broken letter could deprive its neighbors of their only sample.
 fn gather(edit finder: Finder, written: [Str], forms: [Str], known: Set<Size>) -> List<Candidate> {
+  proved require has_each_glyph_once(finder.subjects)
+  claim covers(finder, written, known, result) and covers(finder, forms, known, result)
+  claim every candidate in result {
+    (written.has(candidate.word) or forms.has(candidate.word))
+      and is_truthful(finder.was.version, finder.now.version, finder.subjects, candidate)
+  }
+
+  claim every candidate in result {
+    written.has(candidate.word) or any thing in candidate.shows {
+      not known.has(thing) and every word in written {
+        if finder.subjects.get(thing) is some(subject) {
+          not is_spelled_with(finder.now, word, subject)
+        }
+      }
+    }
+  }
+
   var found = showing_more(edit finder, written, known)
   found.append(showing_more(edit finder, forms, known.union(things_in(found))))
   found.sort_by(candidate => candidate.has_broken_glyph)
@@ -144,8 +193,26 @@ fn gather(edit finder: Finder, written: [Str], forms: [Str], known: Set<Size>) -
 
 // Returns the words of one rank that show something that isn't `known`.
 fn showing_more(edit finder: Finder, words: [Str], known: Set<Size>) -> List<Candidate> {
+  proved require has_each_glyph_once(finder.subjects)
+  claim covers(finder, words, known, result)
+  claim every candidate in result {
+    words.has(candidate.word)
+      and is_truthful(finder.was.version, finder.now.version, finder.subjects, candidate)
+      and adds_to(known, candidate)
+  }
+
   var found = List<Candidate>()
-  for word in words { found.push(finder.candidate(word, known) else continue) }
+  for at, word in words {
+    invariant covers(finder, words[..at], known, found)
+    invariant every candidate in found {
+      words.has(candidate.word)
+        and is_truthful(finder.was.version, finder.now.version, finder.subjects, candidate)
+        and adds_to(known, candidate)
+    }
+
+    found.push(finder.candidate(word, known) else continue)
+  }
+
   found
 }
 

@@ -3,7 +3,7 @@ import graph
 import unicode { Script }
 import ./cover { Candidate }
 import ./font { Font }
-import ./impact { Subject, Version }
+import ./impact { Subject, Version, has_each_glyph_once }
 import ./scripts
 import ./typesetter { Gap, Line, Typesetter }
 
@@ -98,26 +98,36 @@ spec fn has_gaps(
 
 // The word has the letters, pairs, points and changed kerning that it's said to show.
 pub spec fn is_truthful(
-  was: Typesetter,
-  now: Typesetter,
+  before: Version,
+  after: Version,
   subjects: [Subject],
   candidate: Candidate,
 ) -> Bool {
   opaque
-  has_letters(was.version.font, now, subjects, candidate.word, candidate.shows)
+  (was, now) = (Typesetter.new(before), Typesetter.new(after))
+  has_letters(before.font, now, subjects, candidate.word, candidate.shows)
     and has_places(now, subjects, candidate.word, candidate.shows)
     and has_gaps(was, now, subjects, candidate.word, candidate.shows)
+}
+
+pub spec fn adds_to(known: Set<Size>, candidate: Candidate) -> Bool {
+  any thing in candidate.shows { not known.has(thing) }
 }
 
 pub type Finder {
   pub readonly was: Typesetter,
   pub readonly now: Typesetter,
+  pub readonly subjects: [Subject],
   numbers: Map<Subject, Size>,
   grouped: Set<Text>,                       // the glyphs that are now in a spacing group
   needs_places: Bool,                       // something other than a glyph is a subject
   needs_gaps: Bool,                         // the kerning before or after a glyph is
   by_glyph: Map<Text, List<Size>> = Map(),  // the answers of `shown_by_glyph` so far
 }
+  claim identical(@was, Typesetter.new(@was.version))
+  claim identical(@now, Typesetter.new(@now.version))
+  claim every subject in @subjects { @numbers.has(subject) }
+  claim every subject, thing in @numbers { @subjects.get(thing) == subject }
   claim every _, members in @now.version.font.groups {
     every name in members { @grouped.has(name) }
   }
@@ -148,16 +158,16 @@ spec fn has_own_number(numbers: Map<Subject, Size>, name: Str, shows: [Size]) ->
 
 pub fn Finder.new(subjects: [Subject], before: Version, after: Version) -> Finder {
   claim identical(result.was, Typesetter.new(before))
-  claim identical(result.was.version.font, before.font)
   claim identical(result.now, Typesetter.new(after))
-  claim every subject in subjects { result.numbers.has(subject) }
-  claim every subject, thing in result.numbers { subjects.get(thing) == subject }
+  claim identical(result.was.version, before) and identical(result.now.version, after)
+  claim identical(result.subjects, subjects)
 
   var numbers = Map<Subject, Size>()
   for at, subject in subjects { numbers[subject] = at }
   Finder {
     was: Typesetter.new(before),
     now: Typesetter.new(after),
+    subjects,
     numbers,
     grouped: Set.of(after.font.groups.values().flat_map(members => members)),
     needs_places: subjects.any(subject => subject is not :glyph(_)),
@@ -197,8 +207,30 @@ pub fn Finder.shows(self, word: Str, subject: Subject) -> Bool {
 // Returns the word with all that it shows, or none if the font can't spell it or all that is
 // `known`.
 pub fn Finder.candidate(edit self, word: Str, known: Set<Size>) -> Candidate? {
+  proved require has_each_glyph_once(@subjects)
+
+  // No glyph that the word is spelled with is overlooked.
+  claim every thing in 0..@subjects.size {
+    if is_spelled_with(@now, word, @subjects[thing]) {
+      known.has(thing) or (result is some(found) and found.shows.has(thing))
+    }
+  }
+
+  claim if result is some(found) {
+    found.word == word
+      and is_truthful(@was.version, @now.version, @subjects, found)
+      and adds_to(known, found)
+  }
+
   names = try @now.spell(word)
   shows = @shown_by(word, names, scripts.of_word(word, @now.version.font))
+  prove has_letters(@was.version.font, @now, @subjects, word, shows)
+  prove has_places(@now, @subjects, word, shows)
+  prove has_gaps(@was, @now, @subjects, word, shows)
+  prove every thing in 0..@subjects.size {
+    if is_spelled_with(@now, word, @subjects[thing]) { shows.has(thing) }
+  }
+
   if shows.all(thing => known.has(thing)) { return none }
 
   has_broken_glyph = names.any(name => @now.version.assembly.glyphs[name].is_incomplete)

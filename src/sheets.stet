@@ -90,7 +90,15 @@ pub fn plan(
     }
   }
 
-  divide(homes, offers)
+  planned = divide(homes, offers)
+  prove every sheet in planned {
+    every sample in sheet.samples {
+      has_letters(before.font, Typesetter.new(after), subjects, sample.word, sample.shows)
+        and has_places(Typesetter.new(after), subjects, sample.word, sample.shows)
+    }
+  }
+
+  planned
 }
 
 spec fn has_sample(sheets: [Sheet], thing: Size) -> Bool {
