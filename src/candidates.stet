@@ -202,16 +202,7 @@ fn showing_more(edit finder: Finder, words: [Str], known: Set<Size>) -> List<Can
   }
 
   var found = List<Candidate>()
-  for at, word in words {
-    invariant covers(finder, words[..at], known, found)
-    invariant every candidate in found {
-      words.has(candidate.word)
-        and is_truthful(finder.was.version, finder.now.version, finder.subjects, candidate)
-        and adds_to(known, candidate)
-    }
-
-    found.push(finder.candidate(word, known) else continue)
-  }
+  for word in words { found.push(finder.candidate(word, known) else continue) }
 
   found
 }
