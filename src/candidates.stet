@@ -222,6 +222,15 @@ fn last_resorts(words: [Candidate], known: Set<Size>) -> List<Candidate> {
   }
 
   needed = Set.of(cover.needed(words, known))
+
+  // Without this step, the last claim takes a long search.
+  prove every candidate in needed {
+    any thing in candidate.shows {
+      not known.has(thing)
+        and every other in needed { other == candidate or not other.shows.has(thing) }
+    }
+  }
+
   words.filter(candidate => needed.has(candidate))
 }
 
