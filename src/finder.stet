@@ -204,8 +204,8 @@ pub fn Finder.shows(self, word: Str, subject: Subject) -> Bool {
   @places_shown_by(word, names, scripts.of_word(word, @now.version.font)).has(subject)
 }
 
-// Returns the word with all that it shows, or none if the font can't spell it or all that is
-// `known`.
+// Returns the word with all that it shows, or none if the font can't spell it or it adds nothing
+// to what's `known`.
 pub fn Finder.candidate(edit self, word: Str, known: Set<Size>) -> Candidate? {
   proved require has_each_glyph_once(@subjects)
 

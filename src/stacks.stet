@@ -11,7 +11,7 @@ data Fitting { is_mark: Bool, points: List<Text>, current_points: List<Text> }
 // The choices of one sheet. A stack is a letter and then any marks, each on the glyph before it.
 pub type Stacks {
   stock: read Stock,
-  now: read Typesetter,
+  now: read Typesetter,                    // the version that says what a mark goes on
   setter: read Typesetter,                 // the version that has the points to show
   any_letter: Core = [],                   // what goes before a mark that has nothing to attach to
   leads: Map<Fitting, Core> = Map(),       // what goes before any other
