@@ -105,6 +105,16 @@ pub fn find(
   all_forms = words.forms.keys()
   (written, forms) = (ByMixing.of(words.written), ByMixing.of(all_forms))
   unmixed = gather(edit finder, written.unmixed, forms.unmixed, Set())
+
+  // This step spares the rest a long search.
+  prove every word in words.all() {
+    every thing in 0..subjects.size {
+      if is_spelled_with(Typesetter.new(after), word, subjects[thing]) {
+        is_shown(unmixed, thing) or written.mixed.has(word) or forms.mixed.has(word)
+      }
+    }
+  }
+
   if written.mixed.is_empty() and forms.mixed.is_empty() { return by_script(unmixed, after.font) }
 
   known = things_in(unmixed)
