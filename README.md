@@ -120,7 +120,8 @@ Finding changes:
 Size:
 
 - On four cores, a font of 65,535 glyphs with 500,000 words takes two or three seconds for a small
-  edit. An edit of nearly every glyph takes from five to fifteen, and can make over 200 MB of sheets.
+  edit. An edit of nearly every glyph takes from five to about fifteen, and can make over 200 MB of
+  sheets.
 - `--fill` took about 45 seconds when a font of that size, in many scripts, had the groups of 160,000
   pairs all emptied at once.
 

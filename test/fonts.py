@@ -23,8 +23,13 @@ def save(folder, glyphs, groups={}, kerning={}):
     for name, text in glyphs.items():
         with open(f"{folder}/glyphs/{name}.glif", "w") as file:
             file.write(text)
-    contents = {name: f"{name}.glif" for name in glyphs}
-    for name, value in [("glyphs/contents", contents), ("groups", groups), ("kerning", kerning)]:
+    with open(f"{folder}/glyphs/contents.plist", "wb") as file:
+        plistlib.dump({name: f"{name}.glif" for name in glyphs}, file)
+    save_spacing(folder, groups, kerning)
+
+
+def save_spacing(folder, groups, kerning):
+    for name, value in [("groups", groups), ("kerning", kerning)]:
         with open(f"{folder}/{name}.plist", "wb") as file:
             plistlib.dump(value, file)
 

@@ -1,5 +1,4 @@
-#!/usr/bin/env python3
-"""Runs --fill on a font of 65,535 glyphs with 500,000 words, where nearly every glyph needs a string."""
+"""A font of 65,535 glyphs with 500,000 words, where --fill needs a string for nearly every glyph."""
 import random
 import re
 import string
@@ -12,8 +11,6 @@ alternates = [f"a.{n:05}" for n in range(65_535 - len(letters) - len(marks))]
 
 chance = random.Random(1)
 words = ["".join(chance.choices("abcdefghij", k=chance.randint(3, 9))) for _ in range(500_000)]
-with open("words.txt", "w") as file:
-    file.write("\n".join(words))
 
 
 def glyphs(size):
@@ -24,9 +21,8 @@ def glyphs(size):
     return made | {name: fitted("top") for name in alternates} | {name: fitted("_top") for name in marks}
 
 
-def strings_after(label, *font):
-    """Returns the string of each listed consequence, by its name."""
-    save("f.ufo", *font)
+def strings_after(label):
+    """Runs --fill, and returns the string of each listed consequence, by its name."""
     timed_run(label, "--fill")
 
     found = {}
@@ -46,25 +42,10 @@ half = len(alternates) // 2
 partner = alternates[half]
 kerning = {name: {"z": 1} for name in alternates} | {LEFT: {name: 0 for name in alternates[:half]}}
 kerning[LEFT][RIGHT] = -10
-save("f.ufo", glyphs(400), groups, kerning)
-timed_run("first run")
 
-found = strings_after("every glyph and point edited", glyphs(401), groups, kerning)
-assert len(found) == 2 * (len(alternates) + len(marks)) + 2 * 16
-assert re.search(r"^[A-J]+ \(from [a-j]+\)$", read("proofs/0001/latin.txt"), re.M)
-for name in alternates:
-    assert found[name] == f"/n/n/{name}/n/n"
-    assert found[f"point top of {name}"] == f"/n/n/{name}/mark0000/n/n"
-for name in marks:
-    assert found[name] == found[f"point _top of {name}"] == f"/n/n/a.00000/{name}/n/n"
 
-kerning[LEFT][RIGHT] = -20
-found = strings_after("the groups' pair edited", glyphs(401), groups, kerning)
-assert found.pop(f"pair {LEFT} {RIGHT}") == f"/n/n/a.00000/{partner}/n/n"
-assert found == {
-    name: f"/n/n/{name}/{partner}/n/n" if at < half else f"/n/n/a.00000/{name}/n/n"
-    for at, name in enumerate(alternates)
-}
-
-found = strings_after("the left-hand group emptied", glyphs(401), {**groups, LEFT: []}, kerning)
-assert all(found[f"kerning after {name}"] == f"/n/n/{name}/{partner}/n/n" for name in alternates)
+def record(size):
+    with open("words.txt", "w") as file:
+        file.write("\n".join(words))
+    save("f.ufo", glyphs(size), groups, kerning)
+    timed_run("first run")
